@@ -1,0 +1,20 @@
+test neighbor {
+  0, :east               => 1
+  0, :south_east         => 129
+  0, :north              => none
+  127, :east             => none
+  128, :west             => none
+  cell_count - 1, :south => none
+}
+
+test "a cell's center is in that cell" (cell: Cell) { expect cell_at(center_of(cell)) == cell }
+
+test "a point off the edge is in the nearest cell" {
+  expect cell_at(vec2(-9.0, 1.5)) == 128
+  expect cell_at(vec2(500.0, 500.0)) == cell_count - 1
+}
+
+test "the cells around a point make a disc, which the edge cuts off" {
+  expect cells_around(vec2(1.5, 1.5), 1.0) == [1, 128, 129, 130, 257]
+  expect cells_around(vec2(0.5, 0.5), 1.0) == [0, 1, 128]
+}
