@@ -1,5 +1,6 @@
 // The sea is a grid of square cells, numbered row by row from the northwest corner. A cell is ten
 // meters across, so a cubic meter of sand raises it by exactly one centimeter.
+import math { pi, tau }
 import vectors { Vec2, vec2 }
 
 pub const columns = 128
@@ -61,3 +62,10 @@ pub fn cells_around(point: Point, radius: F64) -> List<Cell> {
 
   cells
 }
+
+// Angles are in radians, clockwise from east.
+pub fn unit_toward(angle: F64) -> Point { vec2(angle.cos(), angle.sin()) }
+pub fn angle_of(direction: Point) -> F64 { direction.y.atan2(direction.x) }
+
+// The shorter way around from one angle to another.
+pub fn turn_between(from: F64, to: F64) -> F64 { (to - from + pi).floor_mod(tau) - pi }

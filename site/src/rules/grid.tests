@@ -18,3 +18,8 @@ test "the cells around a point make a disc, which the edge cuts off" {
   expect cells_around(vec2(1.5, 1.5), 1.0) == [1, 128, 129, 130, 257]
   expect cells_around(vec2(0.5, 0.5), 1.0) == [0, 1, 128]
 }
+
+test "a turn goes the shorter way around" {
+  expect turn_between(0.1, tau - 0.1).is_near(-0.2, 1e-9)
+  expect turn_between(-3.0, 3.0 * tau - 2.0).is_near(1.0, 1e-9)
+}

@@ -1,0 +1,35 @@
+import vectors { vec2 }
+import ./grid { columns }
+import ./seabed { Seabed }
+
+const pose = Pose { position: vec2(20.5, 10.5), heading: 0.0 }
+
+test draft {
+  0    => 80
+  74   => 80
+  75   => 81
+  4500 => 140
+  9000 => 200
+}
+
+test "the keel lies along the heading" {
+  expect pose.keel_cells().map(cell => cell % columns) == [18, 19, 20, 21, 22]
+  expect Pose { ..pose, heading: 1.57 }.keel_cells().map(cell => cell / columns)
+    == [8, 9, 10, 11, 12]
+}
+
+test "water exactly as deep as the draft floats the boat, until it loads or the tide falls" {
+  var works = Sandworks(Seabed(_ => -50, _ => -500))
+  expect not sound(pose, works, 30).is_aground()
+  expect sound(pose, works, 29).is_aground()
+  _ = works.dig(0, 75)
+  expect sound(pose, works, 30).is_aground()
+}
+
+test "a shoal grounds the boat only if it's under the keel" {
+  (column, row) = (each(17..=23), each(9..=11))
+  shoal = row * columns + column
+  works = Sandworks(Seabed(cell => if cell == shoal { -60 } else { -300 }, _ => -500))
+  is_under_keel = row == 10 and 18 <= column <= 22
+  expect sound(pose, works, 0).clearance == if is_under_keel { -20 } else { 220 }
+}
