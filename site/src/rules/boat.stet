@@ -1,6 +1,6 @@
 // How the hull moves. Distances are in cells and times in seconds, and the empty boat's mass is 1.
 import vectors { vec2 }
-import ./grid { Cell, Direction, Point, center_of, columns, neighbor, rows, unit_toward }
+import ./grid { Cell, Direction, Point, center_of, kept_inside, neighbor, unit_toward }
 import ./keel { Pose, has_water_enough, sound }
 import ./sandworks { Load, Sandworks, hopper_capacity }
 import ./seabed { Seabed }
@@ -25,9 +25,15 @@ pub data Boat { pose: Pose, velocity: Point = vec2(0.0, 0.0), spin: F64 = 0.0 }
 
 // Applies a force for one tick, at a point on the center line that's `ahead` of the middle.
 pub fn Boat.push(edit self, force: Point, ahead: F64, aboard: Load) {
-  mass = 1.0 + 0.4 * F64(aboard) / F64(hopper_capacity)
-  @kick(force * (tick_seconds / mass), unit_toward(@pose.heading) * ahead)
+  @kick(force * (tick_seconds / mass(aboard)), unit_toward(@pose.heading) * ahead)
 }
+
+// Applies a clockwise torque for one tick.
+pub fn Boat.twist(edit self, torque: F64, aboard: Load) {
+  @spin += torque * tick_seconds / (inertia * mass(aboard))
+}
+
+fn mass(aboard: Load) -> F64 { 1.0 + 0.4 * F64(aboard) / F64(hopper_capacity) }
 
 fn Boat.kick(edit self, impulse: Point, lever: Point) {
   @velocity += impulse
@@ -44,8 +50,7 @@ pub fn Boat.drag_through_water(edit self) {
 
 // Where a tick takes the boat if the bottom doesn't get in its way.
 fn Boat.next_pose(self) -> Pose {
-  moved = @pose.position + @velocity * tick_seconds
-  position = moved.max(vec2(margin, margin)).min(vec2(F64(columns) - margin, F64(rows) - margin))
+  position = kept_inside(@pose.position + @velocity * tick_seconds, margin)
   Pose { position, heading: @pose.heading + @spin * tick_seconds }
 }
 

@@ -1,3 +1,5 @@
+import ./grid { columns }
+
 // Deep water, with a bank of this height from column 40 eastward.
 fn sea_with_bank(height: Int) -> Sandworks {
   Sandworks(Seabed(_ => -300, cell => if cell % columns >= 40 { height } else { -900 }))

@@ -48,6 +48,11 @@ pub fn cell_at(point: Point) -> Cell {
 
 pub fn center_of(cell: Cell) -> Point { vec2(F64(cell % columns) + 0.5, F64(cell / columns) + 0.5) }
 
+// The nearest point that's at least `margin` from the edge of the sea.
+pub fn kept_inside(point: Point, margin: F64) -> Point {
+  point.max(vec2(margin, margin)).min(vec2(F64(columns) - margin, F64(rows) - margin))
+}
+
 // The cells whose centers are within `radius` of a point.
 pub fn cells_around(point: Point, radius: F64) -> List<Cell> {
   first = cell_at(point - vec2(radius, radius))

@@ -1,0 +1,80 @@
+import math { pi }
+import vectors { vec2 }
+import ./grid { cell_at, cell_count, center_of }
+import ./keel { sound }
+import ./seabed { Seabed }
+
+const start = vec2(60.5, 36.5)
+
+fn dredger_facing_east() -> Dredger { Dredger(Pose { position: start, heading: 0.0 }) }
+
+// The load comes from the far corner, where no test goes.
+fn sea_with_load(load: Size, bottom: Int = -400) -> Sandworks {
+  var works = Sandworks(Seabed(_ => bottom, _ => -20_000))
+  _ = works.dig(0, load)
+  works
+}
+
+fn run(edit dredger: Dredger, edit works: Sandworks, orders: Orders, ticks: Int) {
+  for _ in 0..ticks { _ = dredger.work(orders, edit works, 0) }
+}
+
+test "spraying to starboard shoves the boat to port, and swings its bow that way" {
+  var dredger = Dredger { ..dredger_facing_east(), bearing: pi / 2.0 }, works = sea_with_load(9000)
+  run(edit dredger, edit works, Orders { is_spraying: true }, 60)
+  expect dredger.boat.pose.position.y < start.y - 1.0 and dredger.boat.pose.heading < -0.3
+  expect works.laid == 3000
+}
+
+test "the spray is the strongest engine, even when it only has what the pump brings up" {
+  var motoring = dredger_facing_east(), still_water = sea_with_load(0)
+  run(edit motoring, edit still_water, Orders { throttle: 1.0 }, 120)
+
+  var spraying = Dredger { ..dredger_facing_east(), bearing: pi }
+  var works = sea_with_load(each(0, 9000))
+  run(edit spraying, edit works, Orders { is_spraying: true, is_pumping: true }, 120)
+  expect spraying.boat.velocity.x > 1.3 * motoring.boat.velocity.x > 0.0
+}
+
+test "an empty nozzle has no recoil" {
+  var dredger = dredger_facing_east(), works = sea_with_load(0)
+  run(edit dredger, edit works, Orders { is_spraying: true }, 30)
+  expect dredger.boat.pose.position == start
+}
+
+test "all that's thrown comes down around the landing point, even at the edge of the sea" {
+  position = each(start, vec2(124.0, 68.0))
+  var dredger = Dredger(Pose { position, heading: 0.3 }), works = sea_with_load(37)
+  landing = dredger.landing()
+  run(edit dredger, edit works, Orders { is_spraying: true }, 1)
+  expect works.aboard == 0 and dredger.flow == 37
+  for cell in 1..cell_count {
+    expect (works.seabed.heights[cell] > -400) == ((center_of(cell) - landing).length() <= 1.9)
+  }
+}
+
+test "the nozzle takes a moment to reach its target, and can't throw beyond its range" {
+  var dredger = dredger_facing_east()
+  target = dredger.nozzle() + vec2(0.0, -20.0)
+  dredger.aim(:at(target))
+  expect dredger.bearing.is_near(-0.1, 1e-9)
+  for _ in 0..30 { dredger.aim(:at(target)) }
+  expect (dredger.landing() - target).length() < 1e-6
+  for _ in 0..30 { dredger.aim(:at(vec2(500.0, 0.0))) }
+  expect dredger.throw == 26.0
+}
+
+test "the pump takes a hump under the keel first, which floats the boat" {
+  hump = cell_at(start)
+  var dredger = dredger_facing_east()
+  var works = Sandworks(Seabed(cell => if cell == hump { 0 } else { -200 }, _ => -900))
+  run(edit dredger, edit works, Orders { is_pumping: true }, 3)
+  expect works.seabed.heights[hump] == -90 and works.aboard == 90
+  expect not sound(dredger.boat.pose, works, 0).is_aground()
+}
+
+test "the pump gets nothing from bare rock" {
+  var dredger = dredger_facing_east(), works = Sandworks(Seabed(_ => -900, _ => -300))
+  run(edit dredger, edit works, Orders { is_pumping: true }, 5)
+  expect works.dug == 0
+}
