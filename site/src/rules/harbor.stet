@@ -1,0 +1,20 @@
+// The harbor is a round basin on the western shore, inside a stone mole that opens to the east.
+import vectors { vec2 }
+import ./grid { Point }
+import ./keel { Pose }
+import ./shape { Shape }
+
+pub const mole_radius = 10.0
+pub const mole_gap = 0.62
+pub const berth_radius = 7.0
+
+pub data Harbor { center: Point }
+
+pub fn Harbor.new(row: F64) -> Harbor { Harbor { center: vec2(12.0, row) } }
+
+pub fn Harbor.mole(self) -> Shape { :horseshoe(@center, mole_radius, 0.7, 0.0, mole_gap) }
+
+pub fn Harbor.shelters(self, point: Point) -> Bool { (point - @center).length() <= berth_radius }
+
+// A job starts well clear of the mouth, so that an early burst of spray doesn't end it.
+pub fn Harbor.departure(self) -> Pose { Pose { position: @center + vec2(21.0, 0.0), heading: 0.0 } }
