@@ -1,0 +1,88 @@
+// One attempt at a job, from high water until the boat is home or the tide is out.
+import ./dredger { Dredger, Orders }
+import ./grid { Point }
+import ./harbor { Harbor }
+import ./jobs { Job }
+import ./keel { Sounding, draft, sound }
+import ./sandworks { Sandworks }
+import ./survey { Site, Stars, Survey }
+import ./terrain { first_seabed }
+import ./tide { Tide }
+
+const ticks_between_slumps = 3
+const ticks_between_fixes = 12
+
+pub type Ending = home | stranded | abandoned
+
+// `track` is where the boat has been, and `knock` is how hard it struck a bank in the latest tick.
+pub type Voyage {
+  pub readonly job: Job,
+  pub readonly tide: Tide,
+  pub readonly harbor: Harbor,
+  pub readonly site: Site,
+  pub readonly works: Sandworks,
+  pub readonly dredger: Dredger,
+  pub readonly survey: Survey,
+  pub readonly tick: Size = 0,
+  pub readonly knock: F64 = 0.0,
+  pub readonly track: List<Point> = [],
+  pub readonly ending: Ending? = none,
+}
+
+pub fn Voyage.new(job: Job) -> Voyage {
+  plan = job.plan()
+  seabed = first_seabed(plan)
+  site = Site(plan.outline, seabed, plan.tide.high_water)
+  harbor = Harbor(plan.harbor_row)
+  dredger = Dredger(harbor.departure())
+  survey = site.survey(seabed)
+  Voyage { job, tide: plan.tide, harbor, site, works: Sandworks(seabed), dredger, survey }
+}
+
+pub fn Voyage.position(self) -> Point { @dredger.boat.pose.position }
+pub fn Voyage.water_level(self) -> Int { @tide.level(@tick) }
+pub fn Voyage.seconds_left(self) -> Int { @tide.seconds_left(@tick) }
+pub fn Voyage.draft(self) -> Int { draft(@works.aboard) }
+pub fn Voyage.sounding(self) -> Sounding { sound(@dredger.boat.pose, @works, @water_level()) }
+
+pub fn Voyage.stars(self) -> Stars {
+  claim (result > 0) == (@ending == :home and 100 * @survey.filled >= 60 * @survey.area)
+  claim result == 0 or result == @survey.stars()
+
+  if @ending == :home { @survey.stars() } else { 0 }
+}
+
+// Moves everything on by one tick.
+pub fn Voyage.advance(edit self, orders: Orders) {
+  claim if old @ending is not none { identical(self, old self) }
+
+  if @ending is not none { return }
+  @knock = @dredger.work(orders, edit @works, @water_level())
+  @tick += 1
+  if @tick % ticks_between_slumps == 0 { @works.slump() }
+  if @tick % ticks_between_fixes == 0 { @take_fix() }
+
+  if @harbor.shelters(@position()) {
+    @end(:home)
+  } else if @tick >= @tide.ticks() {
+    @end(:stranded)
+  }
+}
+
+// Swings the nozzle while the clock is stopped.
+pub fn Voyage.take_aim(edit self, orders: Orders) { @dredger.aim(orders.aim) }
+
+pub fn Voyage.abandon(edit self) {
+  if @ending is none { @end(:abandoned) }
+}
+
+fn Voyage.end(edit self, ending: Ending) {
+  @take_fix()
+  @ending = ending
+}
+
+// Brings up to date whatever would be wasteful to work out at every tick.
+fn Voyage.take_fix(edit self) {
+  @survey = @site.survey(@works.seabed)
+  @track.push(@position())
+}

@@ -1,0 +1,60 @@
+fn sail(edit voyage: Voyage, orders: Orders, seconds: Int) {
+  for _ in 0..seconds * 60 { voyage.advance(orders) }
+}
+
+test "every job starts afloat, outside the harbor, with nothing built" {
+  for job in Job.all {
+    voyage = Voyage(job)
+    expect not voyage.sounding().is_aground() and not voyage.harbor.shelters(voyage.position())
+    expect voyage.survey.filled == 0 and voyage.survey.spilled == 0
+  }
+}
+
+test "backing into the harbor ends the job, and nothing moves after that" {
+  var voyage = Voyage(:tern_cay)
+  sail(edit voyage, Orders { throttle: -1.0 }, 6)
+  expect voyage.ending == :home and voyage.stars() == 0
+  ended_at = voyage.tick
+  sail(edit voyage, Orders { throttle: 1.0 }, 1)
+  voyage.abandon()
+  expect voyage.tick == ended_at and voyage.ending == :home
+}
+
+test "a boat that's still out at low water is stranded" {
+  var voyage = Voyage { ..Voyage(:tern_cay), tick: 149 * 60 - 1 }
+  sail(edit voyage, Orders {}, 1)
+  expect voyage.ending is none
+  voyage.advance(Orders {})
+  expect voyage.ending == :stranded and voyage.water_level() == 0
+}
+
+test "a fine island earns nothing unless the boat gets home" {
+  voyage = Voyage { ..Voyage(:tern_cay), survey: Survey { area: 10, filled: 10, spilled: 0 } }
+  expect Voyage { ..voyage, ending: :home }.stars() == 3
+  expect Voyage { ..voyage, ending: each(Ending.stranded, :abandoned) }.stars() == 0
+}
+
+type Third = Int where -3 <= it <= 3
+data Spell { throttle: Third, rudder: Third, swing: Third, is_spraying: Bool, is_pumping: Bool }
+type Spells = List<Spell> where it.size <= 8
+
+test "however it's handled, the boat stays on the sea and no sand is lost" (
+  job: Job,
+  spells: Spells,
+) {
+  var voyage = Voyage(job)
+  volume = voyage.works.seabed.heights.sum()
+  for spell in spells {
+    orders = Orders {
+      throttle: F64(spell.throttle) / 3.0,
+      rudder: F64(spell.rudder) / 3.0,
+      aim: :nudge(F64(spell.swing) / 3.0, 0.0),
+      is_spraying: spell.is_spraying,
+      is_pumping: spell.is_pumping,
+    }
+
+    sail(edit voyage, orders, 1)
+    expect 0.0 < voyage.position().x < 128.0 and 0.0 < voyage.position().y < 72.0
+    expect voyage.works.seabed.heights.sum() + voyage.works.aboard == volume
+  }
+}
