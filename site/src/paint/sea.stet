@@ -1,0 +1,71 @@
+// Paints the water, the shoals and the land.
+import browser
+import /site/src/rules/grid { cell_at, cell_count, center_of, columns, rows }
+import /site/src/rules/voyage { Voyage }
+import ./pen { Pen, fill_path, ground_above, scatter, stroke_path }
+import ./tint { relief_tint, water_tint }
+
+// Grass takes hold this many centimeters above high water.
+const dune_height = 90
+
+pub fn paint_water(pen: Pen, voyage: Voyage, seconds: F64) {
+  pen.draw_image(water_tint(voyage.works.seabed, voyage.water_level()), 0, 0, columns, rows)
+  for level in [-450, -300, -150] {
+    stroke_path(pen, ground_above(voyage.works.seabed.heights, level), "#ffffff14", 0.12)
+  }
+
+  paint_wavelets(pen, seconds)
+  paint_shallows(pen, voyage)
+}
+
+// Each wavelet drifts with the ebb, and swells and fades in its own time.
+fn paint_wavelets(pen: Pen, seconds: F64) {
+  wavelets = Path2D()
+  for i in 0..150 {
+    age = (seconds / 5.0 + scatter(i, 1.0)).floor_mod(1.0)
+    (x, y) = (scatter(i, 2.0) * F64(columns) + age * 2.5, scatter(i, 3.0) * F64(rows))
+    half = 3.2 * age * (1.0 - age)
+    wavelets.move_to(x - half, y)
+    wavelets.quadratic_curve_to(x, y + half * 0.5, x + half, y)
+  }
+
+  stroke_path(pen, wavelets, "#ffffff30", 0.14)
+}
+
+// Hatches the water that's shallower than the boat's draft, so it spreads as the hopper fills.
+fn paint_shallows(pen: Pen, voyage: Voyage) {
+  shallows = ground_above(voyage.works.seabed.heights, voyage.water_level() - voyage.draft())
+  hatching = Path2D()
+  for x in -rows..columns {
+    hatching.move_to(x, rows)
+    hatching.line_to(x + rows, 0)
+  }
+
+  pen.save()
+  pen.clip(shallows, :nonzero)
+  stroke_path(pen, hatching, "#ff5a3c55", 0.13)
+  pen.restore()
+  stroke_path(pen, shallows, "#ff6a4dcc", 0.16)
+}
+
+pub fn paint_land(pen: Pen, voyage: Voyage, seconds: F64) {
+  seabed = voyage.works.seabed
+  high_water = Int(voyage.tide.high_water)
+  shore = ground_above(seabed.heights, voyage.water_level())
+  stroke_path(pen, shore, "#ffffff40", 1.5 + 0.5 * (seconds * 1.6).sin())
+  stroke_path(pen, shore, "#ffffffd0", 0.55 + 0.15 * (seconds * 1.6 + 1.0).sin())
+  fill_path(pen, shore, "#cfae78")
+  fill_path(pen, ground_above(seabed.heights, high_water), "#f7e3ae")
+
+  pen.save()
+  pen.clip(shore, :nonzero)
+  fill_path(pen, bare_rock(voyage), "#8b8d88")
+  fill_path(pen, ground_above(seabed.heights, high_water + dune_height), "#b9cc7e")
+  fill_path(pen, ground_above(seabed.heights, high_water + 2 * dune_height + 50), "#8fb56b")
+  pen.draw_image(relief_tint(seabed), 0, 0, columns, rows)
+  pen.restore()
+}
+
+fn bare_rock(voyage: Voyage) -> Path2D {
+  ground_above(List.filled_by(cell_count, cell => -voyage.works.seabed.sand_at(cell)), -12)
+}
