@@ -1,23 +1,17 @@
-import browser
-import ./paint/camera { Camera }
-import ./paint/pen { edge_of }
-import ./paint/scene
-import ./rules/voyage { Voyage }
+// The Dredger's Recoil: build an island from a boat that's pushed around by its own spray.
+import ./controls { control_for }
+import ./game
+import ./views/sea { Sea }
 
-var voyage = Voyage(:tern_cay)
-
-fn animate(canvas: HTMLCanvasElement) {
-  pen = canvas.get_context("2d") else return
-  outline = edge_of(@voyage.job.plan().outline)
-  loop {
-    now = await Window.next_frame()
-    scene.frame(pen, Camera(scene.size_of(canvas), @voyage.position()))
-    scene.paint_scene(pen, @voyage, outline, now / 1000.0)
-  }
+fn press(event: KeyEvent) {
+  if event.ctrl or event.meta or event.alt { return }
+  control = control_for(event.code) else return
+  event.prevent_default()
+  game.hold(:keyboard(event.code), control)
 }
 
 view Page() {
-  <main class="game">
-    <canvas class="sea" role="img" aria-label="The sea" on.mount={await animate(element)}></canvas>
+  <main class="game" on.keydown={press(event)} on.keyup={game.release(:keyboard(event.code))}>
+    <Sea/>
   </main>
 }

@@ -6,6 +6,7 @@ import /site/src/rules/voyage { Voyage }
 import ./camera { Camera }
 import ./pen { Pen, fill_path, stroke_path }
 import ./sea { paint_land, paint_water }
+import ./vessel { paint_dredger, paint_sight }
 
 pub fn size_of(canvas: HTMLCanvasElement) -> Point {
   vec2(F64(canvas.client_width), F64(canvas.client_height))
@@ -32,6 +33,8 @@ pub fn paint_scene(pen: Pen, voyage: Voyage, outline: Path2D, seconds: F64) {
   paint_water(pen, voyage, seconds)
   paint_land(pen, voyage, seconds)
   paint_outline(pen, outline)
+  paint_sight(pen, voyage.dredger)
+  paint_dredger(pen, voyage.dredger, voyage.works.aboard, seconds)
 }
 
 // The outline is a line of floats, which shows against both water and sand.

@@ -1,0 +1,76 @@
+// Turns held keys, buttons and the pointer into orders for the dredger.
+import ./paint/camera { Camera }
+import ./rules/dredger { Aim, Orders }
+import ./rules/grid { Point }
+
+pub type Control =
+  | ahead
+  | astern
+  | port
+  | starboard
+  | spray
+  | swing_left
+  | swing_right
+  | farther
+  | nearer
+
+// Keys are known by where they are, so these sit in the same places on any keyboard layout.
+pub table control_for(code: Str) -> Control? {
+  "KeyW" or "ArrowUp"    => :ahead
+  "KeyS" or "ArrowDown"  => :astern
+  "KeyA" or "ArrowLeft"  => :port
+  "KeyD" or "ArrowRight" => :starboard
+  "Space"                => :spray
+  "KeyJ"                 => :swing_left
+  "KeyL"                 => :swing_right
+  "KeyI"                 => :farther
+  "KeyK"                 => :nearer
+  else                   => none
+}
+
+// What's holding a control down. Two things can hold the same one, and let go at different times.
+pub type Holder = keyboard(code: Text) | pointer(id: Int)
+
+// `pointer` is in pixels, since the sea can scroll under a mouse that's standing still.
+pub type Controls {
+  held: Map<Holder, Control> = Map(),
+  pointer: Point? = none,
+  pub is_pumping: Bool = true,
+}
+
+pub fn Controls.new() -> Controls { Controls {} }
+
+pub fn Controls.hold(edit self, take holder: Holder, control: Control) {
+  @held[holder] = control
+  if control is :swing_left | :swing_right | :farther | :nearer { @pointer = none }
+}
+
+pub fn Controls.release(edit self, holder: Holder) { _ = @held.swap_remove(holder) }
+pub fn Controls.release_all(edit self) { @held = Map() }
+pub fn Controls.point_at(edit self, pixel: Point) { @pointer = pixel }
+
+pub fn Controls.is_held(self, control: Control) -> Bool { @held.any((_, held) => held == control) }
+
+// Aiming alone doesn't count, so a player can line up before the clock starts.
+pub fn Controls.is_driving(self) -> Bool {
+  @held.any((_, held) => held is :ahead | :astern | :port | :starboard | :spray)
+}
+
+pub fn Controls.orders(self, camera: Camera) -> Orders {
+  aim: Aim = match @pointer {
+    some(pixel) => :at(camera.place_at(pixel))
+    none => :nudge(@axis(:swing_left, :swing_right), @axis(:nearer, :farther))
+  }
+
+  Orders {
+    throttle: @axis(:astern, :ahead),
+    rudder: @axis(:port, :starboard),
+    aim,
+    is_spraying: @is_held(:spray),
+    is_pumping: @is_pumping,
+  }
+}
+
+fn Controls.axis(self, negative: Control, positive: Control) -> F64 {
+  (if @is_held(positive) { 1.0 } else { 0.0 }) - (if @is_held(negative) { 1.0 } else { 0.0 })
+}

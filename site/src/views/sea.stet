@@ -1,0 +1,38 @@
+// The canvas, which runs the frame loop and hears the pointer.
+import browser
+import vectors { vec2 }
+import /site/src/game
+import /site/src/paint/camera { Camera }
+import /site/src/paint/pen { edge_of }
+import /site/src/paint/scene
+
+pub view Sea() {
+  <canvas
+    class="sea"
+    role="img"
+    aria-label="The sea"
+    on.mount={await animate(element)}
+    on.pointerdown={
+      game.point_at(vec2(event.x, event.y))
+      if event.button == 0 { game.hold(:pointer(event.id), :spray) }
+    }
+    on.pointermove={game.point_at(vec2(event.x, event.y))}
+    on.pointerup={game.release(:pointer(event.id))}
+    on.pointercancel={game.release(:pointer(event.id))}
+    on.contextmenu={event.prevent_default()}
+  ></canvas>
+}
+
+fn animate(canvas: HTMLCanvasElement) {
+  pen = canvas.get_context("2d") else return
+  outline = edge_of(game.voyage.job.plan().outline)
+  var last_frame = await Window.next_frame()
+  loop {
+    now = await Window.next_frame()
+    size = scene.size_of(canvas)
+    game.pass_time((now - last_frame) / 1000.0, Camera(size, game.voyage.position()))
+    last_frame = now
+    scene.frame(pen, Camera(size, game.voyage.position()))
+    scene.paint_scene(pen, game.voyage, outline, now / 1000.0)
+  }
+}
