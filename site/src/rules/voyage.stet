@@ -4,6 +4,7 @@ import ./grid { Point }
 import ./harbor { Harbor }
 import ./jobs { Job }
 import ./keel { Sounding, draft, sound }
+import ./route { Passage, passage_home }
 import ./sandworks { Sandworks }
 import ./survey { Site, Stars, Survey }
 import ./terrain { first_seabed }
@@ -23,6 +24,7 @@ pub type Voyage {
   pub readonly works: Sandworks,
   pub readonly dredger: Dredger,
   pub readonly survey: Survey,
+  pub readonly passage: Passage,
   pub readonly tick: Size = 0,
   pub readonly knock: F64 = 0.0,
   pub readonly track: List<Point> = [],
@@ -36,7 +38,9 @@ pub fn Voyage.new(job: Job) -> Voyage {
   harbor = Harbor(plan.harbor_row)
   dredger = Dredger(harbor.departure())
   survey = site.survey(seabed)
-  Voyage { job, tide: plan.tide, harbor, site, works: Sandworks(seabed), dredger, survey }
+  works = Sandworks(seabed)
+  passage = passage_home(harbor.departure().position, harbor, works, plan.tide.high_water)
+  Voyage { job, tide: plan.tide, harbor, site, works, dredger, survey, passage }
 }
 
 pub fn Voyage.position(self) -> Point { @dredger.boat.pose.position }
@@ -84,5 +88,6 @@ fn Voyage.end(edit self, ending: Ending) {
 // Brings up to date whatever would be wasteful to work out at every tick.
 fn Voyage.take_fix(edit self) {
   @survey = @site.survey(@works.seabed)
+  @passage = passage_home(@position(), @harbor, @works, @water_level())
   @track.push(@position())
 }

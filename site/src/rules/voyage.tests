@@ -6,7 +6,7 @@ test "every job starts afloat, outside the harbor, with nothing built" {
   for job in Job.all {
     voyage = Voyage(job)
     expect not voyage.sounding().is_aground() and not voyage.harbor.shelters(voyage.position())
-    expect voyage.survey.filled == 0 and voyage.survey.spilled == 0
+    expect voyage.survey.filled == 0 and voyage.survey.spilled == 0 and voyage.passage is :open(_)
   }
 }
 
