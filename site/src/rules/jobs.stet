@@ -39,7 +39,7 @@ pub fn Job.plan(self) -> Plan {
 
 fn tern_cay() -> Plan {
   Plan {
-    tide: Tide { high_water: 140, seconds: 150 },
+    tide: Tide { high_water: 120, seconds: 150 },
     harbor_row: 40.0,
     outline: [:disc(vec2(68.0, 33.0), 8.0), :spit(vec2(72.0, 36.0), vec2(81.0, 41.0), 5.5, 3.5)],
     features: [
@@ -51,7 +51,7 @@ fn tern_cay() -> Plan {
 
 fn sickle() -> Plan {
   Plan {
-    tide: Tide { high_water: 150, seconds: 170 },
+    tide: Tide { high_water: 120, seconds: 180 },
     harbor_row: 26.0,
     outline: [
       :horseshoe(vec2(80.0, 36.0), 15.0, 3.0, pi, 1.25),
@@ -66,7 +66,7 @@ fn sickle() -> Plan {
 
 fn sisters() -> Plan {
   Plan {
-    tide: Tide { high_water: 150, seconds: 170 },
+    tide: Tide { high_water: 120, seconds: 180 },
     harbor_row: 50.0,
     outline: [:disc(vec2(64.0, 22.0), 8.0), :disc(vec2(60.0, 49.0), 7.5)],
     features: [
@@ -81,7 +81,7 @@ fn sisters() -> Plan {
 fn starfish() -> Plan {
   center = vec2(72.0, 37.0)
   Plan {
-    tide: Tide { high_water: 190, seconds: 200 },
+    tide: Tide { high_water: 150, seconds: 210 },
     harbor_row: 20.0,
     outline: List.filled_by(5, arm => {
       Shape.spit(center, center + unit_toward(F64(arm) * tau / 5.0 - 1.4) * 16.0, 4.0, 2.6)
@@ -97,9 +97,9 @@ fn starfish() -> Plan {
 fn noose() -> Plan {
   center = vec2(70.0, 36.0)
   Plan {
-    tide: Tide { high_water: 120, seconds: 210 },
+    tide: Tide { high_water: 100, seconds: 240 },
     harbor_row: 36.0,
-    outline: [:horseshoe(center, 21.0, 3.0, -0.6, 0.38)],
+    outline: [:horseshoe(center, 20.0, 2.7, -0.6, 0.38)],
     features: [:deep_sand(:disc(center, 18.0))],
     sand_depth: 40.0,
   }

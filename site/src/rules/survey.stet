@@ -6,7 +6,7 @@ import ./shape { Shape, distance_to_all }
 // In percent of the outline's area.
 pub const passing_fill = 60
 pub const fine_fill = 90
-pub const tidy_spill = 10
+pub const tidy_spill = 5
 
 // Land this close outside the outline isn't held against the player.
 const verge = 1.0
@@ -50,7 +50,7 @@ pub type Stars = Int where 0 <= it <= 3
 pub fn Survey.stars(self) -> Stars {
   claim (result >= 1) == (100 * @filled >= 60 * @area)
   claim (result >= 2) == (100 * @filled >= 90 * @area)
-  claim (result == 3) == (100 * @filled >= 90 * @area and 100 * @spilled <= 10 * @area)
+  claim (result == 3) == (100 * @filled >= 90 * @area and 100 * @spilled <= 5 * @area)
 
   if @fill_percent() < passing_fill { return 0 }
   if @fill_percent() < fine_fill { return 1 }

@@ -22,6 +22,6 @@ test stars_of {
   599, 0   => 0
   600, 900 => 1
   899, 0   => 1
-  900, 101 => 2
-  900, 100 => 3
+  900, 51  => 2
+  900, 50  => 3
 }

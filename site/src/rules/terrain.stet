@@ -8,7 +8,7 @@ import ./shape { distance_to_all }
 
 // In centimeters above low water.
 const sea_floor = -190.0
-const shoal_crest = -30.0
+const shoal_crest = -15.0
 const basin_floor = -230.0
 const mole_crest = 250.0
 
@@ -32,7 +32,7 @@ fn floor_at(plan: Plan, point: Point) -> F64 { sea_floor + 90.0 * swell(plan, po
 // The outline is marked on a shoal, as a real one would be, since that takes less sand to fill.
 fn sand_top(plan: Plan, point: Point) -> F64 {
   ripple = 22.0 * swell(plan, point * 2.0)
-  shoal = slope_from(shoal_crest, distance_to_all(plan.outline, point), 26.0)
+  shoal = slope_from(shoal_crest, distance_to_all(plan.outline, point), 22.0)
   beach = slope_from(60.0, point.x - shoreline(point.y), 30.0)
   var height = max(floor_at(plan, point), max(shoal, beach) + ripple)
   for feature in plan.features {
