@@ -1,6 +1,7 @@
 // The state of the page, and everything that changes it.
 import ./controls { Control, Controls, Holder }
 import ./paint/camera { Camera }
+import ./paint/effects { Effects }
 import ./rules/grid { Point }
 import ./rules/tide { tick_seconds }
 import ./rules/voyage { Voyage }
@@ -10,6 +11,7 @@ const longest_frame = 0.25
 
 pub var voyage = Voyage(:tern_cay)
 pub var controls = Controls()
+pub var effects = Effects()
 
 // The time that has passed, but doesn't yet make up a tick.
 var unspent_seconds = 0.0
@@ -31,6 +33,7 @@ fn tick(camera: Camera) {
   orders = @controls.orders(camera)
   if @voyage.tick > 0 or @controls.is_driving() {
     @voyage.advance(orders)
+    @effects.advance(@voyage)
   } else {
     @voyage.take_aim(orders)
   }

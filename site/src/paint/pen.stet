@@ -45,8 +45,13 @@ pub fn stroke_path(pen: Pen, path: Path2D, color: Str, width: F64) {
 
 pub fn disc(center: Point, radius: F64) -> Path2D {
   path = Path2D()
-  path.arc(center.x, center.y, radius, 0, tau)
+  add_disc(path, center, radius)
   path
+}
+
+pub fn add_disc(path: Path2D, center: Point, radius: F64) {
+  path.move_to(center.x + radius, center.y)
+  path.arc(center.x, center.y, radius, 0, tau)
 }
 
 pub fn line_through(points: [Point]) -> Path2D {

@@ -4,6 +4,8 @@ import vectors { vec2 }
 import /site/src/rules/grid { Point }
 import /site/src/rules/voyage { Voyage }
 import ./camera { Camera }
+import ./effects { Effects }
+import ./port { paint_course, paint_harbor }
 import ./pen { Pen, fill_path, stroke_path }
 import ./sea { paint_land, paint_water }
 import ./vessel { paint_dredger, paint_sight }
@@ -29,12 +31,17 @@ pub fn frame(pen: Pen, camera: Camera) {
   pen.line_join = :round
 }
 
-pub fn paint_scene(pen: Pen, voyage: Voyage, outline: Path2D, seconds: F64) {
+pub fn paint_scene(pen: Pen, voyage: Voyage, effects: Effects, outline: Path2D, seconds: F64) {
   paint_water(pen, voyage, seconds)
+  effects.paint_puffs(pen, false)
   paint_land(pen, voyage, seconds)
+  paint_harbor(pen, voyage.harbor, seconds)
   paint_outline(pen, outline)
+  if voyage.is_time_to_run() { paint_course(pen, voyage.position(), voyage.passage, seconds) }
   paint_sight(pen, voyage.dredger)
   paint_dredger(pen, voyage.dredger, voyage.works.aboard, seconds)
+  effects.paint_arc(pen)
+  effects.paint_puffs(pen, true)
 }
 
 // The outline is a line of floats, which shows against both water and sand.

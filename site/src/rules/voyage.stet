@@ -10,6 +10,8 @@ import ./survey { Site, Stars, Survey }
 import ./terrain { first_seabed }
 import ./tide { Tide }
 
+pub const last_call_seconds = 35
+
 const ticks_between_slumps = 3
 const ticks_between_fixes = 12
 
@@ -48,6 +50,11 @@ pub fn Voyage.water_level(self) -> Int { @tide.level(@tick) }
 pub fn Voyage.seconds_left(self) -> Int { @tide.seconds_left(@tick) }
 pub fn Voyage.draft(self) -> Int { draft(@works.aboard) }
 pub fn Voyage.sounding(self) -> Sounding { sound(@dredger.boat.pose, @works, @water_level()) }
+
+// The run for the harbor is on once the island is fine, or the tide is nearly out.
+pub fn Voyage.is_time_to_run(self) -> Bool {
+  @survey.stars() >= 2 or @seconds_left() <= last_call_seconds
+}
 
 pub fn Voyage.stars(self) -> Stars {
   claim (result > 0) == (@ending == :home and 100 * @survey.filled >= 60 * @survey.area)

@@ -33,6 +33,6 @@ fn animate(canvas: HTMLCanvasElement) {
     game.pass_time((now - last_frame) / 1000.0, Camera(size, game.voyage.position()))
     last_frame = now
     scene.frame(pen, Camera(size, game.voyage.position()))
-    scene.paint_scene(pen, game.voyage, outline, now / 1000.0)
+    scene.paint_scene(pen, game.voyage, game.effects, outline, now / 1000.0)
   }
 }
