@@ -1,6 +1,28 @@
 @import "stet/look";
 
-@palette { color: #ffc933 }
+@palette { color: #ffc933; gray: cool }
 
-.game { position: fixed; inset: 0; }
-.sea { display: block; width: 100%; height: 100%; cursor: crosshair; touch-action: none; }
+:root {
+  --navy: #0c2438;
+  --navy-light: #1b3d57;
+  --foam: #f4f7f5;
+  --mist: #a9c3d3;
+  --sand: #f7d98a;
+  --gold: #ffc933;
+  --lagoon: #4cc4d4;
+  --coral: #ff8266;
+  --font-heading: "Iowan Old Style", "Palatino Linotype", Palatino, Georgia, "Liberation Serif", serif;
+  --background: var(--navy);
+}
+
+.game {
+  position: fixed;
+  inset: 0;
+  display: flex;
+  flex-direction: column;
+  background: var(--navy);
+  color: var(--foam);
+  outline: none;
+}
+
+.stage { position: relative; flex: 1; min-height: 0; }

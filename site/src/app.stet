@@ -1,6 +1,7 @@
 // The Dredger's Recoil: build an island from a boat that's pushed around by its own spray.
 import ./controls { control_for }
 import ./game
+import ./views/bridge { Dashboard, Mate }
 import ./views/sea { Sea }
 
 fn press(event: KeyEvent) {
@@ -11,7 +12,8 @@ fn press(event: KeyEvent) {
 }
 
 view Page() {
-  <main class="game" on.keydown={press(event)} on.keyup={game.release(:keyboard(event.code))}>
-    <Sea/>
+  <main class="game dark" on.keydown={press(event)} on.keyup={game.release(:keyboard(event.code))}>
+    <Dashboard/>
+    <div class="stage"><Sea/><Mate/></div>
   </main>
 }

@@ -1,24 +1,68 @@
-import test_tabs { css, open_tab, wait }
+import test_tabs { BrowserTab, TestColor, css, open_tab, role, wait }
 
 with test_tabs
 
-test "the mainland is green and the open sea is blue" {
+// This window shows exactly the whole sea. A low frame rate makes the tests quick, and doesn't
+// change what happens.
+fn start_job() -> BrowserTab {
   tab = open_tab("/")
-  tab.resize(1280, 720)
-  wait(100ms)
-  land = tab.color_at(css(".sea"), 10.0, 100.0)
-  water = tab.color_at(css(".sea"), 1000.0, 600.0)
-  expect land.g > land.b + 20 and water.b > water.r + 80
+  tab.resize(1024, 648)
+  tab.set_frame_rate(5)
+  tab
 }
 
-// The wheelhouse is white, and starts 31 cells from the western edge.
-test "the boat waits for the first move, and then leaves" {
-  tab = open_tab("/")
-  tab.resize(1280, 720)
-  tab.set_frame_rate(10)
+fn gauge(tab: BrowserTab, name: Str) -> List<Text> { tab.texts(css(".{name} :is(b, small)")) }
+
+// The whole numbers in a text, such as 1200 and 0 in "1,200 dug, 0 laid".
+fn numbers_in(text: Str) -> List<Int> {
+  text.replace(",", "").words().list().filter_map(word => word.to_int())
+}
+
+// The color at a place on the sea, given in cells.
+fn color_of(tab: BrowserTab, x: F64, y: F64) -> TestColor {
+  tab.color_at(css(".sea"), x * 8.0, y * 8.0)
+}
+
+test "the mainland is green, the open sea is blue, and the wheelhouse is white" {
+  tab = start_job()
   wait(1s)
-  expect tab.color_at(css(".sea"), 305.0, 405.0).r == 255
-  tab.key_down("w")
+  land = color_of(tab, 1.0, 10.0)
+  water = color_of(tab, 100.0, 60.0)
+  expect land.g > land.b + 20 and water.b > water.r + 80
+  expect color_of(tab, 30.3, 40.6).r > 240
+}
+
+test "the tide waits for the first move, and then the boat leaves" {
+  tab = start_job()
+  tab.point_at(css(".sea"), 500.0, 100.0)
   wait(3s)
-  expect tab.color_at(css(".sea"), 305.0, 405.0).r < 200
+  expect gauge(tab, "tide") == ["2:30", "Tide 1.20 m"]
+  expect gauge(tab, "island") == ["0%", "0% spilled outside"]
+  expect tab.is_visible("The tide waits for your first move.")
+
+  tab.key_down("w")
+  wait(5400ms)
+  expect gauge(tab, "tide") == ["2:25", "Tide 1.15 m"]
+  expect color_of(tab, 30.3, 40.6).r < 200
+}
+
+test "a full hopper sits the boat deeper, and spraying lays exactly what was dug" {
+  tab = start_job()
+  tab.key_down("w")
+  wait(200ms)
+  tab.key_up("w")
+  wait(7s)
+  expect gauge(tab, "hopper") == ["9,000 m³", "9,000 dug, 0 laid"]
+  expect gauge(tab, "keel")[1] == "Draft 2.00 m"
+  expect tab.has_text(role(:status), "The hopper is full")
+
+  tab.click("Pump")
+  tab.point_at(css(".sea"), 250.0, 20.0)
+  tab.pointer_down()
+  wait(1s)
+  aboard = numbers_in(gauge(tab, "hopper")[0])[0]
+  expect 5000 < aboard < 7000 and numbers_in(gauge(tab, "hopper")[1]) == [9000, 9000 - aboard]
+  wait(3s)
+  expect gauge(tab, "hopper") == ["0 m³", "9,000 dug, 9,000 laid"]
+  expect gauge(tab, "keel")[1] == "Draft 0.80 m"
 }

@@ -8,12 +8,12 @@ const least_scale = 7.0
 // `corner` is the place at the canvas's top left, and `scale` is the pixels in a cell.
 pub data Camera { corner: Point, scale: F64 }
 
-// Shows as much as will fill the canvas, and keeps `focus` as near the middle as the edges allow.
+// Shows as much as will fill the canvas. The view crosses the sea just once while `focus` does, so
+// on a wide screen it barely slides under the pointer.
 pub fn Camera.new(size: Point, focus: Point) -> Camera {
   sea = vec2(F64(columns), F64(rows))
   scale = max(least_scale, max(size.x / sea.x, size.y / sea.y))
-  shown = size / scale
-  Camera { corner: (focus - shown / 2.0).min(sea - shown).max(vec2(0.0, 0.0)), scale }
+  Camera { corner: (sea - size / scale).times(focus.over(sea)), scale }
 }
 
 pub fn Camera.place_at(self, pixel: Point) -> Point { @corner + pixel / @scale }
@@ -23,8 +23,8 @@ test "a wide canvas shows the whole sea" {
     == Camera { corner: vec2(0.0, 0.0), scale: 10.0 }
 }
 
-test "a narrow canvas follows the focus as far as the edge" {
+test "a narrow canvas keeps the focus in view, and never shows what's beyond the edge" {
   phone = vec2(400.0, 720.0)
-  expect Camera(phone, vec2(50.0, 9.0)).place_at(vec2(200.0, 90.0)) == vec2(50.0, 9.0)
-  expect Camera(phone, vec2(125.0, 9.0)).place_at(phone) == vec2(128.0, 72.0)
+  expect Camera(phone, vec2(32.0, 9.0)).place_at(vec2(100.0, 90.0)) == vec2(32.0, 9.0)
+  expect Camera(phone, vec2(128.0, 9.0)).place_at(phone) == vec2(128.0, 72.0)
 }

@@ -37,7 +37,10 @@ pub fn paint_scene(pen: Pen, voyage: Voyage, effects: Effects, outline: Path2D, 
   paint_land(pen, voyage, seconds)
   paint_harbor(pen, voyage.harbor, seconds)
   paint_outline(pen, outline)
-  if voyage.is_time_to_run() { paint_course(pen, voyage.position(), voyage.passage, seconds) }
+  if voyage.is_time_to_run() {
+    paint_course(pen, voyage.position(), voyage.passage, seconds)
+  }
+
   paint_sight(pen, voyage.dredger)
   paint_dredger(pen, voyage.dredger, voyage.works.aboard, seconds)
   effects.paint_arc(pen)

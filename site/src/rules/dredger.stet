@@ -52,6 +52,10 @@ pub fn Dredger.landing(self) -> Point {
   kept_inside(@nozzle() + unit_toward(@bearing) * @throw, 0.5)
 }
 
+pub fn Dredger.has_sand_in_reach(self, works: Sandworks) -> Bool {
+  cells_around(@boat.pose.position, pump_reach).any(cell => works.seabed.sand_at(cell) > 0)
+}
+
 // Runs the machinery for a tick, and returns how hard the boat struck a bank.
 pub fn Dredger.work(edit self, orders: Orders, edit works: Sandworks, water_level: Int) -> F64 {
   @aim(orders.aim)

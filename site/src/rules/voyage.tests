@@ -1,3 +1,5 @@
+import ./seabed { Seabed }
+
 fn sail(edit voyage: Voyage, orders: Orders, seconds: Int) {
   for _ in 0..seconds * 60 { voyage.advance(orders) }
 }
@@ -57,4 +59,17 @@ test "however it's handled, the boat stays on the sea and no sand is lost" (
     expect 0.0 < voyage.position().x < 128.0 and 0.0 < voyage.position().y < 72.0
     expect voyage.works.seabed.heights.sum() + voyage.works.aboard == volume
   }
+}
+
+// Other files' tests use these to set a scene, since only this file can build a Voyage.
+pub fn at_second(take voyage: Voyage, second: Size) -> Voyage {
+  Voyage { ..voyage, tick: second * 60 }
+}
+
+pub fn with_seabed(take voyage: Voyage, take seabed: Seabed, load: Size = 0) -> Voyage {
+  voyage.works = Sandworks(seabed)
+  for cell in 0..1000 { _ = voyage.works.dig(cell, load - voyage.works.aboard) }
+
+  voyage.take_fix()
+  voyage
 }

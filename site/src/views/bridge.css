@@ -1,0 +1,27 @@
+.dashboard {
+  display: flex;
+  justify-content: space-between;
+  align-items: center;
+  gap: clamp(0.75rem, 2.6vw, 2.4rem);
+  min-height: 72px;
+  padding: 0.5rem clamp(0.75rem, 2vw, 1.5rem);
+  user-select: none;
+}
+
+.switches { display: flex; gap: 0.4rem; }
+.switches button { border: 0; background: var(--navy-light); color: var(--foam); }
+.switches .pump[aria-pressed="true"] { background: var(--gold); color: var(--navy); }
+
+.advice {
+  position: absolute;
+  inset: auto 0.75rem 0.9rem;
+  width: fit-content;
+  margin: 0 auto;
+  padding: 0.45rem 1.1rem;
+  border-radius: 1.2rem;
+  background: #0c2438c0;
+  text-align: center;
+  pointer-events: none;
+}
+.advice.good { background: #17744a; font-weight: 600; }
+.advice.urgent { background: #bf3219; font-weight: 600; }

@@ -1,0 +1,53 @@
+.gauges {
+  display: grid;
+  flex: 1;
+  grid-template-columns: 1fr 1fr 1fr 1.1fr;
+  gap: 0.4rem clamp(0.9rem, 2.6vw, 2.4rem);
+  max-width: 72rem;
+  font-variant-numeric: tabular-nums;
+  white-space: nowrap;
+}
+
+.gauge { display: grid; gap: 3px; min-width: 0; }
+p { display: flex; justify-content: space-between; align-items: baseline; margin: 0; font-size: 0.85rem; line-height: 1.2; }
+b { font-size: 1.2rem; }
+small { color: var(--mist); font-size: 0.75rem; line-height: 1.2; }
+.alarm { color: var(--coral); }
+
+.bar { position: relative; height: 8px; border-radius: 4px; background: var(--navy-light); }
+.level { height: 100%; border-radius: inherit; background: var(--sand); }
+.island .level { background: #a5cc78; }
+.tide .level { background: var(--lagoon); }
+
+.goal {
+  position: absolute;
+  top: 50%;
+  translate: -50% -54%;
+  color: var(--mist);
+  font-size: 1rem;
+  line-height: 1;
+  text-shadow: 0 0 3px var(--navy), 0 0 3px var(--navy);
+}
+.goal.met { color: var(--gold); }
+
+.keel { grid-template-columns: auto 1fr; column-gap: 0.7rem; }
+.keel p, .keel small { grid-column: 2; align-self: center; }
+.side-view { grid-area: 1 / 1 / 3; height: 3.2rem; border-radius: 6px; }
+.sky { fill: #cfe9f0; }
+.cabin { fill: #22313f; }
+.hull { fill: #d8402a; }
+.water { fill: #1e8bab; opacity: 0.6; }
+.bottom { fill: #dcb970; }
+
+@media (max-width: 900px) {
+  .keel { grid-template-columns: 1fr; }
+  .keel p, .keel small { grid-column: 1; }
+  .side-view { display: none; }
+  p { font-size: 0.75rem; }
+  b { font-size: 0.95rem; }
+  small { font-size: 0.68rem; }
+}
+
+@media (max-width: 640px) {
+  .gauges { grid-template-columns: 1fr 1fr; }
+}
