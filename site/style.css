@@ -5,6 +5,7 @@
 :root {
   --navy: #0c2438;
   --navy-light: #1b3d57;
+  --navy-hover: #275373;
   --foam: #f4f7f5;
   --mist: #a9c3d3;
   --sand: #f7d98a;
@@ -25,4 +26,12 @@
   outline: none;
 }
 
-.stage { position: relative; flex: 1; min-height: 0; }
+.stage { position: relative; flex: 1; min-width: 0; min-height: 0; }
+
+@media (min-width: 641px) {
+  .game:has(.title) { flex-direction: row; }
+}
+
+button:not(.primary, .plain) { border: 0; background: var(--navy-light); color: var(--foam); }
+button:not(.primary, .plain):hover { background: var(--navy-hover); }
+kbd kbd { border-color: #ffffff55; background: var(--navy-light); color: var(--foam); }

@@ -1,19 +1,22 @@
 // The Dredger's Recoil: build an island from a boat that's pushed around by its own spray.
-import ./controls { control_for }
+import ./commands
 import ./game
 import ./views/bridge { Dashboard, Mate }
+import ./views/help { Briefing, Pause }
 import ./views/sea { Sea }
-
-fn press(event: KeyEvent) {
-  if event.ctrl or event.meta or event.alt { return }
-  control = control_for(event.code) else return
-  event.prevent_default()
-  game.hold(:keyboard(event.code), control)
-}
+import ./views/title { Title }
 
 view Page() {
-  <main class="game dark" on.keydown={press(event)} on.keyup={game.release(:keyboard(event.code))}>
-    <Dashboard/>
-    <div class="stage"><Sea/><Mate/></div>
+  live is_at_sea = game.screen is :job | :paused
+
+  <main class="game dark" on.keydown={commands.key_down(event)} on.keyup={commands.key_up(event)}>
+    if @is_at_sea { <Dashboard/> }
+    <div class="stage">
+      <Sea/>
+      if game.is_waiting { <Briefing/> }
+      if @is_at_sea { <Mate/> }
+    </div>
+    if game.screen == :title { <Title/> }
+    if game.screen == :paused { <Pause/> }
   </main>
 }

@@ -8,6 +8,7 @@ fn start_job() -> BrowserTab {
   tab = open_tab("/")
   tab.resize(1024, 648)
   tab.set_frame_rate(5)
+  tab.click("Start Tern Cay")
   tab
 }
 
@@ -65,4 +66,65 @@ test "a full hopper sits the boat deeper, and spraying lays exactly what was dug
   wait(3s)
   expect gauge(tab, "hopper") == ["0 m³", "9,000 dug, 9,000 laid"]
   expect gauge(tab, "keel")[1] == "Draft 0.80 m"
+}
+
+test "the pilot builds behind the title, and leaves nothing in the player's job" {
+  tab = open_tab("/")
+  tab.set_frame_rate(5)
+  wait(1s)
+  expect tab.count(css(".job")) == 5 and not tab.is_visible("Pump")
+  tab.click("Start The Sickle")
+  wait(1s)
+  expect gauge(tab, "hopper") == ["0 m³", "0 dug, 0 laid"] and gauge(tab, "tide")[0] == "3:00"
+  expect tab.has_text(css(".briefing"), "A sandbar lies across the way home")
+}
+
+test "pausing stops the tide, and lets go of the spray" {
+  tab = start_job()
+  tab.key_down("space")
+  wait(2400ms)
+  tab.press(each("p", "escape"))
+  before = (gauge(tab, "tide"), gauge(tab, "hopper"))
+  wait(3s)
+  expect tab.is_visible(role(:dialog, "Paused"))
+    and (gauge(tab, "tide"), gauge(tab, "hopper")) == before
+
+  tab.click("Resume")
+  wait(2s)
+  expect gauge(tab, "tide")[0] == "2:26"
+  expect numbers_in(gauge(tab, "hopper")[1])[1] == numbers_in(before.1[1])[1] > 0
+}
+
+test "leaving the tab pauses the job" {
+  tab = start_job()
+  tab.key_down("w")
+  wait(1s)
+  tab.hide()
+  wait(20s)
+  tab.show()
+  expect tab.is_visible(role(:dialog, "Paused")) and gauge(tab, "tide")[0] >= "2:29"
+}
+
+test "starting over gives a fresh sea, with the pump running again" {
+  tab = start_job()
+  tab.key_down("w")
+  wait(1s)
+  tab.press("e")
+  expect tab.attribute("Pump", "aria-pressed") == "false"
+  tab.click("Pause")
+  tab.click("Start over")
+  wait(1s)
+  expect gauge(tab, "hopper") == ["0 m³", "0 dug, 0 laid"] and gauge(tab, "tide")[0] == "2:30"
+  expect tab.attribute("Pump", "aria-pressed") == "true"
+}
+
+test "Space sprays, and doesn't press the button that was last clicked" {
+  tab = start_job()
+  tab.click("Pump")
+  tab.click("Pump")
+  tab.key_down("space")
+  wait(1s)
+  tab.key_up("space")
+  expect tab.attribute("Pump", "aria-pressed") == "true"
+  expect numbers_in(gauge(tab, "hopper")[1])[1] > 0
 }

@@ -4,7 +4,9 @@ import ./paint/camera { Camera }
 import ./paint/effects { Effects }
 import ./rules/advice { Advice, advice_for }
 import ./rules/grid { Point }
-import ./rules/tide { tick_seconds }
+import ./rules/jobs { Job }
+import ./rules/pilot { Pilot }
+import ./rules/tide { tick_seconds, ticks_per_second }
 import ./rules/voyage { Voyage }
 
 // A page that stalls for longer than this loses the time, so that the boat doesn't leap ahead.
@@ -13,44 +15,97 @@ const longest_frame = 0.25
 // Advice that changed at every tick would flicker too fast to read.
 const ticks_between_advice = 30
 
+// The pilot has this long at work before anyone sees it, so that there's an island to look at.
+const head_start_seconds = 14
+
+pub type Screen = title | job | paused
+
+pub var screen = Screen.title
 pub var voyage = Voyage(:tern_cay)
 pub var controls = Controls()
 pub var effects = Effects()
 pub var advice = Advice.cast_off
+var pilot = Pilot(:tern_cay)
 
 // The time that has passed, but doesn't yet make up a tick.
 var unspent_seconds = 0.0
 
-pub fn hold(take holder: Holder, control: Control) { @controls.hold(holder, control) }
+pub live is_waiting = @screen == :job and @voyage.tick == 0
+
+pub fn start(job: Job) {
+  @voyage = Voyage(job)
+  @controls = Controls()
+  @effects = Effects()
+  @advice = :cast_off
+  @screen = :job
+}
+
+pub fn show_title() {
+  start_pilot(:tern_cay)
+  @screen = :title
+}
+
+pub fn pause() {
+  @controls.release_all()
+  if @screen == :job { @screen = :paused }
+}
+
+pub fn resume() {
+  if @screen == :paused { @screen = :job }
+}
+
+pub fn hold(take holder: Holder, control: Control) {
+  if @screen == :job { @controls.hold(holder, control) }
+}
+
 pub fn release(holder: Holder) { @controls.release(holder) }
 pub fn point_at(pixel: Point) { @controls.point_at(pixel) }
-
 pub fn toggle_pump() { @controls.is_pumping = not @controls.is_pumping }
 
 pub fn pass_time(seconds: F64, camera: Camera) {
   @unspent_seconds += min(seconds, longest_frame)
   while @unspent_seconds >= tick_seconds {
     @unspent_seconds -= tick_seconds
-    tick(camera)
+    match @screen {
+      :title => tick_pilot()
+      :job => tick_player(camera)
+      :paused => {}
+    }
   }
 }
 
-// The tide waits for the player's first move.
-fn tick(camera: Camera) {
+fn tick_player(camera: Camera) {
   orders = @controls.orders(camera)
-  if @voyage.tick > 0 or @controls.is_driving() {
-    @voyage.advance(orders)
-    @effects.advance(@voyage)
-    if @voyage.tick % ticks_between_advice == 1 { @advice = advice_for(@voyage, orders.is_pumping) }
-  } else {
+  if @is_waiting and not @controls.is_driving() {
     @voyage.take_aim(orders)
+    return
   }
+
+  @voyage.advance(orders)
+  @effects.advance(@voyage)
+  if @voyage.tick % ticks_between_advice == 1 { @advice = advice_for(@voyage, orders.is_pumping) }
 }
 
-// A key that's let go in another window is never reported.
-task watch_for_leaving {
+fn tick_pilot() {
+  if @voyage.ending is not none { start_pilot(@voyage.job.next() else :tern_cay) }
+  while @voyage.tick < head_start_seconds * ticks_per_second and @voyage.ending is none {
+    @voyage.advance(@pilot.orders(@voyage))
+  }
+
+  @voyage.advance(@pilot.orders(@voyage))
+  @effects.advance(@voyage)
+}
+
+fn start_pilot(job: Job) {
+  @voyage = Voyage(job)
+  @pilot = Pilot(job)
+  @effects = Effects()
+}
+
+// The tide shouldn't run out on someone who's looking at another window.
+task pause_on_leaving {
   loop {
-    await Window.wait_for(["blur"])
-    @controls.release_all()
+    await Window.wait_for(["blur", "visibilitychange"])
+    if not @is_waiting { pause() }
   }
 }

@@ -54,7 +54,7 @@ pub fn paint_land(pen: Pen, voyage: Voyage, seconds: F64) {
   shore = ground_above(seabed.heights, voyage.water_level())
   stroke_path(pen, shore, "#ffffff40", 1.5 + 0.5 * (seconds * 1.6).sin())
   stroke_path(pen, shore, "#ffffffd0", 0.55 + 0.15 * (seconds * 1.6 + 1.0).sin())
-  fill_path(pen, shore, "#cfae78")
+  fill_path(pen, shore, "#bf9c68")
   fill_path(pen, ground_above(seabed.heights, high_water), "#f7e3ae")
 
   pen.save()

@@ -3,6 +3,7 @@ import browser
 import vectors { Vec3, vec3 }
 import /site/src/rules/grid { Cell, cell_count, columns, neighbor, rows }
 import /site/src/rules/seabed { Seabed }
+import ./pen { scatter }
 
 // Red, green and blue, from 0 to 255.
 type Color = Vec3<F64>
@@ -20,13 +21,15 @@ const water_colors: List<Color> = [
 ]
 
 const sunken_rock: Color = vec3(34.0, 66.0, 84.0)
+const mottling = List.filled_by(cell_count, cell => 0.3 + 0.22 * scatter(cell, 7.0))
 
 pub fn water_tint(seabed: Seabed, water_level: Int) -> OffscreenCanvas {
   var pixels = List<u8>()
   for cell in 0..cell_count {
-    bareness = 1.0 - F64(min(seabed.sand_at(cell), 40)) / 40.0
-    color = water_color(water_level - seabed.heights[cell]).mix(sunken_rock, 0.4 * bareness)
-    add_pixel(edit pixels, color * (1.0 + 0.13 * sunlight(seabed, cell)), 1.0)
+    // Rock shows through thin sand in patches, which tells the player where not to dig.
+    bareness = (1.0 - F64(min(seabed.sand_at(cell), 110)) / 110.0) * mottling[cell]
+    color = water_color(water_level - seabed.heights[cell]).mix(sunken_rock, bareness)
+    add_pixel(edit pixels, color * (1.0 + 0.2 * sunlight(seabed, cell)), 1.0)
   }
 
   picture_of(pixels)

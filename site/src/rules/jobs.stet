@@ -68,7 +68,10 @@ fn sisters() -> Plan {
   Plan {
     tide: Tide { high_water: 120, seconds: 180 },
     harbor_row: 50.0,
-    outline: [:disc(vec2(64.0, 22.0), 8.0), :disc(vec2(60.0, 49.0), 7.5)],
+    outline: [
+      :spit(vec2(63.0, 21.5), vec2(70.0, 26.0), 7.0, 4.0),
+      :spit(vec2(61.0, 49.5), vec2(55.0, 43.0), 7.0, 4.0),
+    ],
     features: [
       :reef(:spit(vec2(58.0, -5.0), vec2(63.0, 11.0), 3.0, 1.5), 175.0),
       :reef(:spit(vec2(60.0, 60.0), vec2(54.0, 77.0), 1.5, 3.0), 175.0),

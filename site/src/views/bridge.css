@@ -9,7 +9,6 @@
 }
 
 .switches { display: flex; gap: 0.4rem; }
-.switches button { border: 0; background: var(--navy-light); color: var(--foam); }
 .switches .pump[aria-pressed="true"] { background: var(--gold); color: var(--navy); }
 
 .advice {

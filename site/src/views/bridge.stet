@@ -11,6 +11,9 @@ pub view Dashboard() {
         <Icon name={icons.power}/>
         "Pump"
       </button>
+      <button class="icon" aria-label="Pause" on.click={game.pause()}>
+        <Icon name={icons.pause}/>
+      </button>
     </div>
   </header>
 }

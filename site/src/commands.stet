@@ -1,0 +1,33 @@
+// The keyboard: keys that are held to drive the boat, and shortcuts that are pressed once.
+import widgets/shortcuts { Command }
+import ./controls { control_for }
+import ./game
+
+type Shortcut = pump | pause
+
+const commands: List<Command<Shortcut>> = [
+  Command { id: :pump, label: "Start or stop the pump", keys: "e" },
+  Command { id: :pause, label: "Pause", keys: "p" },
+  Command { id: :pause, label: "Pause", keys: "escape" },
+]
+
+var listener = shortcuts.Listener()
+
+pub fn key_down(event: KeyEvent) {
+  if game.screen != :job or event.ctrl or event.meta or event.alt { return }
+  if control_for(event.code) is some(control) {
+    event.prevent_default()
+    game.hold(:keyboard(event.code), control)
+  } else if not event.repeat and @listener.press(event, commands) is some(shortcut) {
+    match shortcut {
+      :pump => game.toggle_pump()
+      :pause => game.pause()
+    }
+  }
+}
+
+pub fn key_up(event: KeyEvent) {
+  // Some browsers click the focused button when Space comes up.
+  if game.screen == :job and event.code == "Space" { event.prevent_default() }
+  game.release(:keyboard(event.code))
+}

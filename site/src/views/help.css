@@ -1,0 +1,31 @@
+.briefing {
+  position: absolute;
+  inset: auto 0.75rem 3.6rem;
+  display: grid;
+  gap: 0.6rem;
+  width: fit-content;
+  margin: 0 auto;
+  padding: 0.8rem 1.3rem;
+  border-radius: 0.8rem;
+  background: #0c2438d8;
+  pointer-events: none;
+}
+.briefing p { margin: 0; }
+.briefing b { margin-right: 0.4rem; color: var(--sand); font: 700 1.25rem var(--font-heading); }
+
+.keys { display: flex; flex-wrap: wrap; gap: 0.6rem 1.6rem; margin: 0; font-size: 0.85rem; }
+dt { color: var(--gold); font-weight: 700; }
+dd { display: flex; align-items: center; gap: 2px; margin: 0; white-space: pre; }
+
+.pause { width: min(32rem, 100% - 1.5rem); max-width: none; color: var(--foam); background: var(--navy); }
+.pause h2 { color: var(--sand); font-size: 1.6rem; }
+.pause .keys { display: grid; grid-template-columns: 1fr 1fr; }
+.pause p { margin: 0; color: var(--mist); }
+footer { display: flex; flex-wrap: wrap; justify-content: start; gap: 0.5rem; }
+
+.legend { display: grid; gap: 0.4rem; margin: 1.2rem 0; padding: 0; list-style: none; }
+.legend li { display: flex; align-items: center; gap: 0.7rem; margin: 0; }
+.legend i { flex: none; width: 1.8rem; height: 1.2rem; border-radius: 0.3rem; }
+.dry { background: #f7e3ae; }
+.wet { background: #bf9c68; }
+.shallow { background: repeating-linear-gradient(135deg, #6ccbc2 0 5px, #ee7f62 5px 7px); }
