@@ -3,6 +3,7 @@ import ./commands
 import ./game
 import ./views/bridge { Dashboard, Mate }
 import ./views/help { Briefing, Pause }
+import ./views/result { Result }
 import ./views/sea { Sea }
 import ./views/title { Title }
 
@@ -11,11 +12,15 @@ view Page() {
 
   <main class="game dark" on.keydown={commands.key_down(event)} on.keyup={commands.key_up(event)}>
     if @is_at_sea { <Dashboard/> }
-    <div class="stage">
-      <Sea/>
-      if game.is_waiting { <Briefing/> }
-      if @is_at_sea { <Mate/> }
-    </div>
+    if game.screen == :result and game.voyage.ending is some(ending) {
+      <Result ending={ending}/>
+    } else {
+      <div class="stage">
+        <Sea/>
+        if game.is_waiting { <Briefing/> }
+        if @is_at_sea { <Mate/> }
+      </div>
+    }
     if game.screen == :title { <Title/> }
     if game.screen == :paused { <Pause/> }
   </main>

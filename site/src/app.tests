@@ -1,28 +1,7 @@
-import test_tabs { BrowserTab, TestColor, css, open_tab, role, wait }
+import test_tabs { css, open_tab, role, wait }
+import ./player { color_of, gauge, numbers_in, start_job }
 
 with test_tabs
-
-// This window shows exactly the whole sea. A low frame rate makes the tests quick, and doesn't
-// change what happens.
-fn start_job() -> BrowserTab {
-  tab = open_tab("/")
-  tab.resize(1024, 648)
-  tab.set_frame_rate(5)
-  tab.click("Start Tern Cay")
-  tab
-}
-
-fn gauge(tab: BrowserTab, name: Str) -> List<Text> { tab.texts(css(".{name} :is(b, small)")) }
-
-// The whole numbers in a text, such as 1200 and 0 in "1,200 dug, 0 laid".
-fn numbers_in(text: Str) -> List<Int> {
-  text.replace(",", "").words().list().filter_map(word => word.to_int())
-}
-
-// The color at a place on the sea, given in cells.
-fn color_of(tab: BrowserTab, x: F64, y: F64) -> TestColor {
-  tab.color_at(css(".sea"), x * 8.0, y * 8.0)
-}
 
 test "the mainland is green, the open sea is blue, and the wheelhouse is white" {
   tab = start_job()

@@ -18,7 +18,7 @@ const ticks_between_advice = 30
 // The pilot has this long at work before anyone sees it, so that there's an island to look at.
 const head_start_seconds = 14
 
-pub type Screen = title | job | paused
+pub type Screen = title | job | paused | result
 
 pub var screen = Screen.title
 pub var voyage = Voyage(:tern_cay)
@@ -47,11 +47,24 @@ pub fn show_title() {
 
 pub fn pause() {
   @controls.release_all()
-  if @screen == :job { @screen = :paused }
+  if @screen == :job and @voyage.ending is none { @screen = :paused }
 }
 
 pub fn resume() {
   if @screen == :paused { @screen = :job }
+}
+
+pub fn give_up() {
+  @voyage.abandon()
+  @screen = :result
+}
+
+// The last splashes settle before the chart comes out.
+task show_result {
+  run while @screen == :job and @voyage.ending is not none
+
+  await sleep(1200ms)
+  @screen = :result
 }
 
 pub fn hold(take holder: Holder, control: Control) {
@@ -69,7 +82,7 @@ pub fn pass_time(seconds: F64, camera: Camera) {
     match @screen {
       :title => tick_pilot()
       :job => tick_player(camera)
-      :paused => {}
+      :paused | :result => {}
     }
   }
 }
@@ -83,7 +96,9 @@ fn tick_player(camera: Camera) {
 
   @voyage.advance(orders)
   @effects.advance(@voyage)
-  if @voyage.tick % ticks_between_advice == 1 { @advice = advice_for(@voyage, orders.is_pumping) }
+  if @voyage.tick % ticks_between_advice == 1 or @voyage.ending is not none {
+    @advice = advice_for(@voyage, orders.is_pumping)
+  }
 }
 
 fn tick_pilot() {

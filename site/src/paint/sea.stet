@@ -35,17 +35,20 @@ fn paint_wavelets(pen: Pen, seconds: F64) {
 // Hatches the water that's shallower than the boat's draft, so it spreads as the hopper fills.
 fn paint_shallows(pen: Pen, voyage: Voyage) {
   shallows = ground_above(voyage.works.seabed.heights, voyage.water_level() - voyage.draft())
-  hatching = Path2D()
-  for x in -rows..columns {
-    hatching.move_to(x, rows)
-    hatching.line_to(x + rows, 0)
-  }
-
-  pen.save()
-  pen.clip(shallows, :nonzero)
-  stroke_path(pen, hatching, "#ff5a3c55", 0.13)
-  pen.restore()
+  pen.fill_style = hatching(pen)
+  pen.fill(shallows, :nonzero)
   stroke_path(pen, shallows, "#ff6a4dcc", 0.16)
+}
+
+// A pattern is much quicker to paint than long lines inside a clip.
+fn hatching(pen: Pen) -> CanvasPattern {
+  tile = OffscreenCanvas(8, 16)
+  brush = tile.get_context("2d") else panic("a new canvas has a 2D context")
+  brush.fill_style = "#ff5a3c66"
+  brush.fill_rect(0, 7, 8, 3)
+  pattern = pen.create_pattern(tile, "repeat") else panic("the tile is ready")
+  pattern.set_transform(a: 0.035, b: -0.035, c: 0.035, d: 0.035)
+  pattern
 }
 
 pub fn paint_land(pen: Pen, voyage: Voyage, seconds: F64) {

@@ -19,9 +19,15 @@ pub table Advice  | tone: Tone | words: Str {
   lighten         | :urgent    | "You're too deep to get home. Stop the pump, and spray astern."
   island_done     | :good      | "That's a fine island. Run for the harbor!"
   last_call       | :urgent    | "The tide is nearly out. Run for the harbor!"
+  home            | :good      | "Safe in harbor."
+  tide_out        | :urgent    | "The tide is out."
 }
 
 pub fn advice_for(voyage: Voyage, is_pumping: Bool) -> Advice {
+  if voyage.ending is some(ending) {
+    return if ending == :home { :home } else { :tide_out }
+  }
+
   if voyage.tick == 0 { return :cast_off }
   trouble(voyage) else homeward(voyage) else building(voyage, is_pumping)
 }

@@ -27,6 +27,7 @@ pub view Pause() {
     <footer>
       <button class="primary" autofocus on.click={game.resume()}>"Resume"</button>
       <button on.click={game.start(game.voyage.job)}>"Start over"</button>
+      <button disabled={game.voyage.tick == 0} on.click={game.give_up()}>"Call a tow"</button>
       <button on.click={game.show_title()}>"All jobs"</button>
     </footer>
   </dialog.Dialog>

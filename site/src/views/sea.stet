@@ -1,6 +1,7 @@
 // The canvas, which runs the frame loop and hears the pointer.
 import browser
 import vectors { vec2 }
+import /site/src/figures { whereabouts }
 import /site/src/game
 import /site/src/paint/camera { Camera }
 import /site/src/paint/pen { edge_of }
@@ -11,7 +12,7 @@ pub view Sea() {
   <canvas
     class="sea"
     role="img"
-    aria-label="The sea"
+    aria-label="The sea. {whereabouts(game.voyage.dredger.boat.pose)}"
     on.mount={await animate(element)}
     on.pointerdown={
       game.point_at(vec2(event.x, event.y))

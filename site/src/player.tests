@@ -1,0 +1,68 @@
+// What the page tests share, including a player who can see only what the page shows.
+import test_tabs { BrowserTab, TestColor, css, open_tab, wait }
+import vectors { vec2 }
+import ./rules/grid { Point, angle_of, cell_at, cells_around, center_of, turn_between, unit_toward }
+
+// This window shows exactly the whole sea. A low frame rate makes the tests quick, and doesn't
+// change what happens.
+pub fn start_job() -> BrowserTab {
+  tab = open_tab("/")
+  tab.resize(1024, 648)
+  tab.set_frame_rate(5)
+  tab.click("Start Tern Cay")
+  tab
+}
+
+pub fn gauge(tab: BrowserTab, name: Str) -> List<Text> { tab.texts(css(".{name} :is(b, small)")) }
+
+// The whole numbers in a text, such as 1200 and 0 in "1,200 dug, 0 laid".
+pub fn numbers_in(text: Str) -> List<Int> {
+  text.replace(",", "").words().list().filter_map(word => word.to_int())
+}
+
+// The color at a place on the sea, given in cells.
+pub fn color_of(tab: BrowserTab, x: F64, y: F64) -> TestColor {
+  tab.color_at(css(".sea"), x * 8.0, y * 8.0)
+}
+
+// Circles Tern Cay at full throttle while sweeping the spray across it, and heads home once it's
+// 65% filled. It looks at the page five times a second.
+pub fn build_tern_cay(tab: BrowserTab) {
+  middle = vec2(71.5, 35.5)
+  spots = (cells_around(vec2(68.0, 33.0), 7.5) + cells_around(vec2(78.0, 39.5), 3.5)).filter(
+    cell => cell % 3 == 0 and cell / 128 % 3 == 0
+  )
+  var held = Set<Text>(), bursts = 0, is_done = false
+  tab.key_down("w")
+  while tab.is_visible("Pump") {
+    [east, south, degrees] = numbers_in(tab.name_of(css(".sea"))) else panic("no position")
+    here = vec2(F64(east), F64(south)) / 10.0
+    if not is_done and numbers_in(gauge(tab, "island")[0].replace("%", ""))[0] >= 65 {
+      is_done = true
+      tab.press("e")
+    }
+
+    around = middle + unit_toward(angle_of(here - middle) + 0.3) * 18.0
+    goal = if is_done and here.x < 58.0 { vec2(12.0, 40.0) } else { around }
+    turn = turn_between(F64(degrees - 90).to_radians(), angle_of(goal - here))
+    spot = center_of(spots[bursts / 3 % spots.size])
+    is_in_range = (spot - here).length() < 27.0
+    if is_in_range { bursts += 1 }
+    if is_in_range and bursts % 3 == 1 { tab.point_at(css(".sea"), spot.x * 8.0, spot.y * 8.0) }
+    set_key(tab, edit held, "a", turn < -0.2)
+    set_key(tab, edit held, "d", turn > 0.2)
+    set_key(tab, edit held, "space", is_in_range)
+    wait(200ms)
+  }
+}
+
+fn set_key(tab: BrowserTab, edit held: Set<Text>, key: Str, is_down: Bool) {
+  if is_down == held.has(key) { return }
+  if is_down {
+    held.add(key)
+    tab.key_down(key)
+  } else {
+    _ = held.swap_remove(key)
+    tab.key_up(key)
+  }
+}

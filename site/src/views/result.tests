@@ -1,0 +1,91 @@
+import test_tabs { BrowserTab, TestColor, becomes_true, css, role, wait }
+import /site/src/player { build_tern_cay, gauge, numbers_in, start_job }
+
+with test_tabs
+
+fn total(tab: BrowserTab, label: Str) -> Int {
+  row = tab.texts(css(".totals dt")).find(label) else panic("there's no total for {label}")
+  numbers_in(tab.texts(css(".totals dd"))[row].replace("%", "").replace(".", ""))[0]
+}
+
+// The color at a place on the chart, given in cells.
+fn chart_color(tab: BrowserTab, x: F64, y: F64) -> TestColor {
+  scale = tab.bounding_box(css(".chart")).width / 136.0
+  tab.color_at(css(".chart"), (x + 4.0) * scale, (y + 4.0) * scale)
+}
+
+const buff = TestColor { r: 239, g: 212, b: 137, a: 255 }
+
+// How many of the 64 places in a square in the middle of Tern Cay are charted as land.
+fn land_on_chart(tab: BrowserTab) -> Int {
+  List
+    .filled_by(64, i => chart_color(tab, F64(64 + i % 8), F64(29 + i / 8)))
+    .count(it => it == buff)
+}
+
+test "a whole job ends with a star, a chart of the island and books that balance" {
+  set_time_limit(10m)
+  tab = start_job()
+  build_tern_cay(tab)
+  wait(1s)
+  expect tab.texts(css("h1")) == ["An island, of a sort"]
+  expect tab.texts(css(".met")) == ["★ Fill 60% and get home"]
+  expect total(tab, "Sand dug") == total(tab, "Laid down") + total(tab, "Still aboard") > 30_000
+
+  // The outline has 294 cells, and each is a hundredth of a hectare.
+  expect total(tab, "Spilled outside") == 0
+  expect total(tab, "Outline filled") == 100 * total(tab, "New land") / 294 >= 60
+  expect land_on_chart(tab) > 24
+
+  tab.click("Next job")
+  expect tab.has_text(css(".briefing"), "The Sickle")
+}
+
+test "backing straight into the harbor earns nothing, and Space doesn't skip the chart" {
+  tab = start_job()
+  tab.press("e")
+  tab.key_down("s")
+  tab.key_down("space")
+  expect becomes_true(9s, () => tab.is_visible("Home, but short of an island"))
+  tab.key_repeat("space")
+  tab.key_up("space")
+  wait(1s)
+  expect tab.texts(css(".totals dd")) == ["0%", "0%", "0.00 ha", "2:26", "0 m³", "0 m³", "0 m³"]
+  expect tab.count(css(".met")) == 0 and not tab.is_visible("Next job")
+  expect land_on_chart(tab) == 0 and chart_color(tab, 1.0, 66.0) != chart_color(tab, 68.0, 33.0)
+
+  tab.click("Try again")
+  wait(1s)
+  expect gauge(tab, "tide")[0] == "2:30"
+}
+
+test "a boat that sits out the tide is warned, and then caught by it" {
+  set_time_limit(5m)
+  tab = start_job()
+  tab.resize(400, 300)
+  tab.press("e")
+  tab.key_down("a")
+  wait(116s)
+  expect tab.is_visible("The tide is nearly out. Run for the harbor!")
+  wait(36s)
+  expect tab.is_visible("Caught by the tide") and not tab.is_visible("Time to spare")
+}
+
+test "a tow ends the job, and its chart can be named and saved" {
+  tab = start_job()
+  tab.key_down("w")
+  wait(1s)
+  tab.click("Pause")
+  tab.click("Call a tow")
+  expect tab.is_visible("Towed home") and total(tab, "Still aboard") == total(tab, "Sand dug") > 0
+
+  // These letters drive the boat during a job, but here they're only letters.
+  tab.type("Name your island", " Wasp Isle ")
+  expect tab.is_visible(role(:img, "A chart of Wasp Isle"))
+  tab.click("Save chart")
+
+  // The browser encodes the picture in real time, which a wait would skip over and a step doesn't.
+  while tab.downloads().is_empty() { tab.hover("Save chart") }
+
+  expect tab.downloads()[0].name == "Wasp Isle.png" and tab.downloads()[0].body[1..4] == "PNG"
+}
