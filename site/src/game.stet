@@ -1,10 +1,12 @@
 // The state of the page, and everything that changes it.
+import storage
 import ./controls { Control, Controls, Holder }
 import ./paint/camera { Camera }
 import ./paint/effects { Effects }
 import ./rules/advice { Advice, advice_for }
 import ./rules/grid { Point }
 import ./rules/jobs { Job }
+import ./rules/logbook { Entry, Logbook }
 import ./rules/pilot { Pilot }
 import ./rules/tide { tick_seconds, ticks_per_second }
 import ./rules/voyage { Voyage }
@@ -29,6 +31,9 @@ var pilot = Pilot(:tern_cay)
 
 // The time that has passed, but doesn't yet make up a tick.
 var unspent_seconds = 0.0
+
+live saved = storage.slot("logbook", Logbook())
+pub live logbook = @saved.value
 
 pub live is_waiting = @screen == :job and @voyage.tick == 0
 
@@ -59,10 +64,13 @@ pub fn give_up() {
   @screen = :result
 }
 
-// The last splashes settle before the chart comes out.
-task show_result {
+task finish_job {
   run while @screen == :job and @voyage.ending is not none
 
+  (job, entry) = (@voyage.job, Entry { stars: @voyage.stars(), fill_percent: @voyage.survey.fill_percent() })
+  if entry.stars > 0 { @saved.change(it => it.record(job, entry)) }
+
+  // The last splashes settle before the chart comes out.
   await sleep(1200ms)
   @screen = :result
 }

@@ -37,8 +37,11 @@ test "a whole job ends with a star, a chart of the island and books that balance
   expect total(tab, "Outline filled") == 100 * total(tab, "New land") / 294 >= 60
   expect land_on_chart(tab) > 24
 
+  filled = total(tab, "Outline filled")
   tab.click("Next job")
   expect tab.has_text(css(".briefing"), "The Sickle")
+  tab.reload()
+  expect tab.texts(css(".best")) == ["{filled}% ★☆☆"] and tab.is_focused("Start The Sickle")
 }
 
 test "backing straight into the harbor earns nothing, and Space doesn't skip the chart" {
@@ -56,7 +59,7 @@ test "backing straight into the harbor earns nothing, and Space doesn't skip the
 
   tab.click("Try again")
   wait(1s)
-  expect gauge(tab, "tide")[0] == "2:30"
+  expect gauge(tab, "tide")[0] == "2:30" and tab.stored(:local, "logbook") is none
 }
 
 test "a boat that sits out the tide is warned, and then caught by it" {

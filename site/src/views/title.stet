@@ -16,7 +16,7 @@ pub view Title() {
 }
 
 view JobButton(job: Job) {
-  is_suggested = job == :tern_cay
+  is_suggested = job == game.logbook.suggestion()
 
   <button
     class="plain job"
@@ -27,6 +27,12 @@ view JobButton(job: Job) {
   >
     <span class="number">{Int(job) + 1}</span>
     <b>{job.title}</b>
+    if game.logbook.best(job) is some(best) {
+      <span class="best">
+        "{best.fill_percent}% "
+        <span class="stars">"{"★".repeat(best.stars)}{"☆".repeat(3 - best.stars)}"</span>
+      </span>
+    }
     <small>{job.brief}</small>
   </button>
 }

@@ -1,0 +1,42 @@
+// The best that the player has done at each job.
+import json { Json }
+import ./jobs { Job }
+import ./survey { Stars }
+
+pub data Entry { stars: Stars, fill_percent: Int }
+Entry is Json
+
+// Entries are kept by the job's name, so that jobs can be added or reordered.
+pub type Logbook { entries: Map<Text, Entry> = Map() }
+pub Logbook is Json
+
+pub fn Logbook.new() -> Logbook { Logbook {} }
+
+pub fn Logbook.best(self, job: Job) -> Entry? { @entries.get(job.name) }
+pub fn Logbook.stars(self, job: Job) -> Int { @best(job)?.stars else 0 }
+
+// More stars beat a fuller outline.
+pub fn Logbook.record(edit self, job: Job, entry: Entry) {
+  claim @stars(job) == max(old @stars(job), entry.stars)
+  claim every other: Job { other == job or @best(other) == old @best(other) }
+
+  if @best(job) is some(best)
+      and (best.stars, best.fill_percent) >= (entry.stars, entry.fill_percent) {
+    return
+  }
+
+  @entries[job.name] = entry
+}
+
+// The first job that hasn't been passed, or else the one with the most left to win.
+pub fn Logbook.suggestion(self) -> Job { Job.all.min_by(job => @stars(job)) else :tern_cay }
+
+test "only a better result replaces an entry" {
+  var book = Logbook()
+  book.record(:sickle, Entry { stars: 3, fill_percent: 91 })
+  book.record(:sickle, Entry { stars: 2, fill_percent: 99 })
+  expect book.best(:sickle) == Entry { stars: 3, fill_percent: 91 }
+  book.record(:sickle, Entry { stars: 3, fill_percent: 92 })
+  expect book.best(:sickle) == Entry { stars: 3, fill_percent: 92 }
+  expect book.best(:noose) is none
+}
