@@ -5,6 +5,7 @@ import ./views/bridge { Dashboard, Mate }
 import ./views/help { Briefing, Pause }
 import ./views/result { Result }
 import ./views/sea { Sea }
+import ./views/stick { Stick }
 import ./views/title { Title }
 
 view Page() {
@@ -18,7 +19,7 @@ view Page() {
       <div class="stage">
         <Sea/>
         if game.is_waiting { <Briefing/> }
-        if @is_at_sea { <Mate/> }
+        if @is_at_sea { <Mate/><Stick/> }
       </div>
     }
     if game.screen == :title { <Title/> }

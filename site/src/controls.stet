@@ -1,6 +1,8 @@
-// Turns held keys, buttons and the pointer into orders for the dredger.
+// Turns held keys, the pointer and the thumb stick into orders for the dredger.
+import vectors { vec2 }
 import ./paint/camera { Camera }
-import ./rules/dredger { Aim, Orders }
+import ./rules/boat { Boat }
+import ./rules/dredger { Aim, Orders, helm_toward }
 import ./rules/grid { Point }
 
 pub type Control =
@@ -35,6 +37,7 @@ pub type Holder = keyboard(code: Text) | pointer(id: Int)
 pub type Controls {
   held: Map<Holder, Control> = Map(),
   pointer: Point? = none,
+  pub readonly stick: Point = vec2(0.0, 0.0),
   pub is_pumping: Bool = true,
 }
 
@@ -46,29 +49,40 @@ pub fn Controls.hold(edit self, take holder: Holder, control: Control) {
 }
 
 pub fn Controls.release(edit self, holder: Holder) { _ = @held.swap_remove(holder) }
-pub fn Controls.release_all(edit self) { @held = Map() }
+
+pub fn Controls.release_all(edit self) {
+  @held = Map()
+  @stick = vec2(0.0, 0.0)
+}
+
 pub fn Controls.point_at(edit self, pixel: Point) { @pointer = pixel }
 
-pub fn Controls.is_held(self, control: Control) -> Bool { @held.any((_, held) => held == control) }
+pub fn Controls.tilt_stick(edit self, tilt: Point) { @stick = tilt / max(tilt.length(), 1.0) }
+
+// A thumb that's only resting on the stick is never quite in its middle.
+fn Controls.is_stick_tilted(self) -> Bool { @stick.length() > 0.25 }
+
+fn Controls.is_held(self, control: Control) -> Bool { @held.any((_, held) => held == control) }
 
 // Aiming alone doesn't count, so a player can line up before the clock starts.
 pub fn Controls.is_driving(self) -> Bool {
-  @held.any((_, held) => held is :ahead | :astern | :port | :starboard | :spray)
+  @is_stick_tilted()
+    or @held.any((_, held) => held is :ahead | :astern | :port | :starboard | :spray)
 }
 
-pub fn Controls.orders(self, camera: Camera) -> Orders {
+pub fn Controls.orders(self, camera: Camera, boat: Boat) -> Orders {
   aim: Aim = match @pointer {
     some(pixel) => :at(camera.place_at(pixel))
     none => :nudge(@axis(:swing_left, :swing_right), @axis(:nearer, :farther))
   }
 
-  Orders {
-    throttle: @axis(:astern, :ahead),
-    rudder: @axis(:port, :starboard),
-    aim,
-    is_spraying: @is_held(:spray),
-    is_pumping: @is_pumping,
+  helm = if @is_stick_tilted() {
+    helm_toward(boat, @stick)
+  } else {
+    Orders { throttle: @axis(:astern, :ahead), rudder: @axis(:port, :starboard) }
   }
+
+  Orders { ..helm, aim, is_spraying: @is_held(:spray), is_pumping: @is_pumping }
 }
 
 fn Controls.axis(self, negative: Control, positive: Control) -> F64 {

@@ -81,6 +81,7 @@ pub fn hold(take holder: Holder, control: Control) {
 
 pub fn release(holder: Holder) { @controls.release(holder) }
 pub fn point_at(pixel: Point) { @controls.point_at(pixel) }
+pub fn tilt_stick(tilt: Point) { @controls.tilt_stick(tilt) }
 pub fn toggle_pump() { @controls.is_pumping = not @controls.is_pumping }
 
 pub fn pass_time(seconds: F64, camera: Camera) {
@@ -96,7 +97,7 @@ pub fn pass_time(seconds: F64, camera: Camera) {
 }
 
 fn tick_player(camera: Camera) {
-  orders = @controls.orders(camera)
+  orders = @controls.orders(camera, @voyage.dredger.boat)
   if @is_waiting and not @controls.is_driving() {
     @voyage.take_aim(orders)
     return

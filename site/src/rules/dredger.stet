@@ -39,6 +39,12 @@ pub data Orders {
   is_pumping: Bool = false,
 }
 
+// The throttle and rudder that take a boat along `direction`. It backs while that's behind it.
+pub fn helm_toward(boat: Boat, direction: Point) -> Orders {
+  turn = turn_between(boat.pose.heading, angle_of(direction))
+  Orders { throttle: turn.cos(), rudder: (2.5 * turn - 0.6 * boat.spin).clamp(-1.0, 1.0) }
+}
+
 // The nozzle holds its bearing while the hull turns under it. `intake` and `flow` are the sand that
 // was dug and thrown in the latest tick.
 pub data Dredger { boat: Boat, bearing: F64, throw: F64 = 16.0, intake: Int = 0, flow: Int = 0 }

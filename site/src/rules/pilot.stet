@@ -1,7 +1,7 @@
 // A pilot who works a job by a few rules of thumb. It plays behind the title, and the tests use it
 // to show that each job can be done. It gives the same orders that a player can, and no others.
-import ./dredger { Orders, longest_throw, shortest_throw }
-import ./grid { Cell, Point, angle_of, cell_at, cell_count, center_of, turn_between }
+import ./dredger { Orders, helm_toward, longest_throw, shortest_throw }
+import ./grid { Cell, Point, cell_at, cell_count, center_of }
 import ./jobs { Job }
 import ./route { find_route, straighten }
 import ./shape { distance_to_all }
@@ -118,7 +118,5 @@ fn first_waypoint(voyage: Voyage, is_goal: fn(Cell) -> Bool) -> Point? {
 // Heads a little upstream of the waypoint, to allow for the skid.
 fn steer(voyage: Voyage, waypoint: Point) -> Orders {
   boat = voyage.dredger.boat
-  wanted = (waypoint - boat.pose.position).normalize_or_zero() * 8.0 - boat.velocity
-  turn = turn_between(boat.pose.heading, angle_of(wanted))
-  Orders { throttle: turn.cos(), rudder: (2.5 * turn - 0.6 * boat.spin).clamp(-1.0, 1.0) }
+  helm_toward(boat, (waypoint - boat.pose.position).normalize_or_zero() * 8.0 - boat.velocity)
 }

@@ -24,3 +24,17 @@
 }
 .advice.good { background: #17744a; font-weight: 600; }
 .advice.urgent { background: #bf3219; font-weight: 600; }
+
+/* The thumb stick has the bottom of a touch screen. */
+@media (any-pointer: coarse) {
+  .advice { inset: 0.6rem 0.75rem auto; font-size: 0.85rem; }
+}
+
+@media (max-width: 640px) {
+  .switches { display: grid; grid-template-columns: auto auto; }
+  .pump { grid-column: span 2; }
+}
+
+@media (max-height: 480px) {
+  .dashboard { min-height: 0; padding-block: 0.25rem; }
+}

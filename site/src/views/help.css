@@ -21,7 +21,7 @@ dd { display: flex; align-items: center; gap: 2px; margin: 0; white-space: pre; 
 .pause h2 { color: var(--sand); font-size: 1.6rem; }
 .pause .keys { display: grid; grid-template-columns: 1fr 1fr; }
 .pause p { margin: 0; color: var(--mist); }
-footer { display: flex; flex-wrap: wrap; justify-content: start; gap: 0.5rem; }
+footer { display: grid; grid-template-columns: repeat(4, 1fr); gap: 0.5rem; }
 
 .legend { display: grid; gap: 0.4rem; margin: 1.2rem 0; padding: 0; list-style: none; }
 .legend li { display: flex; align-items: center; gap: 0.7rem; margin: 0; }
@@ -29,3 +29,15 @@ footer { display: flex; flex-wrap: wrap; justify-content: start; gap: 0.5rem; }
 .dry { background: #f7e3ae; }
 .wet { background: #bf9c68; }
 .shallow { background: repeating-linear-gradient(135deg, #6ccbc2 0 5px, #ee7f62 5px 7px); }
+
+@media (max-width: 520px) {
+  footer { grid-template-columns: 1fr 1fr; }
+}
+
+.touch { display: none; }
+
+@media (pointer: coarse) {
+  .touch { display: block; }
+  .keys, .pause .keys { display: none; }
+  .briefing { inset: auto 0.75rem 1rem 9.75rem; padding: 0.7rem 0.9rem; gap: 0.3rem; font-size: 0.9rem; }
+}

@@ -34,6 +34,7 @@ pub view Pause() {
 }
 
 view HowToDrive() {
+  <p class="touch">"Hold a finger on the sea to spray there. Push the stick to motor."</p>
   <dl class="keys">
     <div><dt>"Aim"</dt><dd>"Mouse, or "<Keys letters="ijkl"/></dd></div>
     <div><dt>"Spray"</dt><dd>"Hold click, or "<KeyCaps keys="space"/></dd></div>
