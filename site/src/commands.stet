@@ -2,11 +2,13 @@
 import widgets/shortcuts { Command }
 import ./controls { control_for }
 import ./game
+import ./sound
 
-type Shortcut = pump | pause
+type Shortcut = pump | sound | pause
 
 const commands: List<Command<Shortcut>> = [
   Command { id: :pump, label: "Start or stop the pump", keys: "e" },
+  Command { id: :sound, label: "Turn the sound on or off", keys: "m" },
   Command { id: :pause, label: "Pause", keys: "p" },
   Command { id: :pause, label: "Pause", keys: "escape" },
 ]
@@ -21,6 +23,7 @@ pub fn key_down(event: KeyEvent) {
   } else if not event.repeat and @listener.press(event, commands) is some(shortcut) {
     match shortcut {
       :pump => game.toggle_pump()
+      :sound => sound.toggle()
       :pause => game.pause()
     }
   }
