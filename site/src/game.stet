@@ -67,7 +67,8 @@ pub fn give_up() {
 task finish_job {
   run while @screen == :job and @voyage.ending is not none
 
-  (job, entry) = (@voyage.job, Entry { stars: @voyage.stars(), fill_percent: @voyage.survey.fill_percent() })
+  (job, entry) =
+    (@voyage.job, Entry { stars: @voyage.stars(), fill_percent: @voyage.survey.fill_percent() })
   if entry.stars > 0 { @saved.change(it => it.record(job, entry)) }
 
   // The last splashes settle before the chart comes out.

@@ -41,7 +41,12 @@ fn white_noise(context: AudioContext) -> AudioBufferSourceNode {
   source
 }
 
-fn silent_channel(context: AudioContext, source: AudioNode, type: BiquadFilterType, frequency: F64) -> GainNode {
+fn silent_channel(
+  context: AudioContext,
+  source: AudioNode,
+  type: BiquadFilterType,
+  frequency: F64,
+) -> GainNode {
   filter = BiquadFilterNode(context, type: type, frequency: frequency)
   volume = GainNode(context, gain: 0)
   source.connect(filter)
@@ -74,7 +79,9 @@ pub fn Speaker.sound_horn(self) {
 
 // One rising note for each star.
 pub fn Speaker.ring_stars(self, stars: Int) {
-  for star, frequency in [523.3, 659.3, 784.0][..stars] { @play_note(frequency, 0.18 * F64(star), 1.1) }
+  for star, frequency in [523.3, 659.3, 784.0][..stars] {
+    @play_note(frequency, 0.18 * F64(star), 1.1)
+  }
 }
 
 fn Speaker.play_note(self, frequency: F64, delay: F64, seconds: F64) {

@@ -10,10 +10,10 @@ import ./pen { Pen, disc, edge_of, fill_path, ground_above, line_through, scatte
 import ./port { mole_path }
 
 // The sheet, in pixels. The sea is drawn inside a margin, with the title below it.
-pub const width = 2176
-pub const height = 1440
-const margin = 64
-const pixels_per_cell = 16
+pub const width = 1632
+pub const height = 1080
+const margin = 48
+const pixels_per_cell = 12
 
 const compass_center = vec2(118.0, 62.0)
 
@@ -42,7 +42,7 @@ pub fn paint_chart(pen: Pen, voyage: Voyage, name: Str) {
 
   paint_border(pen, sea)
   paint_title(pen, voyage, name)
-  paint_scale(pen, vec2(84.0, 80.4))
+  paint_scale(pen, vec2(80.0, 80.4))
 }
 
 fn paint_ground(pen: Pen, voyage: Voyage) {
@@ -162,5 +162,5 @@ fn write(pen: Pen, text: Str, place: Point, font: Str, color: Str, align: Canvas
   pen.font = "{font} {serif}"
   pen.fill_style = color
   pen.text_align = align
-  pen.fill_text(text, place.x, place.y, max_width: 80)
+  pen.fill_text(text, place.x, place.y, max_width: 76)
 }

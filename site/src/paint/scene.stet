@@ -5,8 +5,9 @@ import /site/src/rules/grid { Point }
 import /site/src/rules/voyage { Voyage }
 import ./camera { Camera }
 import ./effects { Effects }
-import ./port { paint_course, paint_harbor }
+import ./life { paint_palms, paint_terns }
 import ./pen { Pen, fill_path, stroke_path }
+import ./port { paint_course, paint_harbor }
 import ./sea { paint_land, paint_water }
 import ./vessel { paint_dredger, paint_sight }
 
@@ -36,6 +37,7 @@ pub fn paint_scene(pen: Pen, voyage: Voyage, effects: Effects, outline: Path2D, 
   effects.paint_puffs(pen, false)
   paint_land(pen, voyage, seconds)
   paint_harbor(pen, voyage.harbor, seconds)
+  paint_palms(pen, voyage, seconds)
   paint_outline(pen, outline)
   if voyage.is_time_to_run() {
     paint_course(pen, voyage.position(), voyage.passage, seconds)
@@ -45,6 +47,7 @@ pub fn paint_scene(pen: Pen, voyage: Voyage, effects: Effects, outline: Path2D, 
   paint_dredger(pen, voyage.dredger, voyage.works.aboard, seconds)
   effects.paint_arc(pen)
   effects.paint_puffs(pen, true)
+  paint_terns(pen, voyage, seconds)
 }
 
 // The outline is a line of floats, which shows against both water and sand.

@@ -44,10 +44,10 @@ fn paint_shallows(pen: Pen, voyage: Voyage) {
 fn hatching(pen: Pen) -> CanvasPattern {
   tile = OffscreenCanvas(8, 16)
   brush = tile.get_context("2d") else panic("a new canvas has a 2D context")
-  brush.fill_style = "#ff5a3c66"
+  brush.fill_style = "#ff5030a0"
   brush.fill_rect(0, 7, 8, 3)
   pattern = pen.create_pattern(tile, "repeat") else panic("the tile is ready")
-  pattern.set_transform(a: 0.035, b: -0.035, c: 0.035, d: 0.035)
+  pattern.set_transform(a: 0.04, b: -0.04, c: 0.04, d: 0.04)
   pattern
 }
 

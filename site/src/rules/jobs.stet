@@ -69,8 +69,8 @@ fn sisters() -> Plan {
     tide: Tide { high_water: 120, seconds: 180 },
     harbor_row: 50.0,
     outline: [
-      :spit(vec2(63.0, 21.5), vec2(70.0, 26.0), 7.0, 4.0),
-      :spit(vec2(61.0, 49.5), vec2(55.0, 43.0), 7.0, 4.0),
+      :spit(vec2(63.0, 21.5), vec2(69.0, 28.0), 7.0, 4.0),
+      :spit(vec2(61.0, 49.5), vec2(57.0, 41.5), 7.0, 4.0),
     ],
     features: [
       :reef(:spit(vec2(58.0, -5.0), vec2(63.0, 11.0), 3.0, 1.5), 175.0),
@@ -91,7 +91,7 @@ fn starfish() -> Plan {
     }),
     features: [
       :reef(:disc(vec2(38.0, 48.0), 2.0), 230.0),
-      :reef(:spit(vec2(106.0, 56.0), vec2(114.0, 48.0), 1.0, 2.0), 120.0),
+      :reef(:spit(vec2(106.0, 12.0), vec2(114.0, 20.0), 1.0, 2.0), 120.0),
       :sandbar(:spit(vec2(36.0, 6.0), vec2(42.0, 24.0), 3.0, 1.0), 30.0),
     ],
   }

@@ -8,11 +8,22 @@ pub view Dashboard() {
   <header class="dashboard">
     <Gauges/>
     <div class="switches">
-      <button class="pump" title="Start or stop digging (E)" aria-pressed={game.controls.is_pumping} on.click={game.toggle_pump()}>
+      <button
+        class="pump"
+        title="Start or stop digging (E)"
+        aria-pressed={game.controls.is_pumping}
+        on.click={game.toggle_pump()}
+      >
         <Icon name={icons.power}/>
         "Pump"
       </button>
-      <button class="icon" aria-label="Sound" title="Sound (M)" aria-pressed={not sound.is_muted} on.click={sound.toggle()}>
+      <button
+        class="icon"
+        aria-label="Sound"
+        title="Sound (M)"
+        aria-pressed={not sound.is_muted}
+        on.click={sound.toggle()}
+      >
         <Icon name={if sound.is_muted { icons.volume_x } else { icons.volume_2 }}/>
       </button>
       <button class="icon" title="Pause and help (P)" aria-label="Pause" on.click={game.pause()}>

@@ -11,10 +11,9 @@
 /* The chart is as large as fits, both across and down. */
 .sheet {
   justify-self: center;
-  width: min(100%, (100dvh - 3rem) * 2176 / 1440);
+  width: min(100%, (100dvh - 3rem) * 1632 / 1080);
   box-shadow: 0 1rem 3rem #0008;
 }
-.sheet :global(.zoomable-buttons) { inset: auto 0.5rem 0.5rem auto; flex-direction: column; }
 .chart { display: block; width: 100%; }
 
 .report { display: grid; gap: 1rem; }
