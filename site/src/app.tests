@@ -107,3 +107,31 @@ test "Space sprays, and doesn't press the button that was last clicked" {
   expect tab.attribute("Pump", "aria-pressed") == "true"
   expect numbers_in(gauge(tab, "hopper")[1])[1] > 0
 }
+
+test "P pauses and resumes, and the keys still work afterward" {
+  tab = start_job()
+  tab.press("p")
+  tab.press("p")
+  expect not tab.is_visible("Paused")
+  tab.key_down("up")
+  wait(1400ms)
+  expect gauge(tab, "tide")[0] == "2:29"
+}
+
+test "pressing Command lets go of the spray" {
+  tab = start_job()
+  tab.key_down("space")
+  wait(1s)
+  tab.press("meta+k")
+  laid = numbers_in(gauge(tab, "hopper")[1])[1]
+  wait(1s)
+  expect numbers_in(gauge(tab, "hopper")[1])[1] == laid > 0
+}
+
+test "random clicks and keys break nothing" {
+  set_time_limit(5m)
+  tab = start_job()
+  tab.resize(700, 400)
+  tab.run_random_steps(20)
+  expect tab.is_visible(css(".game"))
+}

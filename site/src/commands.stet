@@ -16,6 +16,8 @@ const commands: List<Command<Shortcut>> = [
 var listener = shortcuts.Listener()
 
 pub fn key_down(event: KeyEvent) {
+  // A Mac doesn't report keys that come up while Command is down.
+  if event.meta { game.release_all() }
   if game.screen != :job or event.ctrl or event.meta or event.alt { return }
   if control_for(event.code) is some(control) {
     event.prevent_default()

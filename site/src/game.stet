@@ -81,6 +81,7 @@ pub fn hold(take holder: Holder, control: Control) {
 }
 
 pub fn release(holder: Holder) { @controls.release(holder) }
+pub fn release_all() { @controls.release_all() }
 pub fn point_at(pixel: Point) { @controls.point_at(pixel) }
 pub fn tilt_stick(tilt: Point) { @controls.tilt_stick(tilt) }
 pub fn toggle_pump() { @controls.is_pumping = not @controls.is_pumping }
@@ -127,10 +128,11 @@ fn start_pilot(job: Job) {
   @effects = Effects()
 }
 
-// The tide shouldn't run out on someone who's looking at another window.
+// The tide shouldn't run out on someone who's looking at another window, and a key that's let go
+// there is never reported.
 task pause_on_leaving {
   loop {
     await Window.wait_for(["blur", "visibilitychange"])
-    if not @is_waiting { pause() }
+    if @is_waiting { release_all() } else { pause() }
   }
 }

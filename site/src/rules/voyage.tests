@@ -1,3 +1,5 @@
+import vectors { vec2 }
+import ./dredger { helm_toward }
 import ./seabed { Seabed }
 
 fn sail(edit voyage: Voyage, orders: Orders, seconds: Int) {
@@ -72,4 +74,27 @@ pub fn with_seabed(take voyage: Voyage, take seabed: Seabed, load: Size = 0) -> 
 
   voyage.take_fix()
   voyage
+}
+
+// A wall of sand down column 24, between the boat and the harbor, with slopes that are at rest.
+fn walled_in() -> Voyage {
+  wall = Seabed(cell => max(-200, 180 - 55 * (cell % 128 - 24).abs()), _ => -460)
+  with_seabed(Voyage(:tern_cay), wall)
+}
+
+test "a walled-in boat can't ram its way home" {
+  var voyage = walled_in()
+  sail(edit voyage, Orders { throttle: -1.0 }, 15)
+  expect voyage.passage == :walled_in and voyage.position().x > 26.0
+}
+
+test "a walled-in boat can dig its way home" {
+  var voyage = walled_in()
+  while voyage.ending is none and voyage.tick < 30 * 60 {
+    helm = helm_toward(voyage.dredger.boat, voyage.harbor.center - voyage.position())
+    astern = voyage.position() + vec2(20.0, 0.0)
+    voyage.advance(Orders { ..helm, aim: :at(astern), is_pumping: true, is_spraying: true })
+  }
+
+  expect voyage.ending == :home
 }

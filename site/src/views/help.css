@@ -28,6 +28,7 @@ footer { display: grid; grid-template-columns: repeat(4, 1fr); gap: 0.5rem; }
 .legend i { flex: none; width: 1.8rem; height: 1.2rem; border-radius: 0.3rem; }
 .dry { background: #f7e3ae; }
 .wet { background: #bf9c68; }
+.rock { background: #206280; }
 .shallow { background: repeating-linear-gradient(135deg, #6ccbc2 0 5px, #ee7f62 5px 7px); }
 
 @media (max-width: 520px) {

@@ -12,12 +12,13 @@ pub view Briefing() {
 }
 
 pub view Pause() {
-  <dialog.Dialog class="pause" aria-label="Paused" on.close={game.resume()}>
+  <dialog.Dialog class="pause" aria-label="Paused" on.close={game.resume()} on.keydown={if event.key == "p" and not event.repeat { game.resume() }}>
     <h2>"Paused"</h2>
     <HowToDrive/>
     <ul class="legend">
       <li><i class="dry"></i>"Pale sand is above high water, and counts as island."</li>
       <li><i class="wet"></i>"Dark sand will be covered by the next tide, and doesn't."</li>
+      <li><i class="rock"></i>"Dark, mottled water has rock under it, and little to dig."</li>
       <li><i class="shallow"></i>"Hatched water is too shallow for you at this load."</li>
     </ul>
     <p>
