@@ -19,6 +19,7 @@ const compass_center = vec2(118.0, 62.0)
 
 const paper = "#f8f3e3"
 const ink = "#23323d"
+const sounding_ink = "#3d5a6b"
 const magenta = "#b02a78"
 const serif = `"Iowan Old Style", "Palatino Linotype", Palatino, Georgia, "Liberation Serif", serif`
 
@@ -70,17 +71,39 @@ fn paint_ground(pen: Pen, voyage: Voyage) {
   stroke_path(pen, mole_path(voyage.harbor), "#d8bf7c", 1.8)
 }
 
-// Depths are written as on any chart, in meters with the tenths small and low. They round down.
+// Depths are written as on any chart, in meters with the tenths small and low.
 fn paint_soundings(pen: Pen, voyage: Voyage) {
-  for i in 0..15 * 9 {
-    stagger = if i / 15 % 2 == 0 { 0.0 } else { 3.5 }
-    place = vec2(F64(i % 15) * 7.3 + 19.0 + stagger, F64(i / 15) * 8.0 + 2.5)
-      + vec2(scatter(i, 8.0), scatter(i, 9.0)) * 3.0
-    depth = -voyage.works.seabed.heights[cell_at(place)]
-    if depth < 10 or (place - compass_center).length() < 10.0 { continue }
-    write(pen, "{depth / 100}", place, "italic 1.9px", "#3d5a6b", :right)
-    write(pen, "{depth % 100 / 10}", place + vec2(0.05, 0.45), "italic 1.35px", "#3d5a6b", :left)
+  for place in sounding_places() {
+    (meters, tenths) = charted_depth(voyage.works.seabed.heights[cell_at(place)]) else continue
+    write(pen, "{meters}", place, "italic 1.9px", sounding_ink, :right)
+    write(pen, "{tenths}", place + vec2(0.05, 0.45), "italic 1.35px", sounding_ink, :left)
   }
+}
+
+// Staggered rows, shaken up a little, that keep clear of the harbor and the compass.
+fn sounding_places() -> List<Point> {
+  var places = List<Point>()
+  for row in 0..9 {
+    for column in 0..14 {
+      shake = vec2(scatter(column, F64(row)), scatter(row, F64(column))) * 3.0
+      place = vec2(24.0 + F64(column) * 7.3 + F64(row % 2) * 3.5, 2.5 + F64(row) * 8.0) + shake
+      if (place - compass_center).length() > 10.0 { places.push(place) }
+    }
+  }
+
+  places
+}
+
+// A chart rounds depths down, so that it never promises more water than there is.
+fn charted_depth(ground: Int) -> (Int, Int)? {
+  if ground > -10 { none } else { (-ground / 100, -ground % 100 / 10) }
+}
+
+test charted_depth {
+  -279 => (2, 7)
+  -10  => (0, 1)
+  -9   => none
+  150  => none
 }
 
 fn paint_marks(pen: Pen, voyage: Voyage) {

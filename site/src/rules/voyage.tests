@@ -98,3 +98,27 @@ test "a walled-in boat can dig its way home" {
 
   expect voyage.ending == :home
 }
+
+test "a heap that's sprayed up slumps until it's at rest" {
+  var voyage = Voyage(:tern_cay)
+  sail(edit voyage, Orders { is_pumping: true }, 5)
+  sail(edit voyage, Orders { throttle: 1.0, is_spraying: true }, 1)
+  var fresh = copy voyage.works.seabed
+  expect fresh.slump()
+  sail(edit voyage, Orders {}, 4)
+  var settled = copy voyage.works.seabed
+  expect voyage.ending is none and not settled.slump()
+}
+
+test "the falling tide grounds a boat that hasn't moved" {
+  shoal = with_seabed(Voyage(:tern_cay), Seabed(_ => -20, _ => -500))
+  expect not at_second(shoal, 75).sounding().is_aground()
+  var late = at_second(shoal, 76)
+  expect late.sounding().is_aground()
+
+  // The bottom grips it too, so it gathers less way than it would have at high water.
+  var early = copy shoal
+  sail(edit early, Orders { throttle: 1.0 }, 1)
+  sail(edit late, Orders { throttle: 1.0 }, 1)
+  expect late.dredger.boat.velocity.x < 0.7 * early.dredger.boat.velocity.x
+}

@@ -1,5 +1,5 @@
 import test_tabs { BrowserTab, TestColor, becomes_true, css, role, wait }
-import /site/src/player { build_tern_cay, gauge, numbers_in, start_job }
+import /site/src/player { build_tern_cay, color_of, gauge, numbers_in, start_job }
 
 with test_tabs
 
@@ -62,14 +62,31 @@ test "backing straight into the harbor earns nothing, and Space doesn't skip the
   expect gauge(tab, "tide")[0] == "2:30" and tab.stored(:local, "logbook") is none
 }
 
+// The course runs west from the boat, to the harbor's mouth.
+fn shows_course(tab: BrowserTab) -> Bool {
+  List.filled_by(36, i => color_of(tab, 23.0 + F64(i % 4) * 0.6, 39.4 + F64(i / 4) * 0.15))
+    .any(color => color.r > 230)
+}
+
+// This sand below the cliffs is about 50 cm above low water.
+fn shows_wet_beach(tab: BrowserTab) -> Bool {
+  color = color_of(tab, 7.7, 12.5)
+  color.r > color.b + 40
+}
+
 test "a boat that sits out the tide is warned, and then caught by it" {
   set_time_limit(5m)
   tab = start_job()
+  wait(200ms)
+  expect not shows_course(tab) and not shows_wet_beach(tab)
   tab.resize(400, 300)
   tab.press("e")
   tab.key_down("a")
   wait(116s)
   expect tab.is_visible("The tide is nearly out. Run for the harbor!")
+  tab.resize(1024, 648)
+  wait(200ms)
+  expect shows_course(tab) and shows_wet_beach(tab)
   wait(36s)
   expect tab.is_visible("Caught by the tide") and not tab.is_visible("Time to spare")
 }
