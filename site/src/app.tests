@@ -1,7 +1,13 @@
-import test_tabs { css, open_tab, role, wait }
+import test_tabs { BrowserTab, css, open_tab, role, wait }
 import ./player { color_of, gauge, numbers_in, start_job }
 
 with test_tabs
+
+// How full a gauge's bar is drawn, in percent.
+fn bar(tab: BrowserTab, name: Str) -> F64 {
+  whole = tab.bounding_box(css(".{name} .bar")).width
+  (100.0 * tab.bounding_box(css(".{name} .level")).width / whole).round()
+}
 
 test "the mainland is green, the open sea is blue, and the wheelhouse is white" {
   tab = start_job()
@@ -35,6 +41,7 @@ test "a full hopper sits the boat deeper, and spraying lays exactly what was dug
   expect gauge(tab, "hopper") == ["9,000 m³", "9,000 dug, 0 laid"]
   expect gauge(tab, "keel")[1] == "Draft 2.00 m"
   expect tab.has_text(role(:status), "The hopper is full")
+  expect (bar(tab, "island"), bar(tab, "tide"), bar(tab, "hopper")) == (0.0, 95.0, 100.0)
 
   tab.click("Pump")
   tab.point_at(css(".sea"), 250.0, 20.0)

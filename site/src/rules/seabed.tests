@@ -13,6 +13,15 @@ test "a heap at the limit stands, and one a centimeter higher slumps" {
   expect seabed.heights[middle] == 60
 }
 
+test "the limit toward a corner is 85" {
+  var seabed = level_sand()
+  seabed.remove(middle + columns + 1, 60)
+  seabed.add(middle, 25)
+  expect not seabed.slump()
+  seabed.add(middle, 1)
+  expect seabed.slump() and seabed.heights[middle + columns + 1] == -59
+}
+
 test "a heap slumps toward its lowest neighbor" (direction: Direction) {
   lowest = neighbor(middle, direction) else panic("the middle has every neighbor")
   var seabed = level_sand()

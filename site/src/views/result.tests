@@ -98,6 +98,7 @@ test "a tow ends the job, and its chart can be named and saved" {
   tab.click("Pause")
   tab.click("Call a tow")
   expect tab.is_visible("Towed home") and total(tab, "Still aboard") == total(tab, "Sand dug") > 0
+  expect total(tab, "Laid down") == 0
 
   // These letters drive the boat during a job, but here they're only letters.
   tab.type("Name your island", " Wasp Isle ")
