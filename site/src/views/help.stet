@@ -12,7 +12,12 @@ pub view Briefing() {
 }
 
 pub view Pause() {
-  <dialog.Dialog class="pause" aria-label="Paused" on.close={game.resume()} on.keydown={if event.key == "p" and not event.repeat { game.resume() }}>
+  <dialog.Dialog
+    class="pause"
+    aria-label="Paused"
+    on.close={game.resume()}
+    on.keydown={if event.key == "p" and not event.repeat { game.resume() }}
+  >
     <h2>"Paused"</h2>
     <HowToDrive/>
     <ul class="legend">
@@ -28,7 +33,7 @@ pub view Pause() {
     <footer>
       <button class="primary" autofocus on.click={game.resume()}>"Resume"</button>
       <button on.click={game.start(game.voyage.job)}>"Start over"</button>
-      <button disabled={game.voyage.tick == 0} on.click={game.give_up()}>"Call a tow"</button>
+      <button disabled={game.voyage.tick == 0} on.click={game.give_up()}>"Give up"</button>
       <button on.click={game.show_title()}>"All jobs"</button>
     </footer>
   </dialog.Dialog>

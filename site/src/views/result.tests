@@ -64,7 +64,8 @@ test "backing straight into the harbor earns nothing, and Space doesn't skip the
 
 // The course runs west from the boat, to the harbor's mouth.
 fn shows_course(tab: BrowserTab) -> Bool {
-  List.filled_by(36, i => color_of(tab, 23.0 + F64(i % 4) * 0.6, 39.4 + F64(i / 4) * 0.15))
+  List
+    .filled_by(36, i => color_of(tab, 23.0 + F64(i % 4) * 0.6, 39.4 + F64(i / 4) * 0.15))
     .any(color => color.r > 230)
 }
 
@@ -91,12 +92,12 @@ test "a boat that sits out the tide is warned, and then caught by it" {
   expect tab.is_visible("Caught by the tide") and not tab.is_visible("Time to spare")
 }
 
-test "a tow ends the job, and its chart can be named and saved" {
+test "giving up ends the job, and its chart can be named and saved" {
   tab = start_job()
   tab.key_down("w")
   wait(1s)
   tab.click("Pause")
-  tab.click("Call a tow")
+  tab.click("Give up")
   expect tab.is_visible("Towed home") and total(tab, "Still aboard") == total(tab, "Sand dug") > 0
   expect total(tab, "Laid down") == 0
 
