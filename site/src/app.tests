@@ -1,5 +1,7 @@
 import test_tabs { BrowserTab, css, open_tab, role, wait }
+import ./figures { clock }
 import ./player { color_of, gauge, numbers_in, start_job }
+import ./rules/jobs { Job }
 
 with test_tabs
 
@@ -52,6 +54,17 @@ test "a full hopper sits the boat deeper, and spraying lays exactly what was dug
   wait(3s)
   expect gauge(tab, "hopper") == ["0 m³", "9,000 dug, 9,000 laid"]
   expect gauge(tab, "keel")[1] == "Draft 0.80 m"
+}
+
+test "every job is still running after ten seconds of spray, and its books balance" {
+  set_time_limit(3m)
+  job = each(Job.all)
+  tab = start_job(title: job.title)
+  tab.key_down("space")
+  wait(10400ms)
+  expect tab.is_visible("Pump") and gauge(tab, "tide")[0] == clock(job.plan().tide.seconds - 10)
+  [dug, laid] = numbers_in(gauge(tab, "hopper")[1]) else panic("no books")
+  expect dug == numbers_in(gauge(tab, "hopper")[0])[0] + laid and laid > 0
 }
 
 test "the pilot builds behind the title, and leaves nothing in the player's job" {

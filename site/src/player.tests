@@ -5,11 +5,11 @@ import ./rules/grid { Point, angle_of, cell_at, cells_around, center_of, turn_be
 
 // This window shows exactly the whole sea. A low frame rate makes the tests quick, and doesn't
 // change what happens.
-pub fn start_job() -> BrowserTab {
+pub fn start_job(title: Str = "Tern Cay") -> BrowserTab {
   tab = open_tab("/")
   tab.resize(1024, 648)
   tab.set_frame_rate(5)
-  tab.click("Start Tern Cay")
+  tab.click("Start {title}")
   tab
 }
 
