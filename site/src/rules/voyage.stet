@@ -32,6 +32,10 @@ pub type Voyage {
   pub readonly track: List<Point> = [],
   pub readonly ending: Ending? = none,
 }
+  // While there's time to build, the harbor never ends a job without a star.
+  claim every pub method {
+    if old @ending is none and @ending == :home and @seconds_left() > 35 { @stars() > 0 }
+  }
 
 pub fn Voyage.new(job: Job) -> Voyage {
   plan = job.plan()
@@ -46,6 +50,7 @@ pub fn Voyage.new(job: Job) -> Voyage {
 }
 
 pub fn Voyage.position(self) -> Point { @dredger.boat.pose.position }
+pub fn Voyage.is_in_harbor(self) -> Bool { @harbor.shelters(@position()) }
 pub fn Voyage.water_level(self) -> Int { @tide.level(@tick) }
 pub fn Voyage.seconds_left(self) -> Int { @tide.seconds_left(@tick) }
 pub fn Voyage.draft(self) -> Int { draft(@works.aboard) }
@@ -67,17 +72,24 @@ pub fn Voyage.stars(self) -> Stars {
 pub fn Voyage.advance(edit self, orders: Orders) {
   claim if old @ending is not none { identical(self, old self) }
 
+  // The harbor ends the job just when the gauge shows 60% or more, or the clock 0:35 or less.
+  claim if old @ending is none {
+    (@ending == :home)
+      == (@is_in_harbor() and (@survey.fill_percent() >= 60 or @seconds_left() <= 35))
+  }
+
+  // The tide only catches a boat that's outside the harbor at low water.
+  claim if old @ending is none {
+    (@ending == :stranded) == (not @is_in_harbor() and @seconds_left() == 0)
+  }
+
   if @ending is not none { return }
   @knock = @dredger.work(orders, edit @works, @water_level())
   @tick += 1
   if @tick % ticks_between_slumps == 0 { @works.slump() }
   if @tick % ticks_between_fixes == 0 { @take_fix() }
 
-  if @harbor.shelters(@position()) {
-    @end(:home)
-  } else if @tick >= @tide.ticks() {
-    @end(:stranded)
-  }
+  if @is_in_harbor() { @end(:home) } else if @tick >= @tide.ticks() { @end(:stranded) }
 }
 
 // Swings the nozzle while the clock is stopped.
