@@ -25,7 +25,11 @@ It's written in Stet, whose pages are experimental. It has only been tried in Ch
 
 Only sand above high water counts as island, and it's drawn pale. Red hatching marks the water
 that's too shallow at your present load. If you wall yourself in you can dig out through sand, but
-not through rock. Entering the harbor ends the job.
+not through rock.
+
+The harbor ends the job only when the island gauge shows 60% or more, or the clock shows 0:35 or
+less. That goes for a boat that's already lying there, too. At any other time it's just water, and
+you can sail out again.
 
 Getting home with 60% of the outline filled earns a star, and 90% earns two. For the third, the land
 that you spill more than 10 m outside the outline also has to be at most 5% of its area. Your best
@@ -51,6 +55,11 @@ sand and is over the limit, that the sand goes to the lowest of its eight neighb
 never moves. A pass over the seabed reports that nothing slid exactly when no heap is too steep.
 It's only tested that the limits are those two numbers, that the game keeps making passes, and that
 heaps come to rest.
+
+**The harbor ends a job only with 60% filled, or 0:35 or less on the clock.** It's proved that after
+each tick the boat is home exactly when it's in the harbor and one of those is true. So with more
+than 0:35 left the harbor never ends a job without a star, and the tide catches only a boat that's
+outside it at low water. Which places count as the harbor is only tested.
 
 It's also proved that a survey's counts earn stars at just the thresholds above, that there are no
 stars unless the job ended at home, and that recording a result never lowers a job's stars. The

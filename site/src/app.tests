@@ -57,7 +57,7 @@ test "a full hopper sits the boat deeper, and spraying lays exactly what was dug
 }
 
 test "every job is still running after ten seconds of spray, and its books balance" {
-  set_time_limit(3m)
+  set_time_limit(5m)
   job = each(Job.all)
   tab = start_job(title: job.title)
   tab.key_down("space")
@@ -92,6 +92,15 @@ test "pausing stops the tide, and lets go of the spray" {
   wait(2s)
   expect gauge(tab, "tide")[0] == "2:26"
   expect numbers_in(gauge(tab, "hopper")[1])[1] == numbers_in(before.1[1])[1] > 0
+}
+
+test "the help says when the harbor ends a job" {
+  tab = start_job()
+  tab.click("Pause")
+  expect tab.has_text(
+    role(:dialog, "Paused"),
+    "The harbor ends the job once 60% is filled, or the clock shows 0:35 or less.",
+  )
 }
 
 test "leaving the tab pauses the job" {

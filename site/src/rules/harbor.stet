@@ -16,5 +16,5 @@ pub fn Harbor.mole(self) -> Shape { :horseshoe(@center, mole_radius, 0.7, 0.0, m
 
 pub fn Harbor.shelters(self, point: Point) -> Bool { (point - @center).length() <= berth_radius }
 
-// A job starts well clear of the mouth, so that an early burst of spray doesn't end it.
+// A job starts well clear of the mouth, facing out to sea.
 pub fn Harbor.departure(self) -> Pose { Pose { position: @center + vec2(21.0, 0.0), heading: 0.0 } }

@@ -89,7 +89,13 @@ pub fn Voyage.advance(edit self, orders: Orders) {
   if @tick % ticks_between_slumps == 0 { @works.slump() }
   if @tick % ticks_between_fixes == 0 { @take_fix() }
 
-  if @is_in_harbor() { @end(:home) } else if @tick >= @tide.ticks() { @end(:stranded) }
+  if @is_in_harbor() {
+    // The island may have slumped since the last fix, and lost its star.
+    @survey = @site.survey(@works.seabed)
+    if @survey.stars() > 0 or @seconds_left() <= last_call_seconds { @end(:home) }
+  } else if @tick >= @tide.ticks() {
+    @end(:stranded)
+  }
 }
 
 // Swings the nozzle while the clock is stopped.

@@ -14,22 +14,82 @@ test "every job starts afloat, outside the harbor, with nothing built" {
   }
 }
 
-test "backing into the harbor ends the job, and nothing moves after that" {
+test "a boat that lies in the harbor is home at 0:35, and nothing moves after that" {
   var voyage = Voyage(:tern_cay)
-  sail(edit voyage, Orders { throttle: -1.0 }, 6)
-  expect voyage.ending == :home and voyage.stars() == 0
+  sail(edit voyage, Orders { throttle: -1.0 }, 5)
+  sail(edit voyage, Orders {}, 109)
+  expect voyage.is_in_harbor() and voyage.seconds_left() == 36 and voyage.ending is none
+  sail(edit voyage, Orders {}, 1)
+  expect voyage.ending == :home and voyage.stars() == 0 and voyage.seconds_left() == 35
   ended_at = voyage.tick
   sail(edit voyage, Orders { throttle: 1.0 }, 1)
   voyage.abandon()
   expect voyage.tick == ended_at and voyage.ending == :home
 }
 
-test "a boat that's still out at low water is stranded" {
-  var voyage = Voyage { ..Voyage(:tern_cay), tick: 149 * 60 - 1 }
+// Tern Cay, with this many of its 294 cells a centimeter above high water. They're bare rock, so
+// that they can't slump.
+fn with_island(filled: Size, seconds_left: Size) -> Voyage {
+  voyage = at_second(Voyage(:tern_cay), 150 - seconds_left)
+  land = Set.of(voyage.site.plot[..filled])
+  with_seabed(voyage, Seabed(_ => -300, cell => if land.has(cell) { 121 } else { -900 }))
+}
+
+// What the island gauge shows, the ending and the stars, one tick after the boat is in the harbor.
+fn arrival(filled: Size, seconds_left: Size) -> (Int, Ending?, Int) {
+  var voyage = in_harbor(with_island(filled, seconds_left))
+  voyage.advance(Orders {})
+  (voyage.survey.fill_percent(), voyage.ending, voyage.stars())
+}
+
+test arrival {
+  176, 60 => (59, none, 0)
+  177, 60 => (60, :home, 1)
+  294, 60 => (100, :home, 3)
+  89, 36  => (30, none, 0)
+  89, 35  => (30, :home, 0)
+  89, 20  => (30, :home, 0)
+}
+
+test "a boat that makes the harbor in the tide's last tick is home" {
+  var voyage = Voyage { ..in_harbor(Voyage(:tern_cay)), tick: 150 * 60 - 1 }
+  voyage.advance(Orders {})
+  expect voyage.ending == :home and voyage.seconds_left() == 0
+}
+
+test "an island that falls below 60% just as the boat comes in doesn't end the job" {
+  var voyage = in_harbor(with_island(177, 60))
+  voyage.works = with_island(176, 60).works
+  expect voyage.survey.fill_percent() == 60
+  voyage.advance(Orders {})
+  expect voyage.ending is none and voyage.survey.fill_percent() == 59
+}
+
+test "an island that reaches 60% ends the job for a boat that's already in the harbor" {
+  var voyage = in_harbor(with_island(176, 60))
+  sail(edit voyage, Orders {}, 1)
+  expect voyage.ending is none
+  voyage.works = with_island(177, 60).works
+  voyage.advance(Orders {})
+  expect voyage.ending == :home and voyage.stars() == 1
+}
+
+test "until then the harbor is just water" {
+  var voyage = Voyage(:tern_cay)
+  sail(edit voyage, Orders { is_pumping: true }, 2)
+  voyage = in_harbor(voyage)
+  sail(edit voyage, Orders { is_spraying: true }, 1)
+  expect voyage.is_in_harbor() and voyage.works.laid == 3000 and voyage.water_level() == 117
+  sail(edit voyage, Orders { throttle: 1.0 }, 6)
+  expect not voyage.is_in_harbor() and voyage.ending is none
+}
+
+test "a boat that's still out at low water is stranded, however fine its island" {
+  var voyage = Voyage { ..with_island(each(0, 280), 0), tick: 149 * 60 - 1 }
   sail(edit voyage, Orders {}, 1)
   expect voyage.ending is none
   voyage.advance(Orders {})
-  expect voyage.ending == :stranded and voyage.water_level() == 0
+  expect voyage.ending == :stranded and voyage.water_level() == 0 and voyage.stars() == 0
 }
 
 test "a fine island earns nothing unless the boat gets home" {
@@ -68,6 +128,11 @@ pub fn at_second(take voyage: Voyage, second: Size) -> Voyage {
   Voyage { ..voyage, tick: second * 60 }
 }
 
+pub fn in_harbor(take voyage: Voyage) -> Voyage {
+  voyage.dredger.boat.pose.position = voyage.harbor.center
+  voyage
+}
+
 pub fn with_seabed(take voyage: Voyage, take seabed: Seabed, load: Size = 0) -> Voyage {
   voyage.works = Sandworks(seabed)
   for cell in 0..1000 { _ = voyage.works.dig(cell, load - voyage.works.aboard) }
@@ -90,13 +155,13 @@ test "a walled-in boat can't ram its way home" {
 
 test "a walled-in boat can dig its way home" {
   var voyage = walled_in()
-  while voyage.ending is none and voyage.tick < 30 * 60 {
+  while not voyage.is_in_harbor() and voyage.tick < 30 * 60 {
     helm = helm_toward(voyage.dredger.boat, voyage.harbor.center - voyage.position())
     astern = voyage.position() + vec2(20.0, 0.0)
     voyage.advance(Orders { ..helm, aim: :at(astern), is_pumping: true, is_spraying: true })
   }
 
-  expect voyage.ending == :home
+  expect voyage.is_in_harbor()
 }
 
 test "a heap that's sprayed up slumps until it's at rest" {

@@ -21,6 +21,7 @@ dd { display: flex; align-items: center; gap: 2px; margin: 0; white-space: pre; 
 .pause h2 { color: var(--sand); font-size: 1.6rem; }
 .pause .keys { display: grid; grid-template-columns: 1fr 1fr; }
 .pause p { margin: 0; color: var(--mist); }
+.pause p + p { margin-top: 0.6rem; }
 footer { display: grid; grid-template-columns: repeat(4, 1fr); gap: 0.5rem; }
 
 .legend { display: grid; gap: 0.4rem; margin: 1.2rem 0; padding: 0; list-style: none; }

@@ -1,8 +1,10 @@
 // How to play, which is shown before the first move and again in the pause dialog.
 import widgets/dialog
 import widgets/shortcuts { KeyCaps }
+import /site/src/figures { clock }
 import /site/src/game
 import /site/src/rules/survey { fine_fill, passing_fill, tidy_spill }
+import /site/src/rules/voyage { last_call_seconds }
 
 pub view Briefing() {
   <section class="briefing">
@@ -29,6 +31,10 @@ pub view Pause() {
     <p>
       "Be in harbor by low water. Filling {passing_fill}% of the outline earns a star, and "
       "{fine_fill}% earns two. For three, also spill no more than {tidy_spill}%."
+    </p>
+    <p>
+      "The harbor ends the job once {passing_fill}% is filled, or the clock shows "
+      "{clock(last_call_seconds)} or less. Until then, you can sail in and out."
     </p>
     <footer>
       <button class="primary" autofocus on.click={game.resume()}>"Resume"</button>

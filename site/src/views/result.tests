@@ -44,16 +44,25 @@ test "a whole job ends with a star, a chart of the island and books that balance
   expect tab.texts(css(".best")) == ["{filled}% ★☆☆"] and tab.is_focused("Start The Sickle")
 }
 
-test "backing straight into the harbor earns nothing, and Space doesn't skip the chart" {
+test "lying in the harbor until 0:35 earns nothing, and Space doesn't skip the chart" {
+  set_time_limit(5m)
   tab = start_job()
+  tab.resize(400, 300)
   tab.press("e")
   tab.key_down("s")
   tab.key_down("space")
-  expect becomes_true(9s, () => tab.is_visible("Home, but short of an island"))
+  wait(5s)
+  tab.key_up("s")
+  wait(109400ms)
+  expect gauge(tab, "tide")[0] == "0:36" and not tab.is_visible("Safe in harbor.")
+  tab.resize(1024, 648)
+  wait(1s)
+  expect gauge(tab, "tide")[0] == "0:35" and tab.is_visible("Safe in harbor.")
+  expect becomes_true(2s, () => tab.is_visible("Home, but short of an island"))
   tab.key_repeat("space")
   tab.key_up("space")
   wait(1s)
-  expect tab.texts(css(".totals dd")) == ["0%", "0%", "0.00 ha", "2:26", "0 m³", "0 m³", "0 m³"]
+  expect tab.texts(css(".totals dd")) == ["0%", "0%", "0.00 ha", "0:35", "0 m³", "0 m³", "0 m³"]
   expect tab.count(css(".met")) == 0 and not tab.is_visible("Next job")
   expect land_on_chart(tab) == 0 and chart_color(tab, 1.0, 66.0) != chart_color(tab, 68.0, 33.0)
 
