@@ -1,4 +1,4 @@
-import test_tabs { BrowserTab, css, open_tab, role, wait }
+import test_tabs { BrowserTab, becomes_true, css, open_tab, role, wait }
 import ./figures { clock }
 import ./player { color_of, gauge, numbers_in, start_job }
 import ./rules/jobs { Job }
@@ -65,6 +65,24 @@ test "every job is still running after ten seconds of spray, and its books balan
   expect tab.is_visible("Pump") and gauge(tab, "tide")[0] == clock(job.plan().tide.seconds - 10)
   [dug, laid] = numbers_in(gauge(tab, "hopper")[1]) else panic("no books")
   expect dug == numbers_in(gauge(tab, "hopper")[0])[0] + laid and laid > 0
+}
+
+// The harbor's dashed ring reaches 190 m east.
+test "the mate sends a boat back out of the harbor, and stops once it has left" {
+  set_time_limit(3m)
+  warning = "Not enough island yet. Head back out, and fill at least 60%."
+  tab = start_job()
+  tab.press("e")
+  tab.key_down("s")
+  wait(3s)
+  expect not tab.is_visible(warning)
+  expect becomes_true(3s, () => numbers_in(tab.name_of(css(".sea")))[0] < 190)
+  tab.key_up("s")
+  expect becomes_true(1s, () => tab.is_visible(warning))
+
+  tab.key_down("w")
+  expect becomes_true(9s, () => numbers_in(tab.name_of(css(".sea")))[0] > 190)
+  expect becomes_true(1s, () => tab.is_visible("The hopper is empty. Start the pump to dig more."))
 }
 
 test "the pilot builds behind the title, and leaves nothing in the player's job" {

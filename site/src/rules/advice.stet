@@ -15,6 +15,7 @@ pub table Advice  | tone: Tone | words: Str {
   aground_loaded  | :urgent    | "Aground! Spray to lighten the boat and shove it off."
   aground_on_sand | :urgent    | "Aground! Back off, or pump the sand from under the keel and spray it away."
   aground_on_rock | :urgent    | "Aground on rock, which can't be dug. Back off if you can."
+  head_back_out   | :urgent    | "Not enough island yet. Head back out, and fill at least 60%."
   walled_in       | :urgent    | "You're walled in! Dig a channel, or you won't get home."
   lighten         | :urgent    | "You're too deep to get home. Stop the pump, and spray astern."
   island_done     | :good      | "That's a fine island. Run for the harbor!"
@@ -35,6 +36,7 @@ pub fn advice_for(voyage: Voyage, is_pumping: Bool) -> Advice {
 fn trouble(voyage: Voyage) -> Advice? {
   sounding = voyage.sounding()
   if not sounding.is_aground() {
+    if voyage.is_in_harbor() { return :head_back_out }
     return if voyage.passage == :walled_in { :walled_in } else { none }
   }
 

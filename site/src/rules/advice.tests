@@ -1,7 +1,7 @@
 import ./dredger { Orders }
 import ./grid { columns }
 import ./seabed { Seabed }
-import ./voyage { at_second, with_seabed }
+import ./voyage { at_second, in_harbor, with_seabed }
 
 // The boat is in column 33, and a bar in column 26 lies between it and the harbor. The tide stands
 // at 112 cm after 10 seconds, and at 24 cm after 120.
@@ -22,6 +22,27 @@ test advice_at {
   10, -300, -900, -100, 4000  => :build
   120, -300, -900, -100, 4000 => :lighten
   120, -300, -900, -100, 0    => :last_call
+}
+
+fn advice_in_harbor(floor: Int, rock: Int, load: Size, is_pumping: Bool) -> Advice {
+  voyage = in_harbor(at_second(Voyage(:tern_cay), 10))
+  advice_for(with_seabed(voyage, Seabed(_ => floor, _ => rock), load), is_pumping)
+}
+
+test advice_in_harbor {
+  -300, -900, 0, true    => :head_back_out
+  -300, -900, 0, false   => :head_back_out
+  -300, -900, 9000, true => :head_back_out
+  -300, -300, 0, true    => :head_back_out
+  -50, -900, 9000, true  => :aground_loaded
+  50, -900, 0, true      => :aground_on_sand
+  50, 50, 0, true        => :aground_on_rock
+}
+
+test "a boat that has just come in isn't told that it's walled in" {
+  bar = Seabed(cell => if cell % columns == 26 { 50 } else { -300 }, _ => -900)
+  voyage = in_harbor(with_seabed(at_second(Voyage(:tern_cay), 10), bar))
+  expect voyage.passage == :walled_in and advice_for(voyage, true) == :head_back_out
 }
 
 test "a stopped pump is pointed out once the hopper is empty" {
