@@ -27,6 +27,12 @@ test "a boat that lies in the harbor is home at 0:35, and nothing moves after th
   expect voyage.tick == ended_at and voyage.ending == :home
 }
 
+test "a boat that keeps backing slides along the mole, and is still home at 0:35" {
+  var voyage = Voyage(:tern_cay)
+  sail(edit voyage, Orders { throttle: -1.0 }, 150)
+  expect voyage.ending == :home and voyage.seconds_left() == 35
+}
+
 // Tern Cay, with this many of its 294 cells a centimeter above high water. They're bare rock, so
 // that they can't slump.
 fn with_island(filled: Size, seconds_left: Size) -> Voyage {
