@@ -29,7 +29,8 @@ not through rock.
 
 The harbor ends the job only when the island gauge shows 60% or more, or the clock shows 0:35 or
 less. That goes for a boat that's already lying there, too. At any other time it's just water, and
-the mate tells you to head back out, unless you're aground.
+the mate tells you to head back out, unless you're aground. The harbor begins at its dashed ring,
+and takes in the strip of water between that ring and the mole.
 
 Getting home with 60% of the outline filled earns a star, and 90% earns two. For the third, the land
 that you spill more than 10 m outside the outline also has to be at most 5% of its area. Your best

@@ -33,6 +33,18 @@ test "a boat that keeps backing slides along the mole, and is still home at 0:35
   expect voyage.ending == :home and voyage.seconds_left() == 35
 }
 
+test "a boat that has backed against the mole can motor out again" {
+  var voyage = Voyage(:tern_cay)
+  sail(edit voyage, Orders { throttle: -1.0 }, each(8, 20, 40))
+  sail(edit voyage, Orders { throttle: 1.0 }, 2)
+  expect voyage.is_in_harbor()
+  for _ in 0..15 * 60 {
+    voyage.advance(helm_toward(voyage.dredger.boat, vec2(33.0, 40.0) - voyage.position()))
+  }
+
+  expect not voyage.is_in_harbor() and voyage.ending is none
+}
+
 // Tern Cay, with this many of its 294 cells a centimeter above high water. They're bare rock, so
 // that they can't slump.
 fn with_island(filled: Size, seconds_left: Size) -> Voyage {
