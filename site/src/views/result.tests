@@ -120,3 +120,30 @@ test "giving up ends the job, and its chart can be named and saved" {
 
   expect tab.downloads()[0].name == "Wasp Isle.png" and tab.downloads()[0].body[1..4] == "PNG"
 }
+
+fn show_result() -> BrowserTab {
+  tab = start_job()
+  tab.key_down("w")
+  wait(400ms)
+  tab.click("Pause")
+  tab.click("Give up")
+  wait(1s)
+  tab
+}
+
+test "the zoom buttons keep off the chart and its scale bar, and still work" {
+  set_time_limit(3m)
+  tab = show_result()
+  for (width, height) in [(390, 800), (1024, 648), (1280, 720)] {
+    tab.resize(width, height)
+    wait(1s)
+    paper = tab.bounding_box(css(".chart"))
+    expect not ["Zoom in", "Zoom out", "Show all"].any(it => tab.bounding_box(it).overlaps(paper))
+
+    for (button, scale) in [("Zoom in", 2), ("Zoom in", 4), ("Zoom out", 2), ("Show all", 1)] {
+      tab.click(button)
+      wait(1s)
+      expect (tab.bounding_box(css(".chart")).width - paper.width * F64(scale)).abs() < 1.0
+    }
+  }
+}
