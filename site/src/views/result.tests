@@ -147,3 +147,22 @@ test "the zoom buttons keep off the chart and its scale bar, and still work" {
     }
   }
 }
+
+test "in a window of any size, the whole chart shows and nothing covers it" {
+  set_time_limit(5m)
+  tab = show_result()
+  for width in [320, 390, 600, 760, 761, 844, 1024, 1280, 1920] {
+    for height in [360, 648, 720, 1080] {
+      tab.resize(width, height)
+      tab.scroll_by(css(".result"), 0.0, -2000.0)
+      wait(200ms)
+      paper = tab.bounding_box(css(".chart"))
+      others = tab.bounding_boxes(css(".game :not(.chart, :has(.chart))"))
+      expect others.size > 20 and others.filter(box => box.overlaps(paper)) == []
+      for box in [paper, tab.bounding_box("Show all")] {
+        expect 0.0 <= box.x and box.x + box.width <= F64(width)
+        expect 0.0 <= box.y and box.y + box.height <= F64(height)
+      }
+    }
+  }
+}
