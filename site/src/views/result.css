@@ -8,12 +8,13 @@
   overflow-y: auto;
 }
 
-/* The chart is as large as fits, both across and down. */
+/* The chart is as large as fits, both across and down, with its zoom buttons in a row below it. */
 .sheet {
   justify-self: center;
-  width: min(100%, (100dvh - 3rem) * 1632 / 1080);
-  box-shadow: 0 1rem 3rem #0008;
+  width: min(100%, (100dvh - 5.5rem) * 1632 / 1080);
 }
+.sheet :global(.zoomable-frame) { box-shadow: 0 1rem 3rem #0008; }
+.sheet :global(.zoomable-buttons) { position: static; justify-content: end; margin-top: 0.5rem; }
 .chart { display: block; width: 100%; }
 
 .report { display: grid; gap: 1rem; }
@@ -42,4 +43,9 @@ footer > :first-child:nth-last-child(odd) { grid-column: span 2; }
 
 @media (max-width: 760px) {
   .result { grid-template-columns: minmax(0, 1fr); align-content: start; gap: 1.2rem; padding: 0.75rem; }
+}
+
+/* Here the report is taller than the window, and a chart centered on it would run off the bottom. */
+@media (max-height: 620px) {
+  .sheet { align-self: start; }
 }
