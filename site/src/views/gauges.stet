@@ -20,7 +20,7 @@ view Island() {
   live spilled = game.voyage.survey.spill_percent()
 
   <section class="gauge island" aria-label="Island">
-    <p>{game.voyage.job.title}<b>"{@filled}%"</b></p>
+    <p><span>{game.voyage.job.title}</span><b>"{@filled}%"</b></p>
     <Bar percent={@filled}>
       for goal in [passing_fill, fine_fill] {
         <span class="goal" class.met={@filled >= goal} style.left="{goal}%">"★"</span>
@@ -35,7 +35,10 @@ view Tide() {
   live level = game.voyage.water_level()
 
   <section class="gauge tide" aria-label="Tide">
-    <p>"Low water in"<b class.alarm={@seconds <= last_call_seconds}>{clock(@seconds)}</b></p>
+    <p>
+      <span>"Low water in"</span>
+      <b class.alarm={@seconds <= last_call_seconds}>{clock(@seconds)}</b>
+    </p>
     <Bar percent={100 * @level / game.voyage.tide.high_water}/>
     <small>"Tide {meters(@level)}"</small>
   </section>
@@ -47,7 +50,7 @@ view Hopper() {
   live laid = game.voyage.works.laid
 
   <section class="gauge hopper" aria-label="Sand">
-    <p>"Aboard"<b>"{@aboard.with_commas()} m³"</b></p>
+    <p><span>"Aboard"</span><b>"{@aboard.with_commas()} m³"</b></p>
     <Bar percent={100 * @aboard / hopper_capacity}/>
     <small>"{@dug.with_commas()} dug, {@laid.with_commas()} laid"</small>
   </section>
@@ -59,7 +62,9 @@ view Keel() {
 
   <section class="gauge keel" aria-label="Keel">
     <p>
-      if @clearance < 0 { "Aground" } else { "Under keel" }
+      <span>
+        if @clearance < 0 { "Aground" } else { "Under keel" }
+      </span>
       <b class.alarm={@clearance < 0}>{meters(@clearance)}</b>
     </p>
     <SideView draft={@draft} depth={@draft + @clearance}/>
