@@ -1,5 +1,5 @@
-import test_tabs { BoundingBox, BrowserTab, css, wait }
-import /site/src/player { start_job }
+import test_tabs { BoundingBox, BrowserTab, css, open_blank_tab, wait }
+import /site/src/player { gauge, start_job }
 
 with test_tabs
 
@@ -19,5 +19,28 @@ test "each gauge has a gap between its label and its figure" {
       (label, figure) = label_and_figure(tab, name)
       expect figure.x - (label.x + label.width) >= least_gap
     }
+  }
+}
+
+// A touch screen's larger buttons leave less room, and a full hopper has the longest figure.
+test "at any width, a label and its figure stand apart, and keep inside their gauge" {
+  set_time_limit(5m)
+  tab = open_blank_tab()
+  if each(false, true) { tab.add_touch_screen() }
+  tab.visit("/")
+  tab.set_frame_rate(5)
+  tab.click("Start The Sickle")
+  tab.key_down("a")
+  wait(6s)
+  expect gauge(tab, "hopper")[0] == "9,000 m³"
+  for width in 321..1400 by 40 {
+    tab.resize(width, 400)
+    for name in ["island", "tide", "hopper", "keel"] {
+      (label, figure) = label_and_figure(tab, name)
+      is_below = figure.y >= label.y + label.height
+      expect is_below or figure.x - (label.x + label.width) >= least_gap
+    }
+
+    expect not tab.overflows_horizontally(css(".gauge, .gauge p, .dashboard"))
   }
 }
