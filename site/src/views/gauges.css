@@ -1,15 +1,15 @@
 .gauges {
   display: grid;
   flex: 1;
-  grid-template-columns: 1fr 1fr 1fr 1.1fr;
+  grid-template-columns: 1fr 1fr 1fr minmax(13.5rem, 1.1fr);
   gap: 0.4rem clamp(0.9rem, 2.6vw, 2.4rem);
   max-width: 72rem;
   font-variant-numeric: tabular-nums;
   white-space: nowrap;
 }
 
-.gauge { display: grid; gap: 3px; min-width: 0; }
-p { display: flex; justify-content: space-between; align-items: baseline; margin: 0; font-size: 0.85rem; line-height: 1.2; }
+.gauge { display: grid; gap: 3px; min-width: 0; container-type: inline-size; }
+p { display: flex; justify-content: space-between; align-items: baseline; column-gap: 0.4rem; margin: 0; font-size: 0.85rem; line-height: 1.2; }
 b { font-size: 1.2rem; }
 small { color: var(--mist); font-size: 0.75rem; line-height: 1.2; }
 .alarm { color: var(--coral); }
@@ -39,7 +39,8 @@ small { color: var(--mist); font-size: 0.75rem; line-height: 1.2; }
 .water { fill: #1e8bab; opacity: 0.6; }
 .bottom { fill: #dcb970; }
 
-@media (max-width: 900px) {
+@media (max-width: 960px) {
+  .gauges { grid-template-columns: repeat(4, 1fr); }
   .keel { grid-template-columns: 1fr; }
   .keel p, .keel small { grid-column: 1; }
   .side-view { display: none; }
@@ -50,4 +51,9 @@ small { color: var(--mist); font-size: 0.75rem; line-height: 1.2; }
 
 @media (max-width: 640px) {
   .gauges { grid-template-columns: 1fr 1fr; }
+}
+
+/* This goes by the gauge's width and not its text, so that the sea doesn't jump as a figure grows. */
+@container (max-width: 7rem) {
+  p { flex-direction: column; }
 }
