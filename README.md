@@ -60,7 +60,8 @@ heaps come to rest.
 **The harbor ends a job only with 60% filled, or 0:35 or less on the clock.** It's proved that after
 each tick the boat is home exactly when it's in the harbor and one of those is true. So with more
 than 0:35 left the harbor never ends a job without a star, and the tide catches only a boat that's
-outside it at low water. Which places count as the harbor is only tested.
+outside it at low water. Which places count as the harbor is only tested, and so is working out the
+clock's seconds.
 
 It's also proved that a survey's counts earn stars at just the thresholds above, that there are no
 stars unless the job ended at home, and that recording a result never lowers a job's stars. The
