@@ -1,7 +1,7 @@
 // All the sand there is: what lies on the seabed, what's aboard, and the books that account for it.
 // No other file can change any of them, so sand only moves by the functions here.
 import ./grid { Cell }
-import ./seabed { Seabed }
+import ./seabed { Seabed, is_pass }
 
 pub const hopper_capacity = 9000
 pub type Load = Int where 0 <= it <= hopper_capacity
@@ -57,6 +57,7 @@ pub fn Sandworks.lay(edit self, cell: Cell, wanted: Size) -> Int {
 // Sand that slumps has been neither dug nor laid.
 pub fn Sandworks.slump(edit self) {
   claim @dug == old @dug and @laid == old @laid
+  claim is_pass(old @seabed, @seabed)
 
   _ = @seabed.slump()
 }

@@ -37,10 +37,11 @@ pub fn Seabed.add(edit self, cell: Cell, units: Int) {
   @heights[cell] += units
 }
 
-spec fn Seabed.is_too_steep(self, cell: Cell) -> Bool {
-  @sand_at(cell) > 0 and any direction: Direction {
-    neighbor(cell, direction) is some(next)
-      and @heights[cell] - @heights[next] > steepest_drop(direction)
+// The limits are written out again here, so that a slip in `steepest_drop` breaks a proof.
+pub spec fn Seabed.is_too_steep(self, cell: Cell) -> Bool {
+  @heights[cell] > @rock[cell] and any direction: Direction {
+    limit = if direction is :west | :east | :north | :south { 60 } else { 85 }
+    neighbor(cell, direction) is some(next) and @heights[cell] - @heights[next] > limit
   }
 }
 
@@ -50,6 +51,32 @@ spec fn Seabed.is_lowest_neighbor(self, cell: Cell, lowest: Cell) -> Bool {
       if neighbor(cell, direction) is some(next) { @heights[lowest] <= @heights[next] }
     }
 }
+
+// What one cell's turn does. A heap that's too steep gives some sand to its lowest neighbor, and
+// nothing else moves.
+spec fn is_turn(before: Seabed, cell: Cell, after: Seabed) -> Bool {
+  if not before.is_too_steep(cell) { return identical(after, before) }
+  units = before.heights[cell] - after.heights[cell]
+  units > 0 and after.rock == before.rock and any lowest: Cell {
+    before.is_lowest_neighbor(cell, lowest)
+      and after.heights == before.heights
+        .with_item_at(cell, after.heights[cell])
+        .with_item_at(lowest, before.heights[lowest] + units)
+  }
+}
+
+// Whether `after` comes of giving the first `count` cells a turn each, in order.
+spec fn are_turns(before: Seabed, count: Int, after: Seabed) -> Bool {
+  require 0 <= count <= cell_count
+
+  if count == 0 { return identical(after, before) }
+  any between: Seabed {
+    are_turns(before, count - 1, between) and is_turn(between, count - 1, after)
+  }
+}
+
+// A pass gives every cell of the sea one turn.
+pub spec fn is_pass(before: Seabed, after: Seabed) -> Bool { are_turns(before, cell_count, after) }
 
 data Slide { to: Cell, units: Int }
 
@@ -78,23 +105,20 @@ fn Seabed.slide_from(self, cell: Cell) -> Slide? {
   Slide { to: lowest, units: min(excess.ceil_div(2), @sand_at(cell)) }
 }
 
+spec fn Seabed.roughness(self) -> Int {
+  claim result >= 0
+
+  @heights.sum(height => height * height)
+}
+
 // Returns whether any sand slid.
 fn Seabed.slump_cell(edit self, cell: Cell) -> Bool {
   spec before = old self
   claim result == before.is_too_steep(cell)
   claim if not result { identical(self, before) }
-  claim if result {
-    any lowest: Cell {
-      units = before.heights[cell] - @heights[cell]
-      before.is_lowest_neighbor(cell, lowest)
-        and units > 0
-        and @heights == before.heights
-          .with_item_at(cell, @heights[cell])
-          .with_item_at(lowest, before.heights[lowest] + units)
-    }
-  }
-
+  claim is_turn(before, cell, self)
   claim @heights.sum() == before.heights.sum() and @rock == before.rock
+  claim if result { @roughness() < before.roughness() }
 
   slide = @slide_from(cell) else return false
   @remove(cell, slide.units)
@@ -105,14 +129,20 @@ fn Seabed.slump_cell(edit self, cell: Cell) -> Bool {
 // Gives every heap one chance to slump, and returns whether any did. A tall heap takes many passes
 // to come to rest.
 pub fn Seabed.slump(edit self) -> Bool {
+  claim is_pass(old self, self)
   claim @heights.sum() == old @heights.sum() and @rock == old @rock
   claim result == any cell: Cell { (old self).is_too_steep(cell) }
   claim if not result { identical(self, old self) }
+
+  // Roughness is a whole number that's never negative, so heaps can't go on sliding forever.
+  claim if result { @roughness() < old @roughness() }
 
   var has_slid = false
   for cell in 0..cell_count {
     invariant has_slid == any done in 0..cell { (old self).is_too_steep(done) }
     invariant has_slid or identical(self, old self)
+    invariant are_turns(old self, cell, self)
+    invariant if has_slid { @roughness() < old @roughness() }
 
     if @slump_cell(cell) { has_slid = true }
   }
