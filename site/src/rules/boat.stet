@@ -66,7 +66,7 @@ pub fn Boat.travel(edit self, works: Sandworks, water_level: Int) -> F64 {
 
   // No speed carries the boat up a bank, so a wall of sand really is a wall.
   claim sound(@pose, works, water_level).clearance
-    >= min(sound(before.pose, works, water_level).clearance, -deepest_furrow)
+    >= min(sound(before.pose, works, water_level).clearance, -25)
 
   here = sound(@pose, works, water_level)
   if here.is_aground() { @scrape(-here.clearance) }

@@ -41,6 +41,9 @@ pub fn neighbor(cell: Cell, direction: Direction) -> Cell? {
 
 // A point beyond the edge of the sea counts as being in the nearest cell.
 pub fn cell_at(point: Point) -> Cell {
+  claim if 0.0 <= point.x < 128.0 { F64(result % columns) == point.x.floor() }
+  claim if 0.0 <= point.y < 72.0 { F64(result / columns) == point.y.floor() }
+
   column = point.x.floor().to_int_clamped(0, columns - 1)
   row = point.y.floor().to_int_clamped(0, rows - 1)
   row * columns + column

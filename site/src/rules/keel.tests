@@ -1,5 +1,5 @@
 import vectors { vec2 }
-import ./grid { columns }
+import ./grid { center_of, columns }
 import ./seabed { Seabed }
 
 const pose = Pose { position: vec2(20.5, 10.5), heading: 0.0 }
@@ -16,6 +16,26 @@ test "the keel lies along the heading" {
   expect pose.keel_cells().map(cell => cell % columns) == [18, 19, 20, 21, 22]
   expect Pose { ..pose, heading: 1.57 }.keel_cells().map(cell => cell / columns)
     == [8, 9, 10, 11, 12]
+}
+
+type Tenths = Int where 30 <= it <= 690
+type Degrees = Int where -1080 <= it <= 1080
+
+// A cell's center is at most 0.71 from any point in it.
+test "at any heading, the keel's cells lie along the center line, from stern to bow" (
+  east: Tenths,
+  south: Tenths,
+  degrees: Degrees,
+) {
+  (position, heading) = (vec2(F64(east), F64(south)) / 10.0, F64(degrees).to_radians())
+  cells = Pose { position, heading }.keel_cells()
+  expect cells.size == 5
+  for index, cell in cells {
+    offset = center_of(cell) - position
+    ahead = offset.x * heading.cos() + offset.y * heading.sin()
+    abeam = offset.y * heading.cos() - offset.x * heading.sin()
+    expect vec2(ahead - 1.2 * F64(index - 2), abeam).length() <= 0.71
+  }
 }
 
 test "water exactly as deep as the draft floats the boat, until it loads or the tide falls" {
