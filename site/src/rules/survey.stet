@@ -12,9 +12,33 @@ pub const tidy_spill = 5
 const verge = 1.0
 
 // `plot` is the cells inside the outline, and `fairway` is those that ought to stay sea.
-pub type Site { pub readonly plot: List<Cell>, fairway: List<Cell>, high_water: Int }
+pub type Site {
+  pub readonly plot: List<Cell>,
+  pub readonly fairway: List<Cell>,
+  pub readonly high_water: Int,
+}
+  // No cell is counted twice, or as both island and spill.
+  claim is_ascending(@plot) and is_ascending(@fairway)
+  claim every cell in @plot { not @fairway.has(cell) }
+
+spec fn is_ascending(cells: [Cell]) -> Bool {
+  every later in 0..cells.size {
+    every earlier in 0..later { cells[earlier] < cells[later] }
+  }
+}
 
 pub fn Site.new(outline: [Shape], seabed: Seabed, high_water: Int) -> Site {
+  claim result.high_water == high_water
+  claim every cell: Cell {
+    result.plot.has(cell) == (distance_to_all(outline, center_of(cell)) <= 0.0)
+  }
+
+  // Land that was there from the start is never held against the player.
+  claim every cell: Cell {
+    result.fairway.has(cell)
+      == (distance_to_all(outline, center_of(cell)) > 1.0 and seabed.heights[cell] <= high_water)
+  }
+
   var site = Site { plot: [], fairway: [], high_water }
   for cell in 0..cell_count {
     distance = distance_to_all(outline, center_of(cell))
@@ -31,7 +55,15 @@ pub fn Site.is_land(self, seabed: Seabed, cell: Cell) -> Bool { seabed.heights[c
 // These are numbers of cells: the outline's, those of them that are land, and stray land outside.
 pub data Survey { area: Size, filled: Size, spilled: Size } where 0 < area and filled <= area
 
+pub spec fn Survey.is_true_of(self, site: Site, seabed: Seabed) -> Bool {
+  @area == site.plot.size
+    and @filled == site.plot.count(cell => seabed.heights[cell] > site.high_water)
+    and @spilled == site.fairway.count(cell => seabed.heights[cell] > site.high_water)
+}
+
 pub fn Site.survey(self, seabed: Seabed) -> Survey {
+  claim result.is_true_of(self, seabed)
+
   Survey {
     area: @plot.size,
     filled: @plot.count(cell => @is_land(seabed, cell)),
@@ -43,8 +75,17 @@ pub fn Survey.new_land(self) -> Int { Int(@filled) + @spilled }
 
 // Both percentages round against the player, so the figure that's shown never promises a star that
 // isn't given.
-pub fn Survey.fill_percent(self) -> Int { 100 * Int(@filled) / @area }
-pub fn Survey.spill_percent(self) -> Int { (100 * Int(@spilled)).ceil_div(@area) }
+pub fn Survey.fill_percent(self) -> Int {
+  claim result * @area <= 100 * @filled < (result + 1) * @area
+
+  100 * Int(@filled) / @area
+}
+
+pub fn Survey.spill_percent(self) -> Int {
+  claim (result - 1) * @area < 100 * @spilled <= result * @area
+
+  (100 * Int(@spilled)).ceil_div(@area)
+}
 
 pub type Stars = Int where 0 <= it <= 3
 

@@ -14,6 +14,11 @@ pub fn Tide.level(self, tick: Size) -> Int {
   claim if tick >= @ticks() { result == 0 }
   claim 0 <= result <= @high_water
 
+  // It falls evenly, and is rounded down to a whole centimeter.
+  claim if tick <= @ticks() {
+    result * @ticks() <= @high_water * (@ticks() - tick) < (result + 1) * @ticks()
+  }
+
   Int(@high_water) * max(@ticks() - tick, 0) / @ticks()
 }
 
@@ -24,6 +29,9 @@ pub proof fn never_rises(tide: Tide, earlier: Size, later: Size) {
 
 // This rounds up, so that a clock shows zero only once the tide is out.
 pub fn Tide.seconds_left(self, tick: Size) -> Int {
+  claim result == max(@seconds - tick / 60, 0)
+  claim (result == 0) == (tick >= @ticks())
+
   max(@ticks() - tick, 0).ceil_div(ticks_per_second)
 }
 
