@@ -32,6 +32,20 @@ pub type Voyage {
   pub readonly track: List<Point> = [],
   pub readonly ending: Ending? = none,
 }
+  // A job is played and judged by its own plan, from first to last.
+  claim @tide == @job.plan().tide and @site.high_water == @tide.high_water
+  claim identical(@harbor, Harbor(@job.plan().harbor_row))
+  claim @site == Site(@job.plan().outline, first_seabed(@job.plan()), @tide.high_water)
+  // However a job ends, its survey is of the seabed as it then lies.
+  claim if @ending is not none { @survey.is_true_of(@site, @works.seabed) }
+  claim if @ending == :home { @harbor.shelters(@dredger.boat.pose.position) }
+  claim every pub method { @job == old @job }
+  // A result stands once it's been given.
+  claim every pub method {
+    if old @ending is not none {
+      @ending == old @ending and @tick == old @tick and identical(@works, old @works)
+    }
+  }
   // While there's time to build, the harbor never ends a job without a star.
   claim every pub method {
     if old @ending is none and @ending == :home and @seconds_left() > 35 { @stars() > 0 }
@@ -61,7 +75,21 @@ pub fn Voyage.is_time_to_run(self) -> Bool {
   @survey.stars() >= 2 or @seconds_left() <= last_call_seconds
 }
 
+// The cells of the outline that are above high water, and the new land outside it.
+spec fn Voyage.filled(self) -> Int {
+  @site.plot.count(cell => @works.seabed.heights[cell] > @tide.high_water)
+}
+
+spec fn Voyage.spilled(self) -> Int {
+  @site.fairway.count(cell => @works.seabed.heights[cell] > @tide.high_water)
+}
+
 pub fn Voyage.stars(self) -> Stars {
+  // Stars go by the sand that's really there, and never by a survey that's out of date.
+  spec area = @site.plot.size
+  claim (result >= 1) == (@ending == :home and 100 * @filled() >= 60 * area)
+  claim (result >= 2) == (@ending == :home and 100 * @filled() >= 90 * area)
+  claim (result == 3) == (result >= 2 and 100 * @spilled() <= 5 * area)
   claim (result > 0) == (@ending == :home and 100 * @survey.filled >= 60 * @survey.area)
   claim result == 0 or result == @survey.stars()
 
@@ -77,6 +105,20 @@ pub fn Voyage.advance(edit self, orders: Orders) {
     (@ending == :home)
       == (@is_in_harbor() and (@survey.fill_percent() >= 60 or @seconds_left() <= 35))
   }
+
+  // The same, by the sand that's really there and the ticks that have really passed.
+  claim if old @ending is none {
+    has_island = 100 * @filled() >= 60 * @site.plot.size
+    is_late = @tick >= (@tide.seconds - 35) * 60
+    (@ending == :home) == (@is_in_harbor() and (has_island or is_late))
+  }
+
+  // The clock runs, and no job goes on past low water.
+  claim if old @ending is none { @tick == old @tick + 1 and @ending != :abandoned }
+  claim if @ending is none { @tick < @tide.seconds * 60 }
+
+  // The island gauge is never more than a fifth of a second behind.
+  claim if @tick % 12 == 0 { @survey.is_true_of(@site, @works.seabed) }
 
   // The tide only catches a boat that's outside the harbor at low water.
   claim if old @ending is none {
@@ -106,12 +148,17 @@ pub fn Voyage.abandon(edit self) {
 }
 
 fn Voyage.end(edit self, ending: Ending) {
+  proved require ending != :home or @is_in_harbor()
+
   @take_fix()
   @ending = ending
 }
 
 // Brings up to date whatever would be wasteful to work out at every tick.
 fn Voyage.take_fix(edit self) {
+  claim @survey.is_true_of(@site, @works.seabed)
+  claim identical(self, Voyage { ..old self, survey: @survey, passage: @passage, track: @track })
+
   @survey = @site.survey(@works.seabed)
   @passage = passage_home(@position(), @harbor, @works, @water_level())
   @track.push(@position())

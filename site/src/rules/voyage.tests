@@ -111,9 +111,18 @@ test "a boat that's still out at low water is stranded, however fine its island"
 }
 
 test "a fine island earns nothing unless the boat gets home" {
-  voyage = Voyage { ..Voyage(:tern_cay), survey: Survey { area: 10, filled: 10, spilled: 0 } }
+  voyage = in_harbor(with_island(294, 60))
   expect Voyage { ..voyage, ending: :home }.stars() == 3
   expect Voyage { ..voyage, ending: each(Ending.stranded, :abandoned) }.stars() == 0
+}
+
+test "a job that ends at sea is surveyed as it ends, even between two fixes" {
+  var voyage = Voyage { ..with_island(177, 0), tick: 150 * 60 - 2 }
+  voyage.works = with_island(100, 0).works
+  voyage.advance(Orders {})
+  expect voyage.survey.filled == 177
+  if each(false, true) { voyage.abandon() } else { voyage.advance(Orders {}) }
+  expect voyage.ending is not none and voyage.survey.filled == 100
 }
 
 type Third = Int where -3 <= it <= 3
