@@ -54,19 +54,30 @@ fn Boat.next_pose(self) -> Pose {
   Pose { position, heading: @pose.heading + @spin * tick_seconds }
 }
 
+// With water enough where it is and where it's going, the bottom does nothing to the boat.
+pub spec fn floats_if_deep(
+  before: Boat,
+  after: Boat,
+  knock: F64,
+  works: Sandworks,
+  water_level: Int,
+) -> Bool {
+  if has_water_enough(before.pose, works, water_level)
+      and has_water_enough(before.next_pose(), works, water_level) {
+    identical(after, Boat { ..before, pose: before.next_pose() }) and knock == 0.0
+  }
+}
+
+// No speed carries the boat up a bank, so a wall of sand really is a wall.
+pub spec fn climbs_no_bank(before: Pose, after: Pose, works: Sandworks, water_level: Int) -> Bool {
+  sound(after, works, water_level).clearance
+    >= min(sound(before, works, water_level).clearance, -25)
+}
+
 // Moves the boat on by a tick, and returns how hard it struck a bank, which is usually zero.
 pub fn Boat.travel(edit self, works: Sandworks, water_level: Int) -> F64 {
-  spec before = old self
-
-  // With water enough where it is and where it's going, the bottom does nothing to the boat.
-  claim if has_water_enough(before.pose, works, water_level)
-      and has_water_enough(before.next_pose(), works, water_level) {
-    identical(self, Boat { ..before, pose: before.next_pose() }) and result == 0.0
-  }
-
-  // No speed carries the boat up a bank, so a wall of sand really is a wall.
-  claim sound(@pose, works, water_level).clearance
-    >= min(sound(before.pose, works, water_level).clearance, -25)
+  claim floats_if_deep(old self, self, result, works, water_level)
+  claim climbs_no_bank(old @pose, @pose, works, water_level)
 
   here = sound(@pose, works, water_level)
   if here.is_aground() { @scrape(-here.clearance) }

@@ -1,8 +1,8 @@
 // The dredger's machinery: a pump that digs, a nozzle that throws, and a feeble propeller.
-import ./boat { Boat }
-import ./grid { Point, angle_of, cells_around, kept_inside, turn_between, unit_toward }
+import ./boat { Boat, climbs_no_bank, floats_if_deep }
+import ./grid { Cell, Point, angle_of, cells_around, kept_inside, turn_between, unit_toward }
 import ./keel { Pose }
-import ./sandworks { Sandworks }
+import ./sandworks { Load, Sandworks, hopper_capacity }
 import ./tide { tick_seconds }
 
 // In cubic meters a tick. The nozzle outruns the pump, so a full hopper makes a stronger spray.
@@ -64,17 +64,68 @@ pub fn Dredger.has_sand_in_reach(self, works: Sandworks) -> Bool {
 
 // Runs the machinery for a tick, and returns how hard the boat struck a bank.
 pub fn Dredger.work(edit self, orders: Orders, edit works: Sandworks, water_level: Int) -> F64 {
+  spec midway = (old self).midway(orders, old works)
+  claim identical(works, midway.works)
+    and identical(self, Dredger { ..midway.dredger, boat: @boat })
+  claim floats_if_deep(
+    midway.dredger.driven(orders, works.aboard),
+    @boat,
+    result,
+    works,
+    water_level,
+  )
+  claim climbs_no_bank(old @boat.pose, @boat.pose, works, water_level)
+
+  @move_sand(orders, edit works)
+  @boat = @driven(orders, works.aboard)
+  @boat.travel(works, water_level)
+}
+
+fn Dredger.move_sand(edit self, orders: Orders, edit works: Sandworks) {
+  claim works.dug == old works.dug + @intake and works.laid == old works.laid + @flow
+  claim works.first_volume == old works.first_volume and works.seabed.rock == old works.seabed.rock
+  claim 0 <= @intake <= if orders.is_pumping { dig_rate } else { 0 }
+  claim 0 <= @flow <= if orders.is_spraying { spray_rate } else { 0 }
+  claim (@intake > 0) == (orders.is_pumping and can_dig(old works, @boat.pose.position))
+  claim if orders.is_spraying and not cells_around(@landing(), splash_radius).is_empty() {
+    @flow == min(spray_rate, old works.aboard + @intake)
+  }
+
+  claim identical(@boat, old @boat)
+
+  // The seabed only falls within the pump's reach, and only rises where the spray lands.
+  claim every cell: Cell {
+    rise = works.seabed.heights[cell] - old works.seabed.heights[cell]
+    (rise >= 0 or (orders.is_pumping and cells_around(@boat.pose.position, pump_reach).has(cell)))
+      and (rise <= 0 or (orders.is_spraying and cells_around(@landing(), splash_radius).has(cell)))
+  }
+
   @aim(orders.aim)
   @intake = if orders.is_pumping { pump(edit works, @boat.pose.position) } else { 0 }
   @flow = if orders.is_spraying { spray(edit works, @landing()) } else { 0 }
+}
 
-  heading = @boat.pose.heading
+// The dredger and the sand partway through a tick, when the pump and the nozzle have run.
+pub spec data Midway { dredger: Dredger, works: Sandworks }
+
+pub spec fn Dredger.midway(self, orders: Orders, works: Sandworks) -> Midway {
+  var dredger = self, worked = works
+  dredger.move_sand(orders, edit worked)
+  Midway { dredger, works: worked }
+}
+
+// The boat after a tick of recoil, propeller, rudder and drag. It's given neither the seabed nor
+// the tide, so this is how the boat would go in deep water.
+pub fn Dredger.driven(self, orders: Orders, aboard: Load) -> Boat {
+  claim identical(result.pose, @boat.pose)
+
+  var boat = @boat
   recoil = unit_toward(@bearing) * (-spray_thrust * F64(@flow) / F64(spray_rate))
-  @boat.push(recoil, nozzle_offset, works.aboard)
-  @boat.push(unit_toward(heading) * (orders.throttle * propeller_thrust), 0.0, works.aboard)
-  @boat.twist(orders.rudder * rudder_torque, works.aboard)
-  @boat.drag_through_water()
-  @boat.travel(works, water_level)
+  boat.push(recoil, nozzle_offset, aboard)
+  boat.push(unit_toward(boat.pose.heading) * (orders.throttle * propeller_thrust), 0.0, aboard)
+  boat.twist(orders.rudder * rudder_torque, aboard)
+  boat.drag_through_water()
+  boat
 }
 
 pub fn Dredger.aim(edit self, aim: Aim) {
@@ -94,12 +145,41 @@ pub fn Dredger.aim(edit self, aim: Aim) {
 
 fn limited(change: F64, most: F64) -> F64 { change.clamp(-most, most) }
 
+spec fn can_dig(works: Sandworks, position: Point) -> Bool {
+  works.aboard < hopper_capacity and any cell in cells_around(position, pump_reach) {
+    works.seabed.heights[cell] > works.seabed.rock[cell]
+  }
+}
+
 // Taking the highest sand first leaves a channel with a level floor, and frees a grounded keel.
 fn pump(edit works: Sandworks, position: Point) -> Int {
   claim works.dug == old works.dug + result and works.laid == old works.laid
+  claim works.first_volume == old works.first_volume and works.seabed.rock == old works.seabed.rock
+  claim 0 <= result <= dig_rate
+  claim (result > 0) == can_dig(old works, position)
+  claim every cell: Cell {
+    rise = works.seabed.heights[cell] - old works.seabed.heights[cell]
+    rise == 0 or (rise < 0 and cells_around(position, pump_reach).has(cell))
+  }
 
   var cells = cells_around(position, pump_reach), total = 0
-  for _ in 0..dig_rate / bite {
+  for bites in 0..dig_rate / bite {
+    invariant every cell in cells { cells_around(position, pump_reach).has(cell) }
+    invariant every cell: Cell {
+      rise = works.seabed.heights[cell] - old works.seabed.heights[cell]
+      rise == 0 or (rise < 0 and cells_around(position, pump_reach).has(cell))
+    }
+
+    invariant if bites == 0 {
+      identical(works, old works) and cells == cells_around(position, pump_reach) and total == 0
+    } else {
+      (total > 0) == can_dig(old works, position)
+    }
+
+    invariant if total == 0 {
+      works.aboard == old works.aboard and works.seabed.heights == old works.seabed.heights
+    }
+
     cells.retain(cell => works.seabed.sand_at(cell) > 0)
     highest = cells.max_by(cell => works.seabed.heights[cell]) else break
     total += works.dig(highest, bite)
@@ -111,6 +191,18 @@ fn pump(edit works: Sandworks, position: Point) -> Int {
 // Sand is laid in the tick that it leaves the nozzle, so none is ever in the air and off the books.
 fn spray(edit works: Sandworks, landing: Point) -> Int {
   claim works.laid == old works.laid + result and works.dug == old works.dug
+  claim works.first_volume == old works.first_volume and works.seabed.rock == old works.seabed.rock
+  claim result
+    == if cells_around(landing, splash_radius).is_empty() {
+      0
+    } else {
+      min(spray_rate, old works.aboard)
+    }
+
+  claim every cell: Cell {
+    rise = works.seabed.heights[cell] - old works.seabed.heights[cell]
+    rise == 0 or (rise > 0 and cells_around(landing, splash_radius).has(cell))
+  }
 
   cells = cells_around(landing, splash_radius)
   units = min(spray_rate, works.aboard)

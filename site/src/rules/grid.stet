@@ -58,6 +58,8 @@ pub fn kept_inside(point: Point, margin: F64) -> Point {
 
 // The cells whose centers are within `radius` of a point.
 pub fn cells_around(point: Point, radius: F64) -> List<Cell> {
+  claim every cell in result { (center_of(cell) - point).length() <= radius }
+
   first = cell_at(point - vec2(radius, radius))
   last = cell_at(point + vec2(radius, radius))
   var cells = List<Cell>()

@@ -16,6 +16,9 @@ pub type Sandworks {
   claim @dug == @aboard + @laid
   // Books can balance while the sea gains or loses sand, so this counts the sand itself.
   claim @seabed.heights.sum() + @aboard == @first_volume
+  claim every method {
+    @first_volume == old @first_volume and @seabed.rock == old @seabed.rock
+  }
 
 pub fn Sandworks.new(take seabed: Seabed) -> Sandworks {
   claim result.dug == 0 and result.aboard == 0 and result.laid == 0
