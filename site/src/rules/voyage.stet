@@ -1,4 +1,5 @@
 // One attempt at a job, from high water until the boat is home or the tide is out.
+import ./boat { climbs_no_bank, floats_if_deep }
 import ./dredger { Dredger, Orders }
 import ./grid { Point }
 import ./harbor { Harbor }
@@ -6,6 +7,7 @@ import ./jobs { Job }
 import ./keel { Sounding, draft, sound }
 import ./route { Passage, passage_home }
 import ./sandworks { Sandworks }
+import ./seabed { is_pass }
 import ./survey { Site, Stars, Survey }
 import ./terrain { first_seabed }
 import ./tide { Tide }
@@ -40,6 +42,17 @@ pub type Voyage {
   claim if @ending is not none { @survey.is_true_of(@site, @works.seabed) }
   claim if @ending == :home { @harbor.shelters(@dredger.boat.pose.position) }
   claim every pub method { @job == old @job }
+  // The sea and the hopper together hold the sand that the job began with, on the same rock.
+  claim every pub method {
+    @works.seabed.heights.sum() + @works.aboard == old (@works.seabed.heights.sum() + @works.aboard)
+      and @works.seabed.rock == old @works.seabed.rock
+  }
+  // Only a tick moves sand, the boat or the clock, so the claims on a tick cover the whole job.
+  claim every pub method except [advance] {
+    identical(@works, old @works)
+      and identical(@dredger.boat, old @dredger.boat)
+      and @tick == old @tick
+  }
   // A result stands once it's been given.
   claim every pub method {
     if old @ending is not none {
@@ -52,6 +65,9 @@ pub type Voyage {
   }
 
 pub fn Voyage.new(job: Job) -> Voyage {
+  claim result.job == job and result.tick == 0 and result.ending is none
+  claim result.works.seabed == first_seabed(job.plan()) and result.works.dug == 0
+
   plan = job.plan()
   seabed = first_seabed(plan)
   site = Site(plan.outline, seabed, plan.tide.high_water)
@@ -68,7 +84,15 @@ pub fn Voyage.is_in_harbor(self) -> Bool { @harbor.shelters(@position()) }
 pub fn Voyage.water_level(self) -> Int { @tide.level(@tick) }
 pub fn Voyage.seconds_left(self) -> Int { @tide.seconds_left(@tick) }
 pub fn Voyage.draft(self) -> Int { draft(@works.aboard) }
-pub fn Voyage.sounding(self) -> Sounding { sound(@dredger.boat.pose, @works, @water_level()) }
+
+// This is what the keel gauge and the mate go by.
+pub fn Voyage.sounding(self) -> Sounding {
+  claim result.is_aground() == any cell in @dredger.boat.pose.keel_cells() {
+    @tide.level(@tick) - @works.seabed.heights[cell] < 80 + @works.aboard / 75
+  }
+
+  sound(@dredger.boat.pose, @works, @water_level())
+}
 
 // The run for the harbor is on once the island is fine, or the tide is nearly out.
 pub fn Voyage.is_time_to_run(self) -> Bool {
@@ -98,7 +122,35 @@ pub fn Voyage.stars(self) -> Stars {
 
 // Moves everything on by one tick.
 pub fn Voyage.advance(edit self, orders: Orders) {
+  spec midway = (old @dredger).midway(orders, old @works)
+  spec water_level = (old @tide).level(old @tick)
+
   claim if old @ending is not none { identical(self, old self) }
+
+  // Sand dug equals sand aboard plus sand laid down, and the books record what the machinery did.
+  claim @works.dug == @works.aboard + @works.laid
+  claim if old @ending is none {
+    @works.dug == old @works.dug + midway.dredger.intake
+      and @works.laid == old @works.laid + midway.dredger.flow
+      and identical(@dredger, Dredger { ..midway.dredger, boat: @dredger.boat })
+  }
+
+  // The boat grounds only where this tick's water is shallower than the draft for its present load.
+  claim if old @ending is none {
+    driven = midway.dredger.driven(orders, @works.aboard)
+    midway.works.aboard == @works.aboard
+      and floats_if_deep(driven, @dredger.boat, @knock, midway.works, water_level)
+      and climbs_no_bank(old @dredger.boat.pose, @dredger.boat.pose, midway.works, water_level)
+  }
+
+  // Every third tick, each heap has its turn to slump. Nothing else moves the seabed.
+  claim if old @ending is none {
+    if @tick % 3 == 0 {
+      is_pass(midway.works.seabed, @works.seabed)
+    } else {
+      identical(@works.seabed, midway.works.seabed)
+    }
+  }
 
   // The harbor ends the job just when the gauge shows 60% or more, or the clock 0:35 or less.
   claim if old @ending is none {
@@ -134,6 +186,10 @@ pub fn Voyage.advance(edit self, orders: Orders) {
   if @is_in_harbor() {
     // The island may have slumped since the last fix, and lost its star.
     @survey = @site.survey(@works.seabed)
+
+    // With these, the claim on the real sand follows from the one on the gauges.
+    prove @survey.filled == @filled() and @survey.area == @site.plot.size
+    prove (@seconds_left() <= 35) == (@tick >= (@tide.seconds - 35) * 60)
     if @survey.stars() > 0 or @seconds_left() <= last_call_seconds { @end(:home) }
   } else if @tick >= @tide.ticks() {
     @end(:stranded)
