@@ -1,12 +1,21 @@
 // The Dredger's Recoil: build an island from a boat that's pushed around by its own spray.
 import ./commands
 import ./game
+import ./rules/logbook { Logbook }
+import ./rules/voyage { Voyage }
 import ./views/bridge { Dashboard, Mate }
 import ./views/help { Briefing, Pause }
 import ./views/result { Result }
 import ./views/sea { Sea }
 import ./views/stick { Stick }
 import ./views/title { Title }
+
+// The page only records stars that a voyage has earned, and under that voyage's job.
+claim before Logbook.record(_, job, entry) {
+  any Voyage.stars(voyage) returned stars {
+    entry.stars == stars and stars > 0 and job == voyage.job
+  }
+}
 
 view Page() {
   live is_at_sea = game.screen is :job | :paused

@@ -18,6 +18,13 @@ pub fn Logbook.stars(self, job: Job) -> Int { @best(job)?.stars else 0 }
 // More stars beat a fuller outline.
 pub fn Logbook.record(edit self, job: Job, entry: Entry) {
   claim @stars(job) == max(old @stars(job), entry.stars)
+  claim @best(job) == entry or @best(job) == old @best(job)
+  claim @best(job) is some(best)
+    and (best.stars > entry.stars or best.fill_percent >= entry.fill_percent)
+  claim if old @best(job) is some(was) {
+    @best(job) is some(best) and (best.stars > was.stars or best.fill_percent >= was.fill_percent)
+  }
+
   claim every other: Job { other == job or @best(other) == old @best(other) }
 
   if @best(job) is some(best)
