@@ -34,6 +34,19 @@ test "the tide waits for the first move, and then the boat leaves" {
   expect color_of(tab, 30.3, 40.6).r < 200
 }
 
+// The pump brings up 1,800 m³ a second, which shows the time more finely than the clock does.
+test "the game keeps real time on a screen of any rate" {
+  set_time_limit(3m)
+  tab = start_job()
+  tab.resize(400, 300)
+  tab.set_frame_rate(each(24, 60, 144))
+  wait(400ms)
+  tab.key_down("a")
+  wait(2500ms)
+  expect gauge(tab, "tide")[0] == "2:28"
+  expect (numbers_in(gauge(tab, "hopper")[0])[0] - 4500).abs() <= 90
+}
+
 test "a full hopper sits the boat deeper, and spraying lays exactly what was dug" {
   tab = start_job()
   tab.key_down("w")

@@ -121,6 +121,28 @@ test "giving up ends the job, and its chart can be named and saved" {
   expect tab.downloads()[0].name == "Wasp Isle.png" and tab.downloads()[0].body[1..4] == "PNG"
 }
 
+test "land outside the outline shows as spill, on the gauge and in the totals" {
+  set_time_limit(3m)
+  tab = start_job()
+  tab.key_down("w")
+  wait(6s)
+  tab.key_up("w")
+  tab.point_at(css(".sea"), 63.0 * 8.0, 45.0 * 8.0)
+  wait(1s)
+  tab.pointer_down()
+  wait(3s)
+  tab.pointer_up()
+  wait(3s)
+  shown = gauge(tab, "island")
+  tab.click("Pause")
+  tab.click("Give up")
+
+  // Each of the outline's 294 cells is a hundredth of a hectare, and spill is rounded up.
+  spill = (100 * total(tab, "New land")).ceil_div(294)
+  expect total(tab, "Outline filled") == 0 and total(tab, "Spilled outside") == spill > 0
+  expect shown == ["0%", "{spill}% spilled outside"]
+}
+
 fn show_result() -> BrowserTab {
   tab = start_job()
   tab.key_down("w")
