@@ -141,7 +141,11 @@ pub fn Seabed.slump(edit self) -> Bool {
   for cell in 0..cell_count {
     invariant has_slid == any done in 0..cell { (old self).is_too_steep(done) }
     invariant has_slid or identical(self, old self)
+
+    // The cells before this one have each had their turn.
     invariant are_turns(old self, cell, self)
+
+    // No turn makes the seabed rougher, so it's enough that one has made it smoother.
     invariant if has_slid { @roughness() < old @roughness() }
 
     if @slump_cell(cell) { has_slid = true }

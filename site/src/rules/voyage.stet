@@ -187,8 +187,10 @@ pub fn Voyage.advance(edit self, orders: Orders) {
     // The island may have slumped since the last fix, and lost its star.
     @survey = @site.survey(@works.seabed)
 
-    // With these, the claim on the real sand follows from the one on the gauges.
+    // The survey is now of the real sand, so the claim on that follows from the one on the gauge.
     prove @survey.filled == @filled() and @survey.area == @site.plot.size
+
+    // The clock shows 0:35 from this tick on.
     prove (@seconds_left() <= 35) == (@tick >= (@tide.seconds - 35) * 60)
     if @survey.stars() > 0 or @seconds_left() <= last_call_seconds { @end(:home) }
   } else if @tick >= @tide.ticks() {
