@@ -38,40 +38,69 @@ results are kept in the browser.
 
 ## The rules, and how they're checked
 
-**Sand dug always equals sand aboard plus sand laid down, in whole units.** This is proved, and so
-is that the seabed and the hopper together always hold the sand that the seabed began with. Sand is
-laid at the moment that it leaves the nozzle, so none is ever in the air. The arc is a picture that
-arrives 0.4 s later. Which cells the pump digs and the spray lands on is only tested.
+The game runs in ticks, 60 to a second. In each one the pump digs, the nozzle sprays, the boat
+moves, and then heaps may slump. The three rules of SPEC.md are proved of a whole tick, for any
+orders, in `Voyage.advance`. It's also proved that a voyage's other public methods move neither the
+sand, the boat nor the clock. The proofs cover calls that return, and don't rule out a panic.
 
-**The boat grounds only where the water is shallower than its current draft.** It's proved that
-the boat is aground exactly when a cell under its keel has less water than the draft for its load.
-With water enough both where it is and where it's going, the bottom neither stops nor slows it. No
-speed takes it more than 25 cm into a shoal, or further in if it's already deeper than that. More
-sand aboard never means less draft, and the tide never rises. Finding the cells under the keel, which
-is five points along the center line, is only tested. So is passing the current tide to these rules.
+**Sand dug always equals sand aboard plus sand laid down, in whole units.** Sand is laid at the
+moment that it leaves the nozzle, so none is ever in the air. The arc is a picture that arrives
+0.4 s later.
+
+- Proved: the rule, and that the seabed and the hopper together always hold the sand that the job
+  began with. The pump only lowers cells within its reach, and the spray only raises cells around
+  its landing point. Rock never moves.
+- Only tested: that the search for those cells leaves none out, where the landing point is, and
+  which cell the pump takes first.
+
+**The boat grounds only where the water is shallower than its current draft.** The keel is five
+points along the center line, 12 m apart, so it doesn't feel a shoal that's wholly between two.
+
+- Proved: the boat is aground exactly when the cell under one of those points has less water than
+  its draft, which is 80 cm and 1 cm more for each 75 m³ aboard. A tick uses the tide at its start,
+  and the load and the seabed as its pump and nozzle have left them. With water enough both where
+  the boat is and where it's going, the bottom neither stops nor slows it. No move ends with one of
+  those points more than 25 cm into a shoal, or further in if the boat was already deeper than that.
+  The tide falls evenly, and never rises.
+- Only tested: that the sine and cosine put those points along the heading, that a shoal does slow
+  the boat, and that a fast boat can't skip through a thin wall, which is tried on the mole.
 
 **Heaps steeper than the limit slump toward their lowest neighbor.** The limit is a drop of 60 cm to
-the next cell, or 85 cm diagonally. It's proved that a cell slumps at its turn exactly when it has
-sand and is over the limit, that the sand goes to the lowest of its eight neighbors, and that rock
-never moves. A pass over the seabed reports that nothing slid exactly when no heap is too steep.
-It's only tested that the limits are those two numbers, that the game keeps making passes, and that
-heaps come to rest.
+the next cell, or 85 cm diagonally. A heap takes a while to settle, and the end of a job leaves it
+as it stands.
 
-**The harbor ends a job only with 60% filled, or 0:35 or less on the clock.** It's proved that after
-each tick the boat is home exactly when it's in the harbor and one of those is true. So with more
-than 0:35 left the harbor never ends a job without a star, and the tide catches only a boat that's
-outside it at low water. Which places count as the harbor is only tested, and so is working out the
-clock's seconds.
+- Proved: every third tick of a job gives each cell one turn. A cell slumps at its turn exactly when
+  it has sand and is over one of those limits, and the sand goes to the lowest of its eight
+  neighbors. Nothing else moves the seabed, apart from the pump and the spray. Each pass that moves
+  sand lowers the sum of the squares of the heights, so heaps that are left alone come to rest.
+- Only tested: how much sand slides in a turn, and how soon a heap settles.
 
-It's also proved that a survey's counts earn stars at just the thresholds above, that there are no
-stars unless the job ended at home, and that recording a result never lowers a job's stars. The
-counting itself is only tested.
+**The harbor ends a job only with 60% filled, or 0:35 or less on the clock.**
+
+- Proved: after each tick the boat is home exactly when it's in the harbor and one of those is true.
+  That holds both of the gauges, and of the seabed's own heights and the ticks that have passed. So
+  with more than 0:35 left the harbor never ends a job without a star. The tide catches only a boat
+  that's outside it at low water, and no job goes on past then.
+- Only tested: which places count as the harbor, and that the page runs 60 ticks a second.
+
+**Stars go by the island as it lies when the job ends.**
+
+- Proved: however a job ends, its survey is of the seabed at that moment, and of that job's outline
+  and high water. Each cell is counted once, and land that was there from the start isn't spill.
+  Stars are earned at just the thresholds above, and only at home. The percentages round against the
+  player. The page records only stars that a voyage has earned, and recording a result never makes a
+  job's entry worse.
+- Only tested: how far a cell is from the outline, which decides whether it's inside or spill, and
+  that the page does record a result and keeps it after a reload.
+
+**Every job can earn three stars.** This is only tested. The pilot that plays behind the title earns
+them at the first three jobs. A second computer player, in pilot.tests, earns them at Starfish and
+The Noose within eight tries. Both give only orders that the controls can, but faster and more
+exactly than a person could, so this doesn't show how hard a job is.
 
 The rest is tested and not proved: the recoil and handling, the search for a way home, the advice,
 and the gauges, picture and chart, which page tests read back in Chromium. One page test plays a
-whole job with the keys and the pointer. A computer pilot shows that every job can be passed, and
-that the first can earn three stars. Nothing shows that the others can. The sound runs in the tests,
-but nobody has listened to it.
+whole job with the keys and the pointer. The sound runs in the tests, but nobody has listened to it.
 
 ## The code
 
