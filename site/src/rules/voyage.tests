@@ -125,6 +125,21 @@ test "a job that ends at sea is surveyed as it ends, even between two fixes" {
   expect voyage.ending is not none and voyage.survey.filled == 100
 }
 
+// The second cell is just off the outline's western side, and the third is far out.
+test "land is new land whether it's inside the outline, just outside it or spilled" {
+  var voyage = Voyage(:tern_cay)
+  for column in [60, 59, 40] {
+    cell = 33 * 128 + column
+    _ = voyage.works.dig(cell - 10 * 128, 200)
+    _ = voyage.works.dig(cell - 11 * 128, 200)
+    _ = voyage.works.lay(cell, 400)
+  }
+
+  voyage.abandon()
+  expect (voyage.survey.filled, voyage.survey.spilled) == (1, 1)
+  expect voyage.survey.new_land() == 3
+}
+
 type Third = Int where -3 <= it <= 3
 data Spell { throttle: Third, rudder: Third, swing: Third, is_spraying: Bool, is_pumping: Bool }
 type Spells = List<Spell> where it.size <= 8
