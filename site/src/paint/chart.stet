@@ -163,7 +163,7 @@ fn paint_border(pen: Pen, sea: Path2D) {
 }
 
 fn paint_title(pen: Pen, voyage: Voyage, name: Str) {
-  land = hectares(voyage.survey.new_land())
+  land = hectares(voyage.new_land())
   write(pen, name, vec2(0.0, 77.6), "700 5px", ink, :left)
   note = "{land} of new land, from {voyage.works.laid.with_commas()} m³ of sand. Depths in meters at low water."
   write(pen, note, vec2(0.0, 82.2), "italic 2px", ink, :left)

@@ -11,14 +11,16 @@ pub const tidy_spill = 5
 // Land this close outside the outline isn't held against the player.
 const verge = 1.0
 
-// `plot` is the cells inside the outline, and `fairway` is those that ought to stay sea.
+// `sea` is the cells that aren't land when the job begins, `plot` is those inside the outline, and
+// `fairway` is those that ought to stay sea.
 pub type Site {
+  pub readonly sea: List<Cell>,
   pub readonly plot: List<Cell>,
   pub readonly fairway: List<Cell>,
   pub readonly high_water: Int,
 }
   // No cell is counted twice, or as both island and spill.
-  claim is_ascending(@plot) and is_ascending(@fairway)
+  claim is_ascending(@sea) and is_ascending(@plot) and is_ascending(@fairway)
   claim every cell in @plot { not @fairway.has(cell) }
 
 spec fn is_ascending(cells: [Cell]) -> Bool {
@@ -29,6 +31,7 @@ spec fn is_ascending(cells: [Cell]) -> Bool {
 
 pub fn Site.new(outline: [Shape], seabed: Seabed, high_water: Int) -> Site {
   claim result.high_water == high_water
+  claim every cell: Cell { result.sea.has(cell) == (seabed.heights[cell] <= high_water) }
   claim every cell: Cell {
     result.plot.has(cell) == (distance_to_all(outline, center_of(cell)) <= 0.0)
   }
@@ -39,8 +42,9 @@ pub fn Site.new(outline: [Shape], seabed: Seabed, high_water: Int) -> Site {
       == (distance_to_all(outline, center_of(cell)) > 1.0 and seabed.heights[cell] <= high_water)
   }
 
-  var site = Site { plot: [], fairway: [], high_water }
+  var site = Site { sea: [], plot: [], fairway: [], high_water }
   for cell in 0..cell_count {
+    if not site.is_land(seabed, cell) { site.sea.push(cell) }
     distance = distance_to_all(outline, center_of(cell))
     if distance <= 0.0 { site.plot.push(cell) }
     if distance > verge and not site.is_land(seabed, cell) { site.fairway.push(cell) }

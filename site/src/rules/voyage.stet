@@ -120,6 +120,13 @@ pub fn Voyage.stars(self) -> Stars {
   if @ending == :home { @survey.stars() } else { 0 }
 }
 
+// The cells that are above high water, and weren't when the job began.
+pub fn Voyage.new_land(self) -> Int {
+  claim result == @site.sea.count(cell => @works.seabed.heights[cell] > @tide.high_water)
+
+  @survey.new_land()
+}
+
 // Moves everything on by one tick.
 pub fn Voyage.advance(edit self, orders: Orders) {
   spec midway = (old @dredger).midway(orders, old @works)

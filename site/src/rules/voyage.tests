@@ -137,7 +137,7 @@ test "land is new land whether it's inside the outline, just outside it or spill
 
   voyage.abandon()
   expect (voyage.survey.filled, voyage.survey.spilled) == (1, 1)
-  expect voyage.survey.new_land() == 3
+  expect voyage.new_land() == 3
 }
 
 type Third = Int where -3 <= it <= 3

@@ -94,7 +94,7 @@ view Totals(is_home: Bool) {
   <dl class="totals">
     <div><dt>"Outline filled"</dt><dd>"{found.fill_percent()}%"</dd></div>
     <div><dt>"Spilled outside"</dt><dd>"{found.spill_percent()}%"</dd></div>
-    <div><dt>"New land"</dt><dd>{hectares(found.new_land())}</dd></div>
+    <div><dt>"New land"</dt><dd>{hectares(game.voyage.new_land())}</dd></div>
     if is_home {
       <div><dt>"Time to spare"</dt><dd>{clock(game.voyage.seconds_left())}</dd></div>
     }
