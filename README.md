@@ -89,7 +89,8 @@ as it stands.
   and high water. Each cell is counted once, and land that was there from the start isn't spill.
   Stars are earned at just the thresholds above, and only at home. The percentages round against the
   player. The page records only stars that a voyage has earned, and recording a result never makes a
-  job's entry worse.
+  job's entry worse. The figure for new land counts every cell that began as sea and is now above
+  high water, wherever it lies.
 - Only tested: how far a cell is from the outline, which decides whether it's inside or spill, and
   that the page does record a result and keeps it after a reload.
 

@@ -26,18 +26,19 @@ pub fn color_of(tab: BrowserTab, x: F64, y: F64) -> TestColor {
 }
 
 // Circles Tern Cay at full throttle while sweeping the spray across it, and heads home once it's
-// 65% filled. It looks at the page five times a second.
-pub fn build_tern_cay(tab: BrowserTab) {
+// 65% filled. It looks at the page five times a second, and returns the last fill that it saw.
+pub fn build_tern_cay(tab: BrowserTab) -> Int {
   middle = vec2(71.5, 35.5)
   spots = (cells_around(vec2(68.0, 33.0), 7.5) + cells_around(vec2(78.0, 39.5), 3.5)).filter(
     cell => cell % 3 == 0 and cell / 128 % 3 == 0
   )
-  var held = Set<Text>(), bursts = 0, is_done = false
+  var held = Set<Text>(), bursts = 0, filled = 0, is_done = false
   tab.key_down("w")
   while tab.is_visible("Pump") {
     [east, south, degrees] = numbers_in(tab.name_of(css(".sea"))) else panic("no position")
     here = vec2(F64(east), F64(south)) / 10.0
-    if not is_done and numbers_in(gauge(tab, "island")[0].replace("%", ""))[0] >= 65 {
+    filled = numbers_in(gauge(tab, "island")[0].replace("%", ""))[0]
+    if not is_done and filled >= 65 {
       is_done = true
       tab.press("e")
     }
@@ -54,6 +55,8 @@ pub fn build_tern_cay(tab: BrowserTab) {
     set_key(tab, edit held, "space", is_in_range)
     wait(200ms)
   }
+
+  filled
 }
 
 fn set_key(tab: BrowserTab, edit held: Set<Text>, key: Str, is_down: Bool) {

@@ -75,8 +75,6 @@ pub fn Site.survey(self, seabed: Seabed) -> Survey {
   }
 }
 
-pub fn Survey.new_land(self) -> Int { Int(@filled) + @spilled }
-
 // Both percentages round against the player, so the figure that's shown never promises a star that
 // isn't given.
 pub fn Survey.fill_percent(self) -> Int {

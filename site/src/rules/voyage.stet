@@ -124,7 +124,7 @@ pub fn Voyage.stars(self) -> Stars {
 pub fn Voyage.new_land(self) -> Int {
   claim result == @site.sea.count(cell => @works.seabed.heights[cell] > @tide.high_water)
 
-  @survey.new_land()
+  @site.sea.count(cell => @site.is_land(@works.seabed, cell))
 }
 
 // Moves everything on by one tick.

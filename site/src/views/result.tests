@@ -26,18 +26,19 @@ fn land_on_chart(tab: BrowserTab) -> Int {
 test "a whole job ends with a star, a chart of the island and books that balance" {
   set_time_limit(10m)
   tab = start_job()
-  build_tern_cay(tab)
+  filled = build_tern_cay(tab)
   wait(1s)
   expect tab.texts(css("h1")) == ["An island, of a sort"]
   expect tab.texts(css(".met")) == ["★ Fill 60% and get home"]
   expect total(tab, "Sand dug") == total(tab, "Laid down") + total(tab, "Still aboard") > 30_000
 
-  // The outline has 294 cells, and each is a hundredth of a hectare.
-  expect total(tab, "Spilled outside") == 0
-  expect total(tab, "Outline filled") == 100 * total(tab, "New land") / 294 >= 60
+  expect total(tab, "Spilled outside") == 0 and total(tab, "Outline filled") == filled >= 60
+
+  // A cell is a hundredth of a hectare. The outline has 294, and 71 more are too near to be spill.
+  new_land = total(tab, "New land")
+  expect 100 * (new_land - 71) / 294 <= filled <= 100 * new_land / 294
   expect land_on_chart(tab) > 24
 
-  filled = total(tab, "Outline filled")
   tab.click("Next job")
   expect tab.has_text(css(".briefing"), "The Sickle")
   tab.reload()
