@@ -53,3 +53,9 @@ test "a shoal grounds the boat only if it's under the keel" {
   is_under_keel = row == 10 and 18 <= column <= 22
   expect sound(pose, works, 0).clearance == if is_under_keel { -20 } else { 220 }
 }
+
+test "a boat is aground on a rock that's just ahead of its middle" {
+  rock = 10 * columns + 21
+  works = Sandworks(Seabed(_ => -300, cell => if cell == rock { 250 } else { -500 }))
+  expect sound(Pose { ..pose, position: vec2(20.95, 10.5) }, works, 0).clearance == -330
+}
