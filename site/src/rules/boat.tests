@@ -44,6 +44,20 @@ test "a wall stops the boat with a knock, and lets it slide along" {
   expect boat.pose.position.x < 40.0 and boat.pose.position.y > 35.0
 }
 
+// The wall's cells touch only at their corners, so no wall could be thinner.
+test "no boat gets through a diagonal wall that's one cell thick" {
+  works = Sandworks(
+    Seabed(_ => -300, cell => if cell % columns + cell / columns == 70 { 250 } else { -900 })
+  )
+  for degrees in 0..180 by 5 {
+    for shift in 0..20 {
+      var boat = boat_at(30.0 + F64(shift) / 20.0, heading: F64(degrees).to_radians())
+      _ = drive(edit boat, works, vec2(8.2, 8.2), 6)
+      expect boat.pose.position.x + boat.pose.position.y < 71.0
+    }
+  }
+}
+
 test "a boat that's high and dry doesn't move" {
   var boat = boat_at(50.0)
   _ = drive(edit boat, sea_with_bank(50), vec2(-7.0, 0.0), 2)

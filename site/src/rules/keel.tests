@@ -38,6 +38,20 @@ test "at any heading, the keel's cells lie along the center line, from stern to 
   }
 }
 
+test "at any heading, there's no part of the keel that doesn't feel the bottom" (
+  east: Tenths,
+  south: Tenths,
+  degrees: Degrees,
+) {
+  // The shift keeps a sample off the very edge of a cell, where either side would be right.
+  position = vec2(F64(east), F64(south)) / 10.0 + vec2(0.0013, 0.0007)
+  afloat = Pose { position, heading: F64(degrees).to_radians() }
+  cells = afloat.keel_cells()
+  for hundredths in -240..=240 {
+    expect cells.has(cell_at(afloat.ahead(F64(hundredths) / 100.0)))
+  }
+}
+
 test "water exactly as deep as the draft floats the boat, until it loads or the tide falls" {
   var works = Sandworks(Seabed(_ => -50, _ => -500))
   expect not sound(pose, works, 30).is_aground()
