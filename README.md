@@ -53,17 +53,19 @@ moment that it leaves the nozzle, so none is ever in the air. The arc is a pictu
 - Only tested: that the search for those cells leaves none out, where the landing point is, and
   which cell the pump takes first.
 
-**The boat grounds only where the water is shallower than its current draft.** The keel is five
-points along the center line, 12 m apart, so it doesn't feel a shoal that's wholly between two.
+**The boat grounds only where the water is shallower than its current draft.** The keel is a line
+48 m long, down the middle of the hull. The hull's sides and ends don't feel the bottom.
 
-- Proved: the boat is aground exactly when the cell under one of those points has less water than
-  its draft, which is 80 cm and 1 cm more for each 75 m³ aboard. A tick uses the tide at its start,
-  and the load and the seabed as its pump and nozzle have left them. With water enough both where
-  the boat is and where it's going, the bottom neither stops nor slows it. No move ends with one of
-  those points more than 25 cm into a shoal, or further in if the boat was already deeper than that.
-  The tide falls evenly, and never rises.
-- Only tested: that the sine and cosine put those points along the heading, that a shoal does slow
-  the boat, and that a fast boat can't skip through a thin wall, which is tried on the mole.
+- Proved: the boat is aground exactly when one of the cells that were found under the keel has less
+  water than its draft, which is 80 cm and 1 cm more for each 75 m³ aboard. Each of those cells is
+  under some point of the keel. A tick uses the tide at its start, and the load and the seabed as
+  its pump and nozzle have left them. With water enough both where the boat is and where it's going,
+  the bottom neither stops nor slows it. No move ends with the keel more than 25 cm into one of
+  those cells, or further in if the boat was already deeper than that. The tide falls evenly, and
+  never rises.
+- Only tested: that no cell under the keel is left out, that the sine and cosine put the keel along
+  the heading, that a shoal does slow the boat, and that a fast boat can't skip through a thin wall,
+  which is tried on the mole and on a diagonal wall one cell thick.
 
 **Heaps steeper than the limit slump toward their lowest neighbor.** The limit is a drop of 60 cm to
 the next cell, or 85 cm diagonally. A heap takes a while to settle, and the end of a job leaves it

@@ -48,8 +48,8 @@ fn ram_mole(harbor: Harbor, works: Sandworks, level: Int, course: F64, heading: 
   farthest
 }
 
-// The claims only look at the keel's five points at the end of each tick, so they would let a fast
-// boat skip through a thin wall. The mole is the thinnest that there is.
+// The claims only look at where the keel is at the end of each tick, so they would let a fast boat
+// skip through a thin wall. The mole is the thinnest that a job begins with.
 test "no boat gets through the mole, on any course or heading" {
   plan = each(Job.all).plan()
   (harbor, works) = (Harbor(plan.harbor_row), Sandworks(first_seabed(plan)))

@@ -31,11 +31,37 @@ pub fn Pose.ahead(self, distance: F64) -> Point {
   @position + unit_toward(@heading) * distance
 }
 
-// The cells under five points along the keel, from stern to bow.
+// Every cell that the keel lies over, from stern to bow.
 pub fn Pose.keel_cells(self) -> List<Cell> {
-  claim result == [-2.4, -1.2, 0.0, 1.2, 2.4].map(distance => cell_at(@ahead(distance)))
+  claim result.size > 0
+  claim every cell in result {
+    any distance: F64 {
+      -2.4 <= distance <= 2.4 and cell == cell_at(@ahead(distance))
+    }
+  }
 
-  [-1.0, -0.5, 0.0, 0.5, 1.0].map(part => cell_at(@ahead(part * half_keel)))
+  keel_points(@position, unit_toward(@heading)).map(distance => cell_at(@ahead(distance)))
+}
+
+// The edges of the cells cut the keel into pieces. This is how far ahead the middle of each one is.
+fn keel_points(position: Point, forward: Point) -> List<F64> {
+  claim result.size > 0
+  claim every distance in result { -2.4 <= distance <= 2.4 }
+
+  edges = edges_crossed(position.x, forward.x) + edges_crossed(position.y, forward.y)
+  cuts = [-half_keel] + edges.sorted() + [half_keel]
+  prove every cut in cuts { -2.4 <= cut <= 2.4 }
+  List.filled_by(cuts.size - 1, piece => (cuts[piece] + cuts[piece + 1]) / 2.0)
+}
+
+// How far ahead of its middle the keel crosses from one column or row to the next. `middle` and
+// `forward` are the parts of the boat's position and direction that lie along that axis.
+fn edges_crossed(middle: F64, forward: F64) -> List<F64> {
+  claim every distance in result { -2.4 <= distance <= 2.4 }
+
+  [-2.0, -1.0, 0.0, 1.0, 2.0]
+    .map(step => (middle.round() + step - middle) / forward)
+    .filter(distance => distance.abs() < half_keel)
 }
 
 // The cell where the keel is nearest to the bottom, and the water to spare there.

@@ -29,12 +29,13 @@ test "at any heading, the keel's cells lie along the center line, from stern to 
 ) {
   (position, heading) = (vec2(F64(east), F64(south)) / 10.0, F64(degrees).to_radians())
   cells = Pose { position, heading }.keel_cells()
-  expect cells.size == 5
-  for index, cell in cells {
+  var last_ahead = -9.0
+  for cell in cells {
     offset = center_of(cell) - position
     ahead = offset.x * heading.cos() + offset.y * heading.sin()
     abeam = offset.y * heading.cos() - offset.x * heading.sin()
-    expect vec2(ahead - 1.2 * F64(index - 2), abeam).length() <= 0.71
+    expect vec2(max(ahead.abs() - 2.4, 0.0), abeam).length() <= 0.71 and ahead > last_ahead - 1e-9
+    last_ahead = ahead
   }
 }
 
@@ -45,10 +46,10 @@ test "at any heading, there's no part of the keel that doesn't feel the bottom" 
 ) {
   // The shift keeps a sample off the very edge of a cell, where either side would be right.
   position = vec2(F64(east), F64(south)) / 10.0 + vec2(0.0013, 0.0007)
-  afloat = Pose { position, heading: F64(degrees).to_radians() }
-  cells = afloat.keel_cells()
+  drawn = Pose { position, heading: F64(degrees).to_radians() }
+  cells = drawn.keel_cells()
   for hundredths in -240..=240 {
-    expect cells.has(cell_at(afloat.ahead(F64(hundredths) / 100.0)))
+    expect cells.has(cell_at(drawn.ahead(F64(hundredths) / 100.0)))
   }
 }
 
