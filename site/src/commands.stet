@@ -31,6 +31,12 @@ pub fn key_down(event: KeyEvent) {
   }
 }
 
+pub fn key_down_in_pause(event: KeyEvent) {
+  // These may have been down since before the pause, and the browser would end it for a repeat.
+  if event.repeat and event.key is " " | "Escape" { event.prevent_default() }
+  if event.key == "p" and not event.repeat { game.resume() }
+}
+
 pub fn key_up(event: KeyEvent) {
   // Some browsers click the focused button when Space comes up.
   if game.screen == :job and event.code == "Space" { event.prevent_default() }

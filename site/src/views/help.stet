@@ -1,6 +1,7 @@
 // How to play, which is shown before the first move and again in the pause dialog.
 import widgets/dialog
 import widgets/shortcuts { KeyCaps }
+import /site/src/commands
 import /site/src/figures { clock }
 import /site/src/game
 import /site/src/rules/survey { fine_fill, passing_fill, tidy_spill }
@@ -18,7 +19,7 @@ pub view Pause() {
     class="pause"
     aria-label="Paused"
     on.close={game.resume()}
-    on.keydown={if event.key == "p" and not event.repeat { game.resume() }}
+    on.keydown={commands.key_down_in_pause(event)}
   >
     <h2>"Paused"</h2>
     <HowToDrive/>
