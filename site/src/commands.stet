@@ -1,6 +1,6 @@
 // The keyboard: keys that are held to drive the boat, and shortcuts that are pressed once.
 import widgets/shortcuts { Command }
-import ./controls { control_for }
+import ./controls { Control, control_for }
 import ./game
 import ./sound
 
@@ -13,21 +13,29 @@ const commands: List<Command<Shortcut>> = [
   Command { id: :pause, label: "Pause", keys: "escape" },
 ]
 
-var listener = shortcuts.Listener()
+type Meaning = held(Control) | pressed(Shortcut)
+
+fn meaning_of(event: KeyEvent) -> Meaning? {
+  if event.ctrl or event.meta or event.alt { return none }
+  if control_for(event.code) is some(control) { return :held(control) }
+  if event.repeat { return none }
+
+  // No shortcut is a sequence of keys, so the listener has nothing to remember.
+  var listener = shortcuts.Listener()
+  :pressed(try listener.press(event, commands))
+}
 
 pub fn key_down(event: KeyEvent) {
   // A Mac doesn't report keys that come up while Command is down.
   if event.meta { game.release_all() }
-  if game.screen != :job or event.ctrl or event.meta or event.alt { return }
-  if control_for(event.code) is some(control) {
-    event.prevent_default()
-    game.hold(:keyboard(event.code), control)
-  } else if not event.repeat and @listener.press(event, commands) is some(shortcut) {
-    match shortcut {
-      :pump => game.toggle_pump()
-      :sound => sound.toggle()
-      :pause => game.pause()
-    }
+  if game.screen != :job { return }
+  meaning = meaning_of(event) else return
+  event.prevent_default()
+  match meaning {
+    :held(control) => game.hold(:keyboard(event.code), control)
+    :pressed(:pump) => game.toggle_pump()
+    :pressed(:sound) => sound.toggle()
+    :pressed(:pause) => game.pause()
   }
 }
 

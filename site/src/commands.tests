@@ -42,3 +42,8 @@ test "a fresh press of Space, Enter, Escape or P ends a pause, even if it's a lo
   tab.key_up(key)
   expect not is_paused(tab)
 }
+
+test "on a Dvorak keyboard, the pump's key is still the one beside the motor's" {
+  expect meaning_of(KeyEvent { code: "KeyW", key: "," }) == :held(:ahead)
+  expect meaning_of(KeyEvent { code: "KeyE", key: "." }) == :pressed(:pump)
+}
