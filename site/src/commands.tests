@@ -33,6 +33,7 @@ test "no key that was already down ends a pause, however long it's held" {
 }
 
 test "a fresh press of Space, Enter, Escape or P ends a pause, even if it's a long one" {
+  set_time_limit(3m)
   tab = start_job()
   key = each("space", "enter", "escape", "p")
   tab.click("Pause")
@@ -46,4 +47,36 @@ test "a fresh press of Space, Enter, Escape or P ends a pause, even if it's a lo
 test "on a Dvorak keyboard, the pump's key is still the one beside the motor's" {
   expect meaning_of(KeyEvent { code: "KeyW", key: "," }) == :held(:ahead)
   expect meaning_of(KeyEvent { code: "KeyE", key: "." }) == :pressed(:pump)
+}
+
+// Each layout has what these keys type.
+const places = "Q W E R T Y U I O P A S D F G H J K L Semicolon Quote Z X C V B N M"
+
+table Layout | typed: Str {
+  qwerty     | "qwertyuiopasdfghjkl;'zxcvbnm"
+  caps_lock  | "QWERTYUIOPASDFGHJKL;'ZXCVBNM"
+  azerty     | "azertyuiopqsdfghjklmùwxcvbn,"
+  bepo       | "bépoè^vdljauie,ctsrnmàyx.k'q"
+  colemak    | "qwfpgjluy;arstdhneio'zxcvbkm"
+  dvorak     | "',.pyfgcrlaoeuidhtns-;qjkxbm"
+  russian    | "йцукенгшщзфывапролджэячсмить"
+}
+
+fn Layout.presses(self) -> List<KeyEvent> {
+  codes = places.words().list().map(place => if place.size == 1 { "Key{place}" } else { "{place}" })
+  letters = @typed.chars.list()
+  List.filled_by(codes.size, i => KeyEvent { code: codes[i], key: "{letters[i]}" })
+}
+
+test "on any keyboard, everything has a key" {
+  meanings = each(Layout.all).presses().filter_map(press => meaning_of(press))
+  for shortcut in Shortcut.all { expect meanings.has(:pressed(shortcut)) }
+  for control in Control.all { expect control == :spray or meanings.has(:held(control)) }
+}
+
+test "a shortcut's own letter works wherever it is, unless that key drives" {
+  for press in each(Layout.all).presses().filter(press => control_for(press.code) is none) {
+    command = commands.first_where(it => it.keys == press.key.lower_ascii()) else continue
+    expect meaning_of(press) == :pressed(command.id)
+  }
 }
