@@ -23,6 +23,9 @@ It's written in Stet, whose pages are experimental. It has only been tried in Ch
 | Pause and help | P or Escape | The pause button |
 | Sound | M | The sound button |
 
+The keys are named for an American keyboard, and are in the same places on any other. E, P and M
+also answer to their own letters, wherever those aren't on a key that drives.
+
 Only sand above high water counts as island, and it's drawn pale. Red hatching marks the water
 that's too shallow at your present load. If you wall yourself in you can dig out through sand, but
 not through rock.

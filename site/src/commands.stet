@@ -13,6 +13,15 @@ const commands: List<Command<Shortcut>> = [
   Command { id: :pause, label: "Pause", keys: "escape" },
 ]
 
+// On some layouts a shortcut's letter is missing, or is on a key that drives. So each also answers
+// to its letter's place on an American keyboard.
+table shortcut_at(code: Str) -> Shortcut? {
+  "KeyE" => :pump
+  "KeyM" => :sound
+  "KeyP" => :pause
+  else   => none
+}
+
 type Meaning = held(Control) | pressed(Shortcut)
 
 fn meaning_of(event: KeyEvent) -> Meaning? {
@@ -22,7 +31,7 @@ fn meaning_of(event: KeyEvent) -> Meaning? {
 
   // No shortcut is a sequence of keys, so the listener has nothing to remember.
   var listener = shortcuts.Listener()
-  :pressed(try listener.press(event, commands))
+  :pressed(listener.press(event, commands) else try shortcut_at(event.code))
 }
 
 pub fn key_down(event: KeyEvent) {
