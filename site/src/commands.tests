@@ -80,3 +80,10 @@ test "a shortcut's own letter works wherever it is, unless that key drives" {
     expect meaning_of(press) == :pressed(command.id)
   }
 }
+
+test "printing the help doesn't end the pause" {
+  tab = start_job()
+  tab.press("p")
+  tab.press(each("ctrl+p", "meta+p"))
+  expect is_paused(tab)
+}
