@@ -51,7 +51,7 @@ pub fn key_down(event: KeyEvent) {
 pub fn key_down_in_pause(event: KeyEvent) {
   // These may have been down since before the pause, and the browser would end it for a repeat.
   if event.repeat and event.key is " " | "Escape" { event.prevent_default() }
-  if event.key == "p" and not event.repeat { game.resume() }
+  if meaning_of(event) == :pressed(:pause) { game.resume() }
 }
 
 pub fn key_up(event: KeyEvent) {
