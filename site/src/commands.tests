@@ -1,4 +1,4 @@
-import test_tabs { BrowserTab, role, wait }
+import test_tabs { BrowserTab, css, role, wait }
 import ./player { start_job }
 
 with test_tabs
@@ -86,4 +86,8 @@ test "printing the help doesn't end the pause" {
   tab.press("p")
   tab.press(each("ctrl+p", "meta+p"))
   expect is_paused(tab)
+}
+
+test "the briefing says which key pauses" {
+  expect start_job().texts(css(".briefing kbd kbd")).has("P")
 }
