@@ -91,3 +91,10 @@ test "printing the help doesn't end the pause" {
 test "the briefing says which key pauses" {
   expect start_job().texts(css(".briefing kbd kbd")).has("P")
 }
+
+test "the help has a key for every shortcut" {
+  tab = start_job()
+  tab.click("Pause")
+  shown = tab.texts(css("dialog kbd kbd")).map(cap => cap.lower_ascii())
+  expect Shortcut.all.filter(id => not commands.any(it => it.id == id and shown.has(it.keys))) == []
+}
