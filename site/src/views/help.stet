@@ -53,6 +53,8 @@ view HowToDrive() {
     <div><dt>"Spray"</dt><dd>"Hold click, or "<KeyCaps keys="space"/></dd></div>
     <div><dt>"Motor"</dt><dd>"Arrows, or "<Keys letters="wasd"/></dd></div>
     <div><dt>"Pump"</dt><dd>"On or off "<KeyCaps keys="e"/></dd></div>
+    <div><dt>"Sound"</dt><dd><KeyCaps keys="m"/></dd></div>
+    <div><dt>"Pause"</dt><dd><KeyCaps keys="p"/></dd></div>
   </dl>
 }
 
