@@ -96,8 +96,9 @@ as it stands.
   player. The page records only stars that a voyage has earned, and recording a result never makes a
   job's entry worse. The figure for new land counts every cell that began as sea and is now above
   high water, wherever it lies.
-- Only tested: how far a cell is from the outline, which decides whether it's inside or spill, and
-  that the page does record a result and keeps it after a reload.
+- Only tested: how far a cell is from the outline, which decides whether it's inside or spill,
+  that the page does record a result and keeps it after a reload, and that it records none for the
+  pilot that plays behind the title.
 
 **Every job can earn three stars.** This is only tested. The pilot that plays behind the title earns
 them at the first three jobs. A second computer player, in pilot.tests, earns them at Starfish and

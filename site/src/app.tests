@@ -109,6 +109,21 @@ test "the pilot builds behind the title, and leaves nothing in the player's job"
   expect tab.has_text(css(".briefing"), "A sandbar lies across the way home")
 }
 
+// The pilot's ending lasts for one tick, so the page needs a frame for each if it's to see it.
+test "the pilot's stars aren't the player's, and it goes on to its next job" {
+  set_time_limit(5m)
+  tab = open_tab("/")
+  tab.resize(400, 300)
+  tab.set_frame_rate(5)
+  wait(20s)
+  expect becomes_true(2m, () => numbers_in(tab.name_of(css(".sea")))[0] < 240)
+  tab.set_frame_rate(120)
+  expect becomes_true(10s, () => numbers_in(tab.name_of(css(".sea")))[0] > 300)
+  tab.set_frame_rate(5)
+  wait(2s)
+  expect tab.count(css(".job")) == 5 and tab.stored(:local, "logbook") is none
+}
+
 test "pausing stops the tide, and lets go of the spray" {
   tab = start_job()
   tab.key_down("space")
