@@ -12,6 +12,19 @@ It's written in Stet, whose pages are experimental. It has only been tried in Ch
     stet test           # runs the tests, which takes a few minutes and needs Chromium
     stet release        # writes the site to site/dist
 
+## Open questions
+
+SPEC.md doesn't settle these.
+
+- **Should the page keep a chart, or ask before dropping one?** It keeps only each job's best stars
+  and fill. A chart that hasn't been saved is lost, with its name, on leaving the results or
+  reloading. A job under way is lost on Start over, All jobs or a reload. None of those asks first.
+- **Should the edge of the sea stop a boat?** It holds the boat without taking its speed, so one
+  that has been driven against it takes about a second longer to back away.
+- **Should heaps settle before the last survey?** They're counted and charted as they stand.
+- **Should the pilot back off when it butts the mole?** It doesn't, and can be stranded there. It
+  gets home from all five jobs behind the title, so this only shows in the tests' second player.
+
 ## How to play
 
 | | Mouse and keys | Touch |
