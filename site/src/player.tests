@@ -48,7 +48,9 @@ pub fn build_tern_cay(tab: BrowserTab) -> Int {
     turn = turn_between(F64(degrees - 90).to_radians(), angle_of(goal - here))
     spot = center_of(spots[bursts / 3 % spots.size])
     is_in_range = (spot - here).length() < 27.0
-    if is_in_range { bursts += 1 }
+
+    // A boat that's aground won't get any nearer to this spot, so it goes on to the next.
+    if is_in_range or tab.has_text(css(".keel"), "Aground") { bursts += 1 }
     if is_in_range and bursts % 3 == 1 { tab.point_at(css(".sea"), spot.x * 8.0, spot.y * 8.0) }
     set_key(tab, edit held, "a", turn < -0.2)
     set_key(tab, edit held, "d", turn > 0.2)
