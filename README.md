@@ -12,19 +12,6 @@ It's written in Stet, whose pages are experimental. It has only been tried in Ch
     stet test           # runs the tests, which takes a few minutes and needs Chromium
     stet release        # writes the site to site/dist
 
-## Open questions
-
-SPEC.md doesn't settle these.
-
-- **Should the page keep a chart, or ask before dropping one?** It keeps only each job's best stars
-  and fill. A chart that hasn't been saved is lost, with its name, on leaving the results or
-  reloading. A job under way is lost on Start over, All jobs or a reload. None of those asks first.
-- **Should the edge of the sea stop a boat?** It holds the boat without taking its speed, so one
-  that has been driven against it takes about a second longer to back away.
-- **Should heaps settle before the last survey?** They're counted and charted as they stand.
-- **Should the pilot back off when it butts the mole?** It doesn't, and can be stranded there. It
-  gets home from all five jobs behind the title, so this only shows in the tests' second player.
-
 ## How to play
 
 | | Mouse and keys | Touch |
@@ -49,8 +36,12 @@ the mate tells you to head back out, unless you're aground. The harbor begins at
 and takes in the strip of water between that ring and the mole.
 
 Getting home with 60% of the outline filled earns a star, and 90% earns two. For the third, the land
-that you spill more than 10 m outside the outline also has to be at most 5% of its area. Your best
-results are kept in the browser.
+that you spill more than 10 m outside the outline also has to be at most 5% of its area. Heaps are
+counted and charted as they stand when the job ends, even if they're still slumping.
+
+The browser keeps each job's best stars and fill, and no chart or unfinished job. The page doesn't
+ask before it drops those. A job under way is lost on Start over, All jobs or a reload. A chart that
+you haven't saved is lost, with its name, when you leave the results or reload.
 
 ## The rules, and how they're checked
 
@@ -117,6 +108,10 @@ as it stands.
 them at the first three jobs. A second computer player, in pilot.tests, earns them at Starfish and
 The Noose within eight tries. Both give only orders that the controls can, but faster and more
 exactly than a person could, so this doesn't show how hard a job is.
+
+**The pilot behind the title gets home from all five jobs.** This is only tested. The pilot needn't
+back off when it butts the mole, and doesn't. So the second player, which borrows its run home, is
+stranded there in some of its tries.
 
 The rest is tested and not proved: the recoil and handling, the search for a way home, the advice,
 and the gauges, picture and chart, which page tests read back in Chromium. One page test plays a
