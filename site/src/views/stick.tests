@@ -93,3 +93,72 @@ test "a thumb that stays on the stick through a pause steers again once it moves
   tab.finger_move(css(".stick"), 64.0, 126.0)
   expect knob(tab) == (0, 10)
 }
+
+// In pixels from the stick's corner, with where the knob goes for a finger that's there.
+table Spot | x: F64 | y: F64 | knob: (Int, Int) {
+  east     | 126.0  | 64.0   | (10, 0)
+  south    | 64.0   | 126.0  | (0, 10)
+  west     | 32.0   | 64.0   | (-5, 0)
+  north    | 64.0   | 2.0    | (0, -10)
+  sea      | 264.0  | -136.0 | (7, -7)
+}
+
+type Finger = Int where 1 <= it <= 3
+
+// A touch puts a finger down, or slides it there if it's down already.
+type Gesture = touch(Finger, Spot) | lift(Finger) | interruption
+
+data Contact { finger: Finger, began: Spot, spot: Spot }
+
+// `contacts` is the fingers that are down, in the order that they came.
+fn perform(tab: BrowserTab, gesture: Gesture, edit contacts: List<Contact>) {
+  match gesture {
+    :touch(finger, spot) => {
+      if contacts.find_where(it => it.finger == finger) is some(at) {
+        tab.finger_move(css(".stick"), spot.x, spot.y, finger: finger)
+        contacts[at].spot = spot
+      } else {
+        stick = tab.bounding_box(css(".stick"))
+        tab.finger_down(css(".game"), stick.x + spot.x, stick.y + spot.y, finger: finger)
+        contacts.push(Contact { finger, began: spot, spot })
+      }
+    }
+    :lift(finger) => {
+      if contacts.any(it => it.finger == finger) { tab.finger_up(finger: finger) }
+      contacts.retain(it => it.finger != finger)
+    }
+    :interruption => {
+      if not contacts.is_empty() { tab.cancel_touch() }
+      contacts.clear()
+    }
+  }
+}
+
+fn expect_fingers_obeyed(gestures: [Gesture]) {
+  tab = start_on_phone()
+  var contacts = List<Contact>()
+  for gesture in gestures {
+    perform(tab, gesture, edit contacts)
+    laid = sand_laid(tab)
+    wait(200ms)
+    expect knob(tab) == (contacts.first_where(it => it.began != :sea)?.spot.knob else (0, 0))
+    expect (sand_laid(tab) > laid) == contacts.any(it => it.began == :sea)
+  }
+}
+
+type Gestures = List<Gesture> where 8 <= it.size <= 16
+
+test "the stick follows its oldest finger, and only a finger that began on the sea sprays" (
+  gestures: Gestures,
+) {
+  set_time_limit(5m)
+  expect_fingers_obeyed(gestures)
+}
+
+test "three fingers have the stick in turn, each from where it has slid to" {
+  set_time_limit(3m)
+  expect_fingers_obeyed([
+    :touch(3, :east), :touch(1, :north), :touch(2, :south), :touch(1, :sea), :lift(3),
+    :touch(3, :west), :lift(1), :lift(2), :lift(3),
+  ])
+}
