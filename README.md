@@ -26,6 +26,10 @@ It's written in Stet, whose pages are experimental. It has only been tried in Ch
 The keys are named for an American keyboard, and are in the same places on any other. E, P and M
 also answer to their own letters, wherever those aren't on a key that drives.
 
+The stick follows whichever finger has been on it longest, of those still down, and goes back to its
+middle when none is left. A finger that began on the stick never sprays. A pause lets go of
+everything, and a finger that stayed on the stick counts again as soon as it moves.
+
 Only sand above high water counts as island, and it's drawn pale. Red hatching marks the water
 that's too shallow at your present load. If you wall yourself in you can dig out through sand, but
 not through rock.

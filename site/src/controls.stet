@@ -33,11 +33,15 @@ pub table control_for(code: Str) -> Control? {
 // What's holding a control down. Two things can hold the same one, and let go at different times.
 pub type Holder = keyboard(code: Text) | pointer(id: Int)
 
-// `pointer` is in pixels, since the sea can scroll under a mouse that's standing still.
+// A finger that began on the stick. It has no tilt from `release_all` until it next moves.
+data Finger { id: Int, tilt: Point? = none }
+
+// `pointer` is in pixels, since the sea can scroll under a mouse that's standing still. `fingers`
+// are in the order that they came down.
 pub type Controls {
   held: Map<Holder, Control> = Map(),
   pointer: Point? = none,
-  pub readonly stick: Point = vec2(0.0, 0.0),
+  fingers: List<Finger> = [],
   pub is_pumping: Bool = true,
 }
 
@@ -48,19 +52,44 @@ pub fn Controls.hold(edit self, take holder: Holder, control: Control) {
   if control is :swing_left | :swing_right | :farther | :nearer { @pointer = none }
 }
 
-pub fn Controls.release(edit self, holder: Holder) { _ = @held.swap_remove(holder) }
+pub fn Controls.release(edit self, holder: Holder) {
+  _ = @held.swap_remove(holder)
+  @fingers.retain(finger => holder != :pointer(finger.id))
+}
 
+// A finger keeps its turn at the stick, in case it's still down. One that lifted without the page
+// hearing of it never moves again, so it neither steers nor keeps the stick from the others.
 pub fn Controls.release_all(edit self) {
   @held = Map()
-  @stick = vec2(0.0, 0.0)
+  for edit finger in @fingers { finger.tilt = none }
+}
+
+// A thumb may stay on the stick while the job is started over.
+pub fn Controls.reset(edit self) {
+  self = Controls { fingers: @fingers }
+  @release_all()
 }
 
 pub fn Controls.point_at(edit self, pixel: Point) { @pointer = pixel }
 
-pub fn Controls.tilt_stick(edit self, tilt: Point) { @stick = tilt / max(tilt.length(), 1.0) }
+// A browser may give a new finger the id of one that has gone.
+pub fn Controls.touch_stick(edit self, id: Int) {
+  @release(:pointer(id))
+  @fingers.push(Finger { id })
+}
+
+pub fn Controls.tilt_stick(edit self, id: Int, tilt: Point) {
+  at = @fingers.find_where(finger => finger.id == id) else return
+  @fingers[at].tilt = tilt / max(tilt.length(), 1.0)
+}
+
+// The stick follows the finger that has been on it longest.
+pub fn Controls.stick(self) -> Point {
+  @fingers.filter_map(finger => finger.tilt).first() else vec2(0.0, 0.0)
+}
 
 // A thumb that's only resting on the stick is never quite in its middle.
-fn Controls.is_stick_tilted(self) -> Bool { @stick.length() > 0.25 }
+fn Controls.is_stick_tilted(self) -> Bool { @stick().length() > 0.25 }
 
 fn Controls.is_held(self, control: Control) -> Bool { @held.any((_, held) => held == control) }
 
@@ -77,7 +106,7 @@ pub fn Controls.orders(self, camera: Camera, boat: Boat) -> Orders {
   }
 
   helm = if @is_stick_tilted() {
-    helm_toward(boat, @stick)
+    helm_toward(boat, @stick())
   } else {
     Orders { throttle: @axis(:astern, :ahead), rudder: @axis(:port, :starboard) }
   }

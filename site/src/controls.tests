@@ -28,3 +28,20 @@ test "whichever of the pointer and the keys was used last has the nozzle" {
   controls.hold(:keyboard("KeyL"), :swing_right)
   expect controls.orders(scrolled, eastbound).aim == :nudge(1.0, 0.0) and not controls.is_driving()
 }
+
+test "a finger whose lift was never heard doesn't steer, or keep the stick from the next" {
+  var controls = Controls()
+  controls.touch_stick(1)
+  controls.tilt_stick(1, vec2(1.0, 0.0))
+  controls.release_all()
+  expect not controls.is_driving()
+
+  controls.touch_stick(2)
+  controls.tilt_stick(2, vec2(0.0, 1.0))
+  expect controls.stick() == vec2(0.0, 1.0)
+
+  // A new finger that's given the lost one's id is still the newest.
+  controls.touch_stick(1)
+  controls.tilt_stick(1, vec2(-1.0, 0.0))
+  expect controls.stick() == vec2(0.0, 1.0)
+}

@@ -39,7 +39,7 @@ pub live is_waiting = @screen == :job and @voyage.tick == 0
 
 pub fn start(job: Job) {
   @voyage = Voyage(job)
-  @controls = Controls()
+  @controls.reset()
   @effects = Effects()
   @advice = :cast_off
   @screen = :job
@@ -83,7 +83,8 @@ pub fn hold(take holder: Holder, control: Control) {
 pub fn release(holder: Holder) { @controls.release(holder) }
 pub fn release_all() { @controls.release_all() }
 pub fn point_at(pixel: Point) { @controls.point_at(pixel) }
-pub fn tilt_stick(tilt: Point) { @controls.tilt_stick(tilt) }
+pub fn touch_stick(id: Int) { @controls.touch_stick(id) }
+pub fn tilt_stick(id: Int, tilt: Point) { @controls.tilt_stick(id, tilt) }
 pub fn toggle_pump() { @controls.is_pumping = not @controls.is_pumping }
 
 pub fn pass_time(seconds: F64, camera: Camera) {

@@ -1,3 +1,4 @@
+import random
 import test_tabs { BrowserTab, css, open_blank_tab, wait }
 import /site/src/player { gauge, numbers_in }
 
@@ -94,6 +95,19 @@ test "a thumb that stays on the stick through a pause steers again once it moves
   expect knob(tab) == (0, 10)
 }
 
+test "a thumb that lifts during a pause leaves the motor off, and the stick free" {
+  tab = start_on_phone()
+  tab.finger_down(css(".stick"), 126.0, 64.0)
+  wait(400ms)
+  tab.click("Pause")
+  tab.finger_move(css("dialog"), 20.0, 20.0)
+  tab.finger_up()
+  tab.click("Resume")
+  expect knob(tab) == (0, 0)
+  tab.finger_down(css(".stick"), 64.0, 2.0, finger: 2)
+  expect knob(tab) == (0, -10)
+}
+
 // In pixels from the stick's corner, with where the knob goes for a finger that's there.
 table Spot | x: F64 | y: F64 | knob: (Int, Int) {
   east     | 126.0  | 64.0   | (10, 0)
@@ -146,13 +160,18 @@ fn expect_fingers_obeyed(gestures: [Gesture]) {
   }
 }
 
-type Gestures = List<Gesture> where 8 <= it.size <= 16
-
-test "the stick follows its oldest finger, and only a finger that began on the sea sprays" (
-  gestures: Gestures,
-) {
+// Opening the page is slow, so this is one long session and not many short ones.
+test "the stick follows its oldest finger, and only a finger that began on the sea sprays" {
   set_time_limit(5m)
-  expect_fingers_obeyed(gestures)
+  var rng = random.new(1)
+  expect_fingers_obeyed(List.filled_by(150, _ => {
+    finger = 1 + rng.below(3)
+    match rng.below(20) {
+      0 => Gesture.interruption
+      1..=7 => Gesture.lift(finger)
+      else => Gesture.touch(finger, Spot.all[rng.below(Spot.all.size)])
+    }
+  }))
 }
 
 test "three fingers have the stick in turn, each from where it has slid to" {
