@@ -28,3 +28,59 @@ test("the spray goes by the left button, while the right is down too", () => inT
     assert.equal(await isSpraying(tab), shouldSpray, `the spray, after ${step} ${button}`)
   }
 }))
+
+const places = { sea: [500, 300], stick: [130, 568], gauges: [300, 30], beyond: [1100, 300] }
+
+function isKnobPushed(tab) {
+  return tab.run(() => {
+    const { left, top } = document.querySelector(".knob").style
+    return left !== "50%" || top !== "50%"
+  })
+}
+
+// Returns a function that picks from a list, in an order that the seed repeats.
+function picker(seed) {
+  return choices => choices[(seed = seed * 48271 % 2147483647) % choices.length]
+}
+
+async function expectMouseObeyed(tab, pick) {
+  const steps = ["left", "left", "left", "right", "right", "middle", "sea", ...Object.keys(places)]
+  const taken = []
+  let place = "sea", leftPressedOn = null
+  await tab.pointAt(...places.sea)
+  while (taken.length < 400) {
+    const step = pick(steps)
+    if (step in places) {
+      place = step
+      await tab.pointAt(...places[step])
+    } else if (tab.isDown(step)) {
+      await tab.letGo(step)
+    } else if (place !== "beyond") {
+      await tab.press(step)
+    }
+
+    if (step === "left") leftPressedOn = tab.isDown("left") ? place : null
+    taken.push(step in places ? `to ${step}` : `${step} ${tab.isDown(step) ? "down" : "up"}`)
+    const after = `after ${taken.slice(-8).join(", ")}`
+    assert.equal(await isSpraying(tab), leftPressedOn === "sea", `the spray, ${after}`)
+    assert.equal(await isKnobPushed(tab), leftPressedOn === "stick", `the stick, ${after}`)
+  }
+}
+
+// A laptop with a touch screen has both a mouse and the stick.
+for (const seed of [1, 2, 3]) {
+  test(`the left button holds what it was pressed on, and only until it's let go (${seed})`, () =>
+    inTernCay(tab => expectMouseObeyed(tab, picker(seed)), { hasTouchScreen: true }))
+}
+
+test("Space holds the spray, whatever the mouse does", () => inTernCay(async tab => {
+  await tab.pointAt(...places.sea)
+  await tab.keyDown("Space", " ")
+  for (const button of ["left", "right", "left", "right"]) {
+    await (tab.isDown(button) ? tab.letGo(button) : tab.press(button))
+    assert(await isSpraying(tab))
+  }
+
+  await tab.keyUp("Space", " ")
+  assert(!await isSpraying(tab))
+}))

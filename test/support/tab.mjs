@@ -130,6 +130,9 @@ class Tab {
     }, label)
   }
 
+  keyDown(code, key) { return this.send("Input.dispatchKeyEvent", { type: "keyDown", code, key }) }
+  keyUp(code, key) { return this.send("Input.dispatchKeyEvent", { type: "keyUp", code, key }) }
+
   // These are pixels from the window's corner.
   pointAt(x, y) {
     Object.assign(this.mouse, { x, y })
