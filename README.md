@@ -10,6 +10,7 @@ It's written in Stet, whose pages are experimental. It has only been tried in Ch
     stet run --watch    # serves it at http://127.0.0.1:8080, and needs Node 22.15 or later
     stet prove          # proves the claims
     stet test           # runs the tests, which takes a few minutes and needs Chromium
+    stet test --scripts # also runs those in test/, which drive the built site
     stet release        # writes the site to site/dist
 
 ## How to play
@@ -17,7 +18,7 @@ It's written in Stet, whose pages are experimental. It has only been tried in Ch
 | | Mouse and keys | Touch |
 |-|-|-|
 | Aim | The mouse, or I J K L | A finger on the sea |
-| Spray | Hold the mouse button, or Space | The same finger |
+| Spray | Hold the left button on the sea, or Space | The same finger |
 | Motor | W A S D, or the arrows | The stick |
 | Start or stop digging | E | Pump |
 | Pause and help | P or Escape | The pause button |
@@ -25,6 +26,9 @@ It's written in Stet, whose pages are experimental. It has only been tried in Ch
 
 The keys are named for an American keyboard, and are in the same places on any other. E, P and M
 also answer to their own letters, wherever those aren't on a key that drives.
+
+The mouse sprays from a press of its left button on the sea until that button is let go, whatever
+the others do. Where the stick shows, the left button works that in the same way.
 
 The stick follows whichever finger has been on it longest, of those still down, and goes back to its
 middle when none is left. A finger that began on the stick never sprays. A pause lets go of

@@ -4,11 +4,12 @@ import assert from "node:assert/strict"
 import test from "node:test"
 import { inTernCay } from "./support/tab.mjs"
 
-// Whether any sand is laid in the next frame.
+// Whether any sand is laid in the next frame. That's kept short, or a long session would drive the
+// boat onto rock, where it has nothing to spray.
 async function isSpraying(tab) {
   const laid = async () => (await tab.text(".hopper small")).split("dug")[1]
   const before = await laid()
-  await tab.wait(0.2)
+  await tab.frameAfter(20)
   return await laid() !== before
 }
 
@@ -84,3 +85,24 @@ test("Space holds the spray, whatever the mouse does", () => inTernCay(async tab
   await tab.keyUp("Space", " ")
   assert(!await isSpraying(tab))
 }))
+
+for (const surface of ["sea", "stick"]) {
+  test(`a button that comes up during a pause has let go of the ${surface}`, () =>
+    inTernCay(async tab => {
+      const isHeld = async () => await isSpraying(tab) || await isKnobPushed(tab)
+      const [x, y] = places[surface]
+      await tab.pointAt(x, y)
+      await tab.press("left")
+      assert(await isHeld())
+
+      await tab.click("Pause")
+      await tab.pointAt(x, y + 1)
+      await tab.letGo("left")
+      await tab.click("Resume")
+      assert(!await isHeld())
+      await tab.pointAt(x, y)
+      assert(!await isHeld())
+      await tab.press("left")
+      assert(await isHeld())
+    }, { hasTouchScreen: true }))
+}

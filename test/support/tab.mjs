@@ -1,5 +1,5 @@
 // Opens the built site in Chromium, for what Stet's page tests have no step for. The page's frames
-// come only from `wait`, five to a second, so a script plays the same game on any machine.
+// come only when the script asks for them, so it plays the same game on any machine.
 import { spawn } from "node:child_process"
 import { once } from "node:events"
 import { mkdtemp, readFile, rm } from "node:fs/promises"
@@ -82,8 +82,8 @@ async function openPage(call) {
 function holdFrames() {
   let now = 0, waiting = []
   window.requestAnimationFrame = callback => waiting.push(callback)
-  window.runFrame = () => {
-    now += 200
+  window.runFrame = milliseconds => {
+    now += milliseconds
     for (const callback of waiting.splice(0)) callback(now)
     return new Promise(resolve => setTimeout(resolve))
   }
@@ -114,8 +114,11 @@ class Tab {
     throw new Error(`no answer came from ${inPage} for ${values}`)
   }
 
+  frameAfter(milliseconds) { return this.run(it => runFrame(it), milliseconds) }
+
+  // Runs five frames a second, as the page tests do.
   async wait(seconds) {
-    for (let frame = 0; frame < Math.round(seconds * 5); frame++) await this.run(() => runFrame())
+    for (let frame = 0; frame < Math.round(seconds * 5); frame++) await this.frameAfter(200)
   }
 
   text(selector) { return this.run(it => document.querySelector(it).textContent, selector) }

@@ -1,26 +1,22 @@
 // The canvas, which runs the frame loop and hears the pointer.
 import browser
-import vectors { vec2 }
 import /site/src/figures { whereabouts }
 import /site/src/game
 import /site/src/paint/camera { Camera }
 import /site/src/paint/pen { edge_of }
 import /site/src/paint/scene
 import /site/src/rules/jobs { Job }
+import ./pointer
 
 pub view Sea() {
   <canvas
     class="sea"
     role="img"
     aria-label="The sea. {whereabouts(game.voyage.dredger.boat.pose)}"
-    on.mount={await animate(element)}
-    on.pointerdown={
-      game.point_at(vec2(event.x, event.y))
-      if event.button == 0 { game.hold(:pointer(event.id), :spray) }
+    on.mount={
+      pointer.listen(element, :sea)
+      await animate(element)
     }
-    on.pointermove={game.point_at(vec2(event.x, event.y))}
-    on.pointerup={game.release(:pointer(event.id))}
-    on.pointercancel={game.release(:pointer(event.id))}
     on.contextmenu={event.prevent_default()}
   ></canvas>
 }

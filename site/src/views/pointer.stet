@@ -1,0 +1,49 @@
+// How the mouse and fingers take hold of the sea or the stick, and let go of it.
+import browser
+import vectors { vec2 }
+import /site/src/game
+
+pub type Surface = sea | stick
+
+// Its bit among the buttons that are down. A finger or a pen that's touching sets it too.
+const left_button = 1
+
+// Handlers in the markup would have the element keep the mouse until all its buttons were up, so a
+// press elsewhere could seem to be on it. These keep the mouse only while the left one is down.
+pub fn listen(element: Element, surface: Surface) {
+  element.on_pointerdown(event => follow(event, element, surface))
+  element.on_pointermove(event => follow(event, element, surface))
+  element.on_pointerup(event => let_go(event.pointer_id, element))
+  element.on_pointercancel(event => let_go(event.pointer_id, element))
+}
+
+// While another button is down, the left one's press and release each come as a pointermove.
+fn follow(event: browser.PointerEvent, element: Element, surface: Surface) {
+  id = event.pointer_id
+  if (event.buttons & left_button) == 0 {
+    let_go(id, element)
+  } else if event.button == 0 {
+    take_hold(id, element, surface)
+  }
+
+  box = element.get_bounding_client_rect()
+  pixel = vec2(event.client_x - box.x, event.client_y - box.y)
+  match surface {
+    :sea => game.point_at(pixel)
+    :stick => game.tilt_stick(id, pixel.over(vec2(box.width, box.height)) * 2.0 - vec2(1.0, 1.0))
+  }
+}
+
+fn take_hold(id: Int, element: Element, surface: Surface) {
+  // This fails for a pointer that has already gone, whose last event is still to come.
+  element.set_pointer_capture(id) catch _ {}
+  match surface {
+    :sea => game.hold(:pointer(id), :spray)
+    :stick => game.touch_stick(id)
+  }
+}
+
+fn let_go(id: Int, element: Element) {
+  game.release(:pointer(id))
+  if element.has_pointer_capture(id) { element.release_pointer_capture(id) }
+}
