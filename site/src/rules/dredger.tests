@@ -78,3 +78,45 @@ test "the pump gets nothing from bare rock" {
   run(edit dredger, edit works, Orders { is_pumping: true }, 5)
   expect works.dug == 0
 }
+
+// The middle of a boat can come within 30 m of the edge.
+const north_edge = 3.0
+
+fn dredger_facing_north(south: F64) -> Dredger {
+  Dredger(Pose { position: vec2(start.x, south), heading: -pi / 2.0 })
+}
+
+fn ticks_to_back_ten_meters(take dredger: Dredger) -> Int {
+  var works = sea_with_load(0), ticks = 0
+  goal = dredger.boat.pose.position.y + 1.0
+  while dredger.boat.pose.position.y < goal {
+    run(edit dredger, edit works, Orders { throttle: -1.0 }, 1)
+    ticks += 1
+  }
+
+  ticks
+}
+
+test "a boat that was driven against the edge backs away as quickly as one at rest" {
+  var dredger = dredger_facing_north(10.0), works = sea_with_load(0)
+  for _ in 0..10 * 60 {
+    knock = dredger.work(Orders { throttle: 1.0 }, edit works, 0)
+    expect knock == 0.0 and not sound(dredger.boat.pose, works, 0).is_aground()
+  }
+
+  expect dredger.boat.pose.position.y == north_edge
+  expect ticks_to_back_ten_meters(dredger_facing_north(30.0)) == 49
+  expect ticks_to_back_ten_meters(dredger) == 49
+}
+
+// The water slows the boat a little, so a tick takes it just under half a meter north.
+test "a boat that drifts into the edge at a slant keeps its speed along it" {
+  var near = dredger_facing_north(north_edge + 0.049), far = dredger_facing_north(30.0)
+  var works = sea_with_load(0)
+  near.boat.velocity = vec2(2.0, -3.0)
+  far.boat.velocity = vec2(2.0, -3.0)
+  run(edit near, edit works, Orders {}, 1)
+  run(edit far, edit works, Orders {}, 1)
+  expect near.boat.pose.position == vec2(far.boat.pose.position.x, north_edge)
+  expect near.boat.velocity == vec2(far.boat.velocity.x, 0.0)
+}
