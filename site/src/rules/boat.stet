@@ -54,7 +54,23 @@ fn Boat.next_pose(self) -> Pose {
   Pose { position, heading: @pose.heading + @spin * tick_seconds }
 }
 
-// With water enough where it is and where it's going, the bottom does nothing to the boat.
+// Whether a boat is at an edge of the sea and moving toward it, along an axis of this many cells.
+spec fn presses_on_edge(place: F64, speed: F64, cells: F64) -> Bool {
+  (place <= 3.0 and speed < 0.0) or (place >= cells - 3.0 and speed > 0.0)
+}
+
+spec fn only_edge_slows(before: F64, after: F64, place: F64, cells: F64) -> Bool {
+  if presses_on_edge(place, before, cells) { after == 0.0 } else { identical(after, before) }
+}
+
+// Afloat or aground, a boat stores up no speed that it would have to undo to leave the edge.
+pub spec fn is_free_to_leave_edge(boat: Boat) -> Bool {
+  not presses_on_edge(boat.pose.position.x, boat.velocity.x, 128.0)
+    and not presses_on_edge(boat.pose.position.y, boat.velocity.y, 72.0)
+}
+
+// With water enough where it is and where it's going, the bottom does nothing to the boat. All that
+// it can lose is its speed toward an edge of the sea.
 pub spec fn floats_if_deep(
   before: Boat,
   after: Boat,
@@ -64,7 +80,10 @@ pub spec fn floats_if_deep(
 ) -> Bool {
   if has_water_enough(before.pose, works, water_level)
       and has_water_enough(before.next_pose(), works, water_level) {
-    identical(after, Boat { ..before, pose: before.next_pose() }) and knock == 0.0
+    identical(after, Boat { ..before, pose: before.next_pose(), velocity: after.velocity })
+      and only_edge_slows(before.velocity.x, after.velocity.x, after.pose.position.x, 128.0)
+      and only_edge_slows(before.velocity.y, after.velocity.y, after.pose.position.y, 72.0)
+      and knock == 0.0
   }
 }
 
@@ -78,6 +97,7 @@ pub spec fn climbs_no_bank(before: Pose, after: Pose, works: Sandworks, water_le
 pub fn Boat.travel(edit self, works: Sandworks, water_level: Int) -> F64 {
   claim floats_if_deep(old self, self, result, works, water_level)
   claim climbs_no_bank(old @pose, @pose, works, water_level)
+  claim is_free_to_leave_edge(self)
 
   here = sound(@pose, works, water_level)
   if here.is_aground() { @scrape(-here.clearance) }

@@ -1,5 +1,5 @@
 // The dredger's machinery: a pump that digs, a nozzle that throws, and a feeble propeller.
-import ./boat { Boat, climbs_no_bank, floats_if_deep }
+import ./boat { Boat, climbs_no_bank, floats_if_deep, is_free_to_leave_edge }
 import ./grid { Cell, Point, angle_of, cells_around, kept_inside, turn_between, unit_toward }
 import ./keel { Pose }
 import ./sandworks { Load, Sandworks, hopper_capacity }
@@ -75,6 +75,7 @@ pub fn Dredger.work(edit self, orders: Orders, edit works: Sandworks, water_leve
     water_level,
   )
   claim climbs_no_bank(old @boat.pose, @boat.pose, works, water_level)
+  claim is_free_to_leave_edge(@boat)
 
   @move_sand(orders, edit works)
   @boat = @driven(orders, works.aboard)

@@ -1,5 +1,5 @@
 // One attempt at a job, from high water until the boat is home or the tide is out.
-import ./boat { climbs_no_bank, floats_if_deep }
+import ./boat { climbs_no_bank, floats_if_deep, is_free_to_leave_edge }
 import ./dredger { Dredger, Orders }
 import ./grid { Point }
 import ./harbor { Harbor }
@@ -149,6 +149,9 @@ pub fn Voyage.advance(edit self, orders: Orders) {
       and floats_if_deep(driven, @dredger.boat, @knock, midway.works, water_level)
       and climbs_no_bank(old @dredger.boat.pose, @dredger.boat.pose, midway.works, water_level)
   }
+
+  // A boat at the edge of the sea has lost all its speed toward it.
+  claim if old @ending is none { is_free_to_leave_edge(@dredger.boat) }
 
   // Every third tick, each heap has its turn to slump. Nothing else moves the seabed.
   claim if old @ending is none {
