@@ -82,6 +82,15 @@ moment that it leaves the nozzle, so none is ever in the air. The arc is a pictu
   the heading, that a shoal does slow the boat, and that a fast boat can't skip through a thin wall,
   which is tried on the mole and on a diagonal wall one cell thick.
 
+**The edge of the sea stops a boat.** Its middle can come within 30 m of the edge. There it loses
+all its speed toward that edge, and keeps its speed along it and its spin. It doesn't bounce,
+there's no knock, and the edge never grounds it. In a corner both edges count.
+
+- Proved: no tick ends with a boat at an edge and moving toward it, whether it's afloat or aground.
+  With water enough, a move makes that speed zero, changes no other speed or the spin, and has no
+  knock. So it takes nothing from a boat that's away from the edge.
+- Only tested: that the boat stays on the sea, and backs off the edge as quickly as from rest.
+
 **Heaps steeper than the limit slump toward their lowest neighbor.** The limit is a drop of 60 cm to
 the next cell, or 85 cm diagonally. A heap takes a while to settle, and the end of a job leaves it
 as it stands.

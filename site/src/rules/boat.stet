@@ -1,6 +1,8 @@
 // How the hull moves. Distances are in cells and times in seconds, and the empty boat's mass is 1.
 import vectors { vec2 }
-import ./grid { Cell, Direction, Point, center_of, kept_inside, neighbor, unit_toward }
+import ./grid {
+  Cell, Direction, Point, center_of, columns, kept_inside, neighbor, rows, unit_toward,
+}
 import ./keel { Pose, has_water_enough, sound }
 import ./sandworks { Load, Sandworks, hopper_capacity }
 import ./seabed { Seabed }
@@ -106,11 +108,23 @@ pub fn Boat.travel(edit self, works: Sandworks, water_level: Int) -> F64 {
   var knock = 0.0
   if there.clearance < least_clearance {
     knock = @rebound(there.cell, works.seabed)
-    if sound(@next_pose(), works, water_level).clearance < least_clearance { return knock }
+    if sound(@next_pose(), works, water_level).clearance < least_clearance {
+      @stop_at_edge()
+      return knock
+    }
   }
 
   @pose = @next_pose()
+  @stop_at_edge()
   knock
+}
+
+fn Boat.stop_at_edge(edit self) {
+  here = @pose.position
+  if here.x <= margin and @velocity.x < 0.0 { @velocity.x = 0.0 }
+  if here.y <= margin and @velocity.y < 0.0 { @velocity.y = 0.0 }
+  if here.x >= F64(columns) - margin and @velocity.x > 0.0 { @velocity.x = 0.0 }
+  if here.y >= F64(rows) - margin and @velocity.y > 0.0 { @velocity.y = 0.0 }
 }
 
 // The bottom's grip grows with the weight on it. The propeller can pull the boat out of 40 cm, and

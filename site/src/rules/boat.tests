@@ -70,6 +70,16 @@ test "the boat stays on the sea" {
   expect boat.pose.position == vec2(3.0, 3.0)
 }
 
+test "a corner stops a boat both ways, and leaves it spinning and afloat" {
+  works = sea_with_bank(-300)
+  corner = vec2(each(3.0, 125.0), each(3.0, 69.0))
+  outward = (corner - vec2(64.0, 36.0)) / 10.0
+  pose = Pose { position: corner - outward / 100.0, heading: outward.y.atan2(outward.x) }
+  var boat = Boat { pose, velocity: outward, spin: 0.5 }
+  expect boat.travel(works, 0) == 0.0 and not sound(boat.pose, works, 0).is_aground()
+  expect (boat.pose.position, boat.velocity, boat.spin) == (corner, vec2(0.0, 0.0), 0.5)
+}
+
 test "a sideways push on the bow turns the boat that way, and moves a loaded one less" {
   var empty = boat_at(30.0), full = boat_at(30.0)
   empty.push(vec2(0.0, 6.0), 2.0, 0)

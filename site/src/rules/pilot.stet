@@ -71,7 +71,7 @@ fn Pilot.plan_building(edit self, voyage: Voyage) {
   if (is_close and aboard > 2500) or voyage.sounding().is_aground() { @is_unloading = true }
   if @target is none or aboard == 0 { @is_unloading = false }
   @waypoint = if aboard > 5000 {
-    first_waypoint(voyage, cell => (center_of(cell) - nearest).length() < 14.0)
+    first_waypoint(voyage, cell => (center_of(cell) - nearest).length() < 15.0)
   } else {
     @way_to_sand(voyage, nearest, 19.0) else @way_to_sand(voyage, nearest, 50.0)
   }
