@@ -116,10 +116,10 @@ as it stands.
   Stars are earned at just the thresholds above, and only at home. The percentages round against the
   player. The page records only stars that a voyage has earned, and recording a result never makes a
   job's entry worse. The figure for new land counts every cell that began as sea and is now above
-  high water, wherever it lies.
+  high water, wherever it lies. That's the only count that the chart's caption turns into hectares.
 - Only tested: how far a cell is from the outline, which decides whether it's inside or spill,
-  that the page does record a result and keeps it after a reload, and that it records none for the
-  pilot that plays behind the title.
+  that the totals and the caption do show the new land, that the page does record a result and keeps
+  it after a reload, and that it records none for the pilot that plays behind the title.
 
 **Every job can earn three stars.** This is only tested. The pilot that plays behind the title earns
 them at the first three jobs. A second computer player, in pilot.tests, earns them at Starfish and

@@ -163,6 +163,8 @@ fn paint_border(pen: Pen, sea: Path2D) {
 }
 
 fn paint_title(pen: Pen, voyage: Voyage, name: Str) {
+  claim before hectares(cells) { cells == voyage.new_land() }
+
   land = hectares(voyage.new_land())
   write(pen, name, vec2(0.0, 77.6), "700 5px", ink, :left)
   note = "{land} of new land, from {voyage.works.laid.with_commas()} m³ of sand. Depths in meters at low water."

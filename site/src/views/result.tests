@@ -122,18 +122,24 @@ test "giving up ends the job, and its chart can be named and saved" {
   expect tab.downloads()[0].name == "Wasp Isle.png" and tab.downloads()[0].body[1..4] == "PNG"
 }
 
-test "land outside the outline shows as spill, on the gauge and in the totals" {
-  set_time_limit(3m)
+// Motors out with the pump running, and sprays the load at a place that's given in cells.
+fn spray_one_load(x: F64, y: F64) -> BrowserTab {
   tab = start_job()
   tab.key_down("w")
   wait(6s)
   tab.key_up("w")
-  tab.point_at(css(".sea"), 63.0 * 8.0, 45.0 * 8.0)
+  tab.point_at(css(".sea"), x * 8.0, y * 8.0)
   wait(1s)
   tab.pointer_down()
   wait(3s)
   tab.pointer_up()
   wait(3s)
+  tab
+}
+
+test "land outside the outline shows as spill, on the gauge and in the totals" {
+  set_time_limit(3m)
+  tab = spray_one_load(63.0, 45.0)
   shown = gauge(tab, "island")
   tab.click("Pause")
   tab.click("Give up")
@@ -142,6 +148,15 @@ test "land outside the outline shows as spill, on the gauge and in the totals" {
   spill = (100 * total(tab, "New land")).ceil_div(294)
   expect total(tab, "Outline filled") == 0 and total(tab, "Spilled outside") == spill > 0
   expect shown == ["0%", "{spill}% spilled outside"]
+}
+
+// Of this heap's 16 cells, 12 are inside the outline. test/chart.mjs reads its chart's caption.
+test "the totals count land that's neither fill nor spill as new land" {
+  set_time_limit(3m)
+  tab = spray_one_load(60.0, 33.0)
+  tab.click("Pause")
+  tab.click("Give up")
+  expect tab.texts(css(".totals dd"))[..3] == ["4%", "0%", "0.16 ha"]
 }
 
 fn show_result() -> BrowserTab {
