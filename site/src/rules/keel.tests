@@ -74,3 +74,14 @@ test "a boat is aground on a rock that's just ahead of its middle" {
   works = Sandworks(Seabed(_ => -300, cell => if cell == rock { 250 } else { -500 }))
   expect sound(Pose { ..pose, position: vec2(20.95, 10.5) }, works, 0).clearance == -330
 }
+
+test "a keel that lies over six cells feels them all" {
+  expect Pose { ..pose, position: vec2(20.95, 10.5) }.keel_cells()
+    == [18, 19, 20, 21, 22, 23].map(column => 10 * columns + column)
+}
+
+test "a bow that's just on the edge of a cell feels that cell" {
+  touching = Pose { ..pose, position: vec2(3.6, 10.5) }
+  expect touching.ahead(2.4).x == 6.0
+  expect touching.keel_cells().map(cell => cell % columns) == [1, 2, 3, 4, 5, 6]
+}
