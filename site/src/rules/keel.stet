@@ -40,6 +40,9 @@ pub fn Pose.keel_cells(self) -> List<Cell> {
     }
   }
 
+  // The stern, the bow, the middle and the points halfway between always feel the bottom.
+  claim every distance in [-2.4, -1.2, 0.0, 1.2, 2.4] { result.has(cell_at(@ahead(distance))) }
+
   keel_points(@position, unit_toward(@heading)).map(distance => cell_at(@ahead(distance)))
 }
 
