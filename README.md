@@ -73,14 +73,15 @@ moment that it leaves the nozzle, so none is ever in the air. The arc is a pictu
 
 - Proved: the boat is aground exactly when one of the cells that were found under the keel has less
   water than its draft, which is 80 cm and 1 cm more for each 75 m³ aboard. Each of those cells is
-  under some point of the keel. A tick uses the tide at its start, and the load and the seabed as
-  its pump and nozzle have left them. With water enough both where the boat is and where it's going,
-  the bottom neither stops nor slows it. No move ends with the keel more than 25 cm into one of
-  those cells, or further in if the boat was already deeper than that. The tide falls evenly, and
+  under some point of the keel. They always include the cells under its stern, its bow, its middle
+  and the two points halfway between. A tick uses the tide at its start, and the load and the seabed
+  as its pump and nozzle have left them. With water enough both where the boat is and where it's
+  going, the bottom neither stops nor slows it. No move ends with the keel more than 25 cm into one
+  of those cells, or further in if the boat was already deeper than that. The tide falls evenly, and
   never rises.
-- Only tested: that no cell under the keel is left out, that the sine and cosine put the keel along
-  the heading, that a shoal does slow the boat, and that a fast boat can't skip through a thin wall,
-  which is tried on the mole and on a diagonal wall one cell thick.
+- Only tested: that no cell between those five points is left out, that the sine and cosine put the
+  keel along the heading, that a shoal does slow the boat, and that a fast boat can't skip through a
+  thin wall, which is tried on the mole and on a diagonal wall one cell thick.
 
 **The edge of the sea stops a boat.** Its middle can come within 30 m of the edge. There it loses
 all its speed toward that edge, and keeps its speed along it and its spin. It doesn't bounce,

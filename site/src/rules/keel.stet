@@ -43,18 +43,34 @@ pub fn Pose.keel_cells(self) -> List<Cell> {
   // The stern, the bow, the middle and the points halfway between always feel the bottom.
   claim every distance in [-2.4, -1.2, 0.0, 1.2, 2.4] { result.has(cell_at(@ahead(distance))) }
 
-  keel_points(@position, unit_toward(@heading)).map(distance => cell_at(@ahead(distance)))
+  var cells = List<Cell>()
+  for distance in keel_points(@position, unit_toward(@heading)) {
+    cells.push_unique(cell_at(@ahead(distance)))
+  }
+
+  cells
 }
 
-// The edges of the cells cut the keel into pieces. This is how far ahead the middle of each one is.
+// The edges of the cells cut the keel into pieces. This is how far ahead the middle of each one is,
+// along with five fixed points, any of which may just touch a cell that has no piece in it.
 fn keel_points(position: Point, forward: Point) -> List<F64> {
   claim result.size > 0
   claim every distance in result { -2.4 <= distance <= 2.4 }
+  claim every distance in [-2.4, -1.2, 0.0, 1.2, 2.4] {
+    any point in result { identical(point, distance) }
+  }
+
+  // There's one more piece than there are edges, and each has a point besides those five.
+  spec crossings =
+    edges_crossed(position.x, forward.x).size + edges_crossed(position.y, forward.y).size
+  claim result.size == crossings + 1 + 5
 
   edges = edges_crossed(position.x, forward.x) + edges_crossed(position.y, forward.y)
   cuts = [-half_keel] + edges.sorted() + [half_keel]
   prove every cut in cuts { -2.4 <= cut <= 2.4 }
-  List.filled_by(cuts.size - 1, piece => (cuts[piece] + cuts[piece + 1]) / 2.0)
+  middles = List.filled_by(cuts.size - 1, piece => (cuts[piece] + cuts[piece + 1]) / 2.0)
+  prove every middle in middles { -2.4 <= middle <= 2.4 }
+  (middles + [-half_keel, -half_keel / 2.0, 0.0, half_keel / 2.0, half_keel]).sorted()
 }
 
 // How far ahead of its middle the keel crosses from one column or row to the next. `middle` and
