@@ -131,6 +131,9 @@ exactly than a person could, so this doesn't show how hard a job is.
 back off when it butts the mole, and doesn't. So the second player, which borrows its run home, is
 stranded there in some of its tries.
 
+**The boat never sprays or motors on an input that has been let go.** This is only tested, with
+drawn gestures of three fingers in stick.tests, and of three mouse buttons in test/mouse.mjs.
+
 The rest is tested and not proved: the recoil and handling, the search for a way home, the advice,
 and the gauges, picture and chart, which page tests read back in Chromium. One page test plays a
 whole job with the keys and the pointer. The sound runs in the tests, but nobody has listened to it.
@@ -140,6 +143,8 @@ whole job with the keys and the pointer. The sound runs in the tests, but nobody
 - site/src/rules/ is the game, and knows nothing of the page. Start at voyage.stet.
 - site/src/paint/ draws the sea and the chart on 2D canvases.
 - site/src/views/ is the markup, and site/src/game.stet is the page's state.
+- test/ has scripts that drive Chromium themselves, since a page test can neither hold the right
+  button nor read the words on a canvas. They run `chromium`, or what CHROME or CHROME_PATH names.
 
 The page uses Stet's look, icons, dialog, shortcuts and zoomable. Keys that are held have their own
 handler, since shortcuts only hears presses. For the same reason the help is written out, and isn't
