@@ -89,7 +89,7 @@ there's no knock, and the edge never grounds it. In a corner both edges count.
 
 - Proved: no tick ends with a boat at an edge and moving toward it, whether it's afloat or aground.
   With water enough, a move makes that speed zero, changes no other speed or the spin, and has no
-  knock. So it takes nothing from a boat that's away from the edge.
+  knock.
 - Only tested: that the boat stays on the sea, and backs off the edge as quickly as from rest.
 
 **Heaps steeper than the limit slump toward their lowest neighbor.** The limit is a drop of 60 cm to
@@ -128,8 +128,8 @@ The Noose within eight tries. Both give only orders that the controls can, but f
 exactly than a person could, so this doesn't show how hard a job is.
 
 **The pilot behind the title gets home from all five jobs.** This is only tested. The pilot needn't
-back off when it butts the mole, and doesn't. So the second player, which borrows its run home, is
-stranded there in some of its tries.
+back off when it butts the mole, and doesn't. So the second player, which borrows its run home, can be
+stranded there.
 
 **The boat never sprays or motors on an input that has been let go.** This is only tested, with
 drawn gestures of three fingers in stick.tests, and of three mouse buttons in test/mouse.mjs.
