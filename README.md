@@ -3,7 +3,8 @@
 A game in a web page. You suck sand off the seabed and throw it through the air to build an island
 inside a marked outline. The spray is also your strongest engine, so each burst shoves and turns the
 hull. A loaded boat sits deeper, the tide is falling, and you have to be back in harbor by low
-water. Each of the five jobs ends with a sea chart of what you made, which you can name and save.
+water. Each job ends with a sea chart of what you made, which you can name and save. There are five
+jobs, and you can draw more of your own, keep them, and send them to a friend.
 
 It's written in Stet, whose pages are experimental. It has only been tried in Chromium.
 
@@ -50,6 +51,40 @@ counted and charted as they stand when the job ends, even if they're still slump
 The browser keeps each job's best stars and fill, and no chart or unfinished job. The page doesn't
 ask before it drops those. A job under way is lost on Start over, All jobs or a reload. A chart that
 you haven't saved is lost, with its name, when you leave the results or reload.
+
+## Drawing a job
+
+"Draw a job" on the title opens the board. Its field runs from 450 to 1,180 m east, and from 100 to
+620 m south. Draw adds every cell of the field whose center is within 30 m of the pointer's path,
+and Erase removes them in the same way. By keys, the arrows move the brush 10 m, or 50 m with Shift,
+and it marks for as long as Space is down. A stroke belongs to whatever began it, so a second finger
+does nothing. Undo takes back each stroke or Clear in turn, and skips any that changed nothing.
+
+A name has up to 30 characters, counted as Unicode code points. Spaces at its ends are dropped, and
+a blank one is "My island". Play, Save and Copy link need 1.50 to 8.00 ha. An outline may have
+several parts, and lagoons.
+
+**Playing.** The sea is Tern Cay's without the reefs, with a shoal under the new outline. The tide
+lasts 60 s, plus 30 s a hectare, rounded up to a whole 10 s. Stars are earned as ever, and land that
+touches an outline cell, by a side or a corner, isn't spill. The results offer Edit, and no Next
+job. Three stars are promised only for the five jobs, and a drawn one may not allow any.
+
+**Keeping.** Save keeps the job in this browser, and stays on the board. Play saves it first. Back
+drops unsaved changes without asking, and so does a reload. The title lists kept jobs newest first,
+by when each was first saved. Two may share a name. Renaming a job keeps its best result. Saving a
+different outline clears the result, and asks first if there is one. Delete asks first too. If the
+browser won't store a job, the page says so, and it can still be played.
+
+Jobs saved in two tabs are all kept. If both tabs edit the same job, the later save wins, and a save
+brings back a job that the other tab has deleted. A result is dropped if its job has been deleted,
+or given another outline, while it was being played.
+
+**Sharing.** Copy link gives an address that holds the name and the outline after its `#`, so no
+server sees them. It holds no result, and doesn't save the job. Opening it shows the job on the
+board, and keeps nothing until Save or Play. If a kept job has the same name and outline, the link
+opens that one, or the newest of several. A link that's cut short, unreadable, or outside the limits
+or the field shows the title with "That link doesn't hold a job". Either way the page then takes the
+link out of its address, so a reload shows the title.
 
 ## The rules, and how they're checked
 
@@ -122,7 +157,7 @@ as it stands.
   that the totals and the caption do show the new land, that the page does record a result and keeps
   it after a reload, and that it records none for the pilot that plays behind the title.
 
-**Every job can earn three stars.** This is only tested. The pilot that plays behind the title earns
+**Each of the five jobs can earn three stars.** This is only tested. The pilot that plays behind the title earns
 them at the first three jobs. A second computer player, in pilot.tests, earns them at Starfish and
 The Noose within eight tries. Both give only orders that the controls can, but faster and more
 exactly than a person could, so this doesn't show how hard a job is.
