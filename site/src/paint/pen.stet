@@ -1,8 +1,8 @@
 // Small drawing steps that the other files here share.
 import browser
 import math { tau }
-import /site/src/rules/grid { Point, cell_count, center_of }
-import /site/src/rules/shape { Shape, distance_to_all }
+import /site/src/rules/grid { Point, cell_count }
+import /site/src/rules/outline { Outline }
 import ./contour { contours }
 
 pub type Pen = CanvasRenderingContext2D
@@ -24,11 +24,9 @@ pub fn ground_above(heights: [Int], level: Int) -> Path2D {
   path
 }
 
-pub fn edge_of(shapes: [Shape]) -> Path2D {
-  insideness = List.filled_by(cell_count, cell => {
-    (-100.0 * distance_to_all(shapes, center_of(cell))).to_int_clamped()
-  })
-
+pub fn edge_of(outline: Outline) -> Path2D {
+  insideness =
+    List.filled_by(cell_count, cell => (-100.0 * outline.distance(cell)).to_int_clamped())
   ground_above(insideness, 0)
 }
 

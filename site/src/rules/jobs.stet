@@ -2,6 +2,7 @@
 import math { pi, tau }
 import vectors { vec2 }
 import ./grid { unit_toward }
+import ./outline { Outline }
 import ./shape { Shape }
 import ./tide { Tide }
 
@@ -22,7 +23,7 @@ pub type Feature = sandbar(Shape, crest: F64) | reef(Shape, crest: F64) | deep_s
 pub data Plan {
   tide: Tide,
   harbor_row: F64,
-  outline: List<Shape>,
+  outline: Outline,
   features: List<Feature> = [],
   sand_depth: F64 = 260.0,
 }
@@ -41,7 +42,10 @@ fn tern_cay() -> Plan {
   Plan {
     tide: Tide { high_water: 120, seconds: 150 },
     harbor_row: 40.0,
-    outline: [:disc(vec2(68.0, 33.0), 8.0), :spit(vec2(72.0, 36.0), vec2(81.0, 41.0), 5.5, 3.5)],
+    outline: :shapes([
+      :disc(vec2(68.0, 33.0), 8.0),
+      :spit(vec2(72.0, 36.0), vec2(81.0, 41.0), 5.5, 3.5),
+    ]),
     features: [
       :reef(:disc(vec2(108.0, 14.0), 2.5), 190.0),
       :reef(:disc(vec2(113.0, 19.0), 1.0), 110.0),
@@ -53,10 +57,10 @@ fn sickle() -> Plan {
   Plan {
     tide: Tide { high_water: 120, seconds: 180 },
     harbor_row: 26.0,
-    outline: [
+    outline: :shapes([
       :horseshoe(vec2(80.0, 36.0), 15.0, 3.0, pi, 1.25),
       :horseshoe(vec2(82.0, 36.0), 14.0, 4.0, pi, 2.2),
-    ],
+    ]),
     features: [
       :sandbar(:spit(vec2(48.0, -5.0), vec2(43.0, 38.0), 2.5, 1.5), 10.0),
       :sandbar(:spit(vec2(43.0, 38.0), vec2(50.0, 77.0), 1.5, 3.0), 10.0),
@@ -68,10 +72,10 @@ fn sisters() -> Plan {
   Plan {
     tide: Tide { high_water: 120, seconds: 180 },
     harbor_row: 50.0,
-    outline: [
+    outline: :shapes([
       :spit(vec2(63.0, 21.5), vec2(69.0, 28.0), 7.0, 4.0),
       :spit(vec2(61.0, 49.5), vec2(57.0, 41.5), 7.0, 4.0),
-    ],
+    ]),
     features: [
       :reef(:spit(vec2(58.0, -5.0), vec2(63.0, 11.0), 3.0, 1.5), 175.0),
       :reef(:spit(vec2(60.0, 60.0), vec2(54.0, 77.0), 1.5, 3.0), 175.0),
@@ -86,9 +90,9 @@ fn starfish() -> Plan {
   Plan {
     tide: Tide { high_water: 150, seconds: 210 },
     harbor_row: 20.0,
-    outline: List.filled_by(5, arm => {
+    outline: :shapes(List.filled_by(5, arm => {
       Shape.spit(center, center + unit_toward(F64(arm) * tau / 5.0 - 1.4) * 16.0, 4.0, 2.6)
-    }),
+    })),
     features: [
       :reef(:disc(vec2(38.0, 48.0), 2.0), 230.0),
       :reef(:spit(vec2(106.0, 12.0), vec2(114.0, 20.0), 1.0, 2.0), 120.0),
@@ -102,7 +106,7 @@ fn noose() -> Plan {
   Plan {
     tide: Tide { high_water: 100, seconds: 240 },
     harbor_row: 36.0,
-    outline: [:horseshoe(center, 20.0, 2.7, -0.6, 0.38)],
+    outline: :shapes([:horseshoe(center, 20.0, 2.7, -0.6, 0.38)]),
     features: [:deep_sand(:disc(center, 18.0))],
     sand_depth: 40.0,
   }

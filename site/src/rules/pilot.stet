@@ -4,7 +4,6 @@ import ./dredger { Orders, helm_toward, longest_throw, shortest_throw }
 import ./grid { Cell, Point, cell_at, cell_count, center_of }
 import ./jobs { Job }
 import ./route { find_route, straighten }
-import ./shape { distance_to_all }
 import ./voyage { Voyage }
 
 const ticks_between_plans = 8
@@ -25,9 +24,7 @@ pub type Pilot {
 
 pub fn Pilot.new(job: Job) -> Pilot {
   outline = job.plan().outline
-  Pilot {
-    may_dig: List.filled_by(cell_count, cell => distance_to_all(outline, center_of(cell)) > berm),
-  }
+  Pilot { may_dig: List.filled_by(cell_count, cell => outline.distance(cell) > berm) }
 }
 
 pub fn Pilot.orders(edit self, voyage: Voyage) -> Orders {

@@ -56,7 +56,7 @@ fn Expert.new(job: Job) -> Expert {
   plan = job.plan()
   Expert {
     footing: List.filled_by(cell_count, cell => {
-      fall = 56.0 * distance_to_all(plan.outline, center_of(cell))
+      fall = 56.0 * plan.outline.distance(cell)
       Int(plan.tide.high_water) + 20 - fall.to_int_clamped()
     }),
   }

@@ -1,15 +1,12 @@
 // Measures the island against its outline, and awards the stars.
-import ./grid { Cell, cell_count, center_of }
+import ./grid { Cell, cell_count }
+import ./outline { Outline }
 import ./seabed { Seabed }
-import ./shape { Shape, distance_to_all }
 
 // In percent of the outline's area.
 pub const passing_fill = 60
 pub const fine_fill = 90
 pub const tidy_spill = 5
-
-// Land this close outside the outline isn't held against the player.
-const verge = 1.0
 
 // `sea` is the cells that aren't land when the job begins, `plot` is those inside the outline, and
 // `fairway` is those that ought to stay sea.
@@ -29,25 +26,21 @@ spec fn is_ascending(cells: [Cell]) -> Bool {
   }
 }
 
-pub fn Site.new(outline: [Shape], seabed: Seabed, high_water: Int) -> Site {
+pub fn Site.new(outline: Outline, seabed: Seabed, high_water: Int) -> Site {
   claim result.high_water == high_water
   claim every cell: Cell { result.sea.has(cell) == (seabed.heights[cell] <= high_water) }
-  claim every cell: Cell {
-    result.plot.has(cell) == (distance_to_all(outline, center_of(cell)) <= 0.0)
-  }
+  claim every cell: Cell { result.plot.has(cell) == outline.covers(cell) }
 
   // Land that was there from the start is never held against the player.
   claim every cell: Cell {
-    result.fairway.has(cell)
-      == (distance_to_all(outline, center_of(cell)) > 1.0 and seabed.heights[cell] <= high_water)
+    result.fairway.has(cell) == (outline.is_far_from(cell) and seabed.heights[cell] <= high_water)
   }
 
   var site = Site { sea: [], plot: [], fairway: [], high_water }
   for cell in 0..cell_count {
     if not site.is_land(seabed, cell) { site.sea.push(cell) }
-    distance = distance_to_all(outline, center_of(cell))
-    if distance <= 0.0 { site.plot.push(cell) }
-    if distance > verge and not site.is_land(seabed, cell) { site.fairway.push(cell) }
+    if outline.covers(cell) { site.plot.push(cell) }
+    if outline.is_far_from(cell) and not site.is_land(seabed, cell) { site.fairway.push(cell) }
   }
 
   site

@@ -5,7 +5,7 @@ const middle = 30 * columns + 60
 
 test "only new land above high water counts, and a little overspill is forgiven" {
   var seabed = Seabed(_ => 0, cell => if cell == 7 { 900 } else { -100 })
-  site = Site([Shape.disc(vec2(60.5, 30.5), 1.2)], seabed, 150)
+  site = Site(:shapes([:disc(vec2(60.5, 30.5), 1.2)]), seabed, 150)
   expect site.survey(seabed) == Survey { area: 5, filled: 0, spilled: 0 }
 
   seabed.add(middle, 151)

@@ -1,10 +1,9 @@
 // Turns a job's plan into the seabed that it starts with.
 import extra/perlin { Noise }
-import ./grid { Point, center_of }
+import ./grid { Cell, Point, center_of }
 import ./harbor { Harbor, mole_radius }
 import ./jobs { Plan }
 import ./seabed { Seabed }
-import ./shape { distance_to_all }
 
 // In centimeters above low water.
 const sea_floor = -190.0
@@ -17,7 +16,7 @@ const crags = Noise { grid_spacing: 6.0, seed: 5, octaves: 2 }
 
 pub fn first_seabed(plan: Plan) -> Seabed {
   Seabed(
-    cell => sand_top(plan, center_of(cell)).round().to_int_clamped(),
+    cell => sand_top(plan, cell).round().to_int_clamped(),
     cell => rock_top(plan, center_of(cell)).round().to_int_clamped(),
   )
 }
@@ -30,9 +29,10 @@ fn swell(plan: Plan, point: Point) -> F64 {
 fn floor_at(plan: Plan, point: Point) -> F64 { sea_floor + 90.0 * swell(plan, point) }
 
 // The outline is marked on a shoal, as a real one would be, since that takes less sand to fill.
-fn sand_top(plan: Plan, point: Point) -> F64 {
+fn sand_top(plan: Plan, cell: Cell) -> F64 {
+  point = center_of(cell)
   ripple = 22.0 * swell(plan, point * 2.0)
-  shoal = slope_from(shoal_crest, distance_to_all(plan.outline, point), 22.0)
+  shoal = slope_from(shoal_crest, plan.outline.distance(cell), 22.0)
   beach = slope_from(60.0, point.x - shoreline(point.y), 30.0)
   var height = max(floor_at(plan, point), max(shoal, beach) + ripple)
   for feature in plan.features {

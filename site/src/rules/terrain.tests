@@ -8,9 +8,7 @@ test "every job starts with its sand at rest, and its outline under water" {
     var seabed = first_seabed(plan)
     expect not seabed.slump()
     for cell in 0..cell_count {
-      if distance_to_all(plan.outline, center_of(cell)) <= 0.0 {
-        expect seabed.heights[cell] < plan.tide.high_water
-      }
+      if plan.outline.covers(cell) { expect seabed.heights[cell] < plan.tide.high_water }
     }
   }
 }
