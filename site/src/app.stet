@@ -13,7 +13,7 @@ import ./views/title { Title }
 // The page only records stars that a voyage has earned, and under that voyage's job.
 claim before Logbook.record(_, job, entry) {
   any Voyage.stars(voyage) returned stars {
-    entry.stars == stars and stars > 0 and job == voyage.job
+    entry.stars == stars and stars > 0 and voyage.job == :stock(job)
   }
 }
 

@@ -4,6 +4,7 @@ import ./controls { Control, Controls, Holder }
 import ./paint/camera { Camera }
 import ./paint/effects { Effects }
 import ./rules/advice { Advice, advice_for }
+import ./rules/assignment { Assignment }
 import ./rules/grid { Point }
 import ./rules/jobs { Job }
 import ./rules/logbook { Entry, Logbook }
@@ -37,8 +38,8 @@ pub live logbook = @saved.value
 
 pub live is_waiting = @screen == :job and @voyage.tick == 0
 
-pub fn start(job: Job) {
-  @voyage = Voyage(job)
+pub fn start(job: Assignment) {
+  @voyage = Voyage.on(job)
   @controls.reset()
   @effects = Effects()
   @advice = :cast_off
@@ -67,9 +68,8 @@ pub fn give_up() {
 task finish_job {
   run while @screen == :job and @voyage.ending is not none
 
-  (job, entry) =
-    (@voyage.job, Entry { stars: @voyage.stars(), fill_percent: @voyage.survey.fill_percent() })
-  if entry.stars > 0 { @saved.change(it => it.record(job, entry)) }
+  entry = Entry { stars: @voyage.stars(), fill_percent: @voyage.survey.fill_percent() }
+  if entry.stars > 0 and @voyage.job is :stock(job) { @saved.change(it => it.record(job, entry)) }
 
   // The last splashes settle before the chart comes out.
   await sleep(1200ms)

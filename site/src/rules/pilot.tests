@@ -1,8 +1,17 @@
+import ./assignment { Assignment }
 import ./grid { cells_around }
 
+fn piloted(job: Job) -> Voyage { play(Voyage(job), Pilot(job)) }
+
+// The title's pilot keeps to the five jobs, but it can stand in for a player at a drawn one.
+pub fn piloted_on(job: Assignment) -> Voyage {
+  outline = job.plan().outline
+  may_dig = List.filled_by(cell_count, cell => outline.distance(cell) > berm)
+  play(Voyage.on(job), Pilot { may_dig })
+}
+
 // Plays a whole job, at the end of which all the sand has to be somewhere.
-fn piloted(job: Job) -> Voyage {
-  var voyage = Voyage(job), pilot = Pilot(job)
+fn play(take voyage: Voyage, take pilot: Pilot) -> Voyage {
   volume = voyage.works.seabed.heights.sum()
   while voyage.ending is none { voyage.advance(pilot.orders(voyage)) }
 

@@ -1,4 +1,5 @@
 // One attempt at a job, from high water until the boat is home or the tide is out.
+import ./assignment { Assignment }
 import ./boat { climbs_no_bank, floats_if_deep, is_free_to_leave_edge }
 import ./dredger { Dredger, Orders }
 import ./grid { Point }
@@ -21,7 +22,7 @@ pub type Ending = home | stranded | abandoned
 
 // `track` is where the boat has been, and `knock` is how hard it struck a bank in the latest tick.
 pub type Voyage {
-  pub readonly job: Job,
+  pub readonly job: Assignment,
   pub readonly tide: Tide,
   pub readonly harbor: Harbor,
   pub readonly site: Site,
@@ -64,7 +65,9 @@ pub type Voyage {
     if old @ending is none and @ending == :home and @seconds_left() > 35 { @stars() > 0 }
   }
 
-pub fn Voyage.new(job: Job) -> Voyage {
+pub fn Voyage.new(job: Job) -> Voyage { Voyage.on(:stock(job)) }
+
+pub fn Voyage.on(job: Assignment) -> Voyage {
   claim result.job == job and result.tick == 0 and result.ending is none
   claim result.works.seabed == first_seabed(job.plan()) and result.works.dug == 0
 

@@ -9,7 +9,7 @@ import /site/src/rules/voyage { last_call_seconds }
 
 pub view Briefing() {
   <section class="briefing">
-    <p><b>{game.voyage.job.title}</b>" {game.voyage.job.brief}"</p>
+    <p><b>{game.voyage.job.title()}</b>" {game.voyage.job.brief()}"</p>
     <HowToDrive/>
   </section>
 }

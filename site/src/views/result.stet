@@ -20,7 +20,7 @@ table headline(ending: Ending, stars: Stars) -> Str {
 pub view Result(ending: Ending) {
   var name = ""
   var sheet: HTMLCanvasElement? = none
-  live title = if @name.is_blank() { game.voyage.job.title } else { @name.trim() }
+  live title = if @name.is_blank() { game.voyage.job.title() } else { @name.trim() }
 
   task keep_chart_drawn {
     restart on @sheet, @title
@@ -55,7 +55,7 @@ pub view Result(ending: Ending) {
       <Totals is_home={ending == :home}/>
       <label>
         "Name your island"
-        <input maxlength="30" placeholder={game.voyage.job.title} value={edit @name}/>
+        <input maxlength="30" placeholder={game.voyage.job.title()} value={edit @name}/>
       </label>
       <footer>
         <NextSteps/>
@@ -109,7 +109,7 @@ view NextSteps() {
   next = if game.voyage.stars() > 0 { job.next() } else { none }
 
   if next is some(next_job) {
-    <button class="primary" on.click={game.start(next_job)}>"Next job"</button>
+    <button class="primary" on.click={game.start(:stock(next_job))}>"Next job"</button>
   }
   <button class.primary={next is none} on.click={game.start(job)}>"Try again"</button>
   <button on.click={game.show_title()}>"All jobs"</button>

@@ -5,7 +5,6 @@ import /site/src/game
 import /site/src/paint/camera { Camera }
 import /site/src/paint/pen { edge_of }
 import /site/src/paint/scene
-import /site/src/rules/jobs { Job }
 import ./pointer
 
 pub view Sea() {
@@ -23,16 +22,19 @@ pub view Sea() {
 
 fn animate(canvas: HTMLCanvasElement) {
   pen = canvas.get_context("2d") else return
-  var outlines = Map<Job, Path2D>()
+  var marked = game.voyage.job, outline = edge_of(game.voyage.job.plan().outline)
   var last_frame = await Window.next_frame()
   loop {
     now = await Window.next_frame()
     size = scene.size_of(canvas)
     game.pass_time((now - last_frame) / 1000.0, Camera(size, game.voyage.position()))
     last_frame = now
-    job = game.voyage.job
-    if not outlines.has(job) { outlines[job] = edge_of(job.plan().outline) }
+    if game.voyage.job != marked {
+      marked = game.voyage.job
+      outline = edge_of(marked.plan().outline)
+    }
+
     scene.frame(pen, Camera(size, game.voyage.position()))
-    scene.paint_scene(pen, game.voyage, game.effects, outlines[job], now / 1000.0)
+    scene.paint_scene(pen, game.voyage, game.effects, outline, now / 1000.0)
   }
 }

@@ -23,7 +23,7 @@ view JobButton(job: Job) {
     class.suggested={is_suggested}
     aria-label="Start {job.title}"
     autofocus={is_suggested}
-    on.click={game.start(job)}
+    on.click={game.start(:stock(job))}
   >
     <span class="number">{Int(job) + 1}</span>
     <b>{job.title}</b>
