@@ -3,6 +3,7 @@ import ./commands
 import ./game
 import ./rules/logbook { Logbook }
 import ./rules/voyage { Voyage }
+import ./views/board { Board }
 import ./views/bridge { Dashboard, Mate }
 import ./views/help { Briefing, Pause }
 import ./views/result { Result }
@@ -24,6 +25,8 @@ view Page() {
     if @is_at_sea { <Dashboard/> }
     if game.screen == :result and game.voyage.ending is some(ending) {
       <Result ending={ending}/>
+    } else if game.screen == :board {
+      <Board/>
     } else {
       <div class="stage">
         <Sea/>

@@ -21,7 +21,7 @@ const ticks_between_advice = 30
 // The pilot has this long at work before anyone sees it, so that there's an island to look at.
 const head_start_seconds = 14
 
-pub type Screen = title | job | paused | result
+pub type Screen = title | board | job | paused | result
 
 pub var screen = Screen.title
 pub var voyage = Voyage(:tern_cay)
@@ -50,6 +50,8 @@ pub fn show_title() {
   start_pilot(:tern_cay)
   @screen = :title
 }
+
+pub fn show_board() { @screen = :board }
 
 pub fn pause() {
   @controls.release_all()
@@ -94,7 +96,7 @@ pub fn pass_time(seconds: F64, camera: Camera) {
     match @screen {
       :title => tick_pilot()
       :job => tick_player(camera)
-      :paused | :result => {}
+      :board | :paused | :result => {}
     }
   }
 }

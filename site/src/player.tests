@@ -13,6 +13,39 @@ pub fn start_job(title: Str = "Tern Cay") -> BrowserTab {
   tab
 }
 
+pub fn open_board(browser: Str = "tab") -> BrowserTab {
+  tab = open_tab("/", browser: browser)
+  tab.set_frame_rate(5)
+  tab.click("Draw a job")
+  tab
+}
+
+// One stroke of the mouse, through places that are given in meters east and south.
+pub fn stroke(tab: BrowserTab, places: [(Int, Int)]) {
+  for i, (east, south) in places {
+    tab.point_at(css(".map svg"), F64(east) / 10.0, F64(south) / 10.0)
+    if i == 0 { tab.pointer_down() }
+  }
+
+  tab.pointer_up()
+}
+
+// The board's area and tide.
+pub fn measures(tab: BrowserTab) -> List<Text> { tab.texts(css(".measures dd")) }
+
+// The cells that a picture shows as sand, read back from its rectangles.
+pub fn cells_shown(tab: BrowserTab, picture: Str) -> List<Int> {
+  path = tab.attribute(css("{picture} .sand"), "d") else ""
+  var cells = List<Int>()
+  for rectangle in path.split('M').list()[1..] {
+    [end, row, run] = numbers_in(rectangle.replace("v1h-", " ").replace("v-1z", ""))
+      else panic("not a rectangle")
+    for column in end - run..end { cells.push(row * 128 + column) }
+  }
+
+  cells
+}
+
 pub fn gauge(tab: BrowserTab, name: Str) -> List<Text> { tab.texts(css(".{name} :is(b, small)")) }
 
 // The whole numbers in a text, such as 1200 and 0 in "1,200 dug, 0 laid".

@@ -35,7 +35,7 @@ pub fn frame(pen: Pen, camera: Camera) {
 pub fn paint_scene(pen: Pen, voyage: Voyage, effects: Effects, outline: Path2D, seconds: F64) {
   paint_water(pen, voyage, seconds)
   effects.paint_puffs(pen, false)
-  paint_land(pen, voyage, seconds)
+  paint_land(pen, voyage.works.seabed, voyage.tide.high_water, voyage.water_level(), seconds)
   paint_harbor(pen, voyage.harbor, seconds)
   paint_palms(pen, voyage, seconds)
   paint_outline(pen, outline)

@@ -1,6 +1,7 @@
 // Paints the water, the shoals and the land.
 import browser
 import /site/src/rules/grid { cell_at, cell_count, center_of, columns, rows }
+import /site/src/rules/seabed { Seabed }
 import /site/src/rules/voyage { Voyage }
 import ./pen { Pen, fill_path, ground_above, scatter, stroke_path }
 import ./tint { relief_tint, water_tint }
@@ -51,10 +52,8 @@ fn hatching(pen: Pen) -> CanvasPattern {
   pattern
 }
 
-pub fn paint_land(pen: Pen, voyage: Voyage, seconds: F64) {
-  seabed = voyage.works.seabed
-  high_water = Int(voyage.tide.high_water)
-  shore = ground_above(seabed.heights, voyage.water_level())
+pub fn paint_land(pen: Pen, seabed: Seabed, high_water: Int, water_level: Int, seconds: F64) {
+  shore = ground_above(seabed.heights, water_level)
   stroke_path(pen, shore, "#ffffff40", 1.5 + 0.5 * (seconds * 1.6).sin())
   stroke_path(pen, shore, "#ffffffd0", 0.55 + 0.15 * (seconds * 1.6 + 1.0).sin())
   fill_path(pen, shore, "#bf9c68")
@@ -62,13 +61,13 @@ pub fn paint_land(pen: Pen, voyage: Voyage, seconds: F64) {
 
   pen.save()
   pen.clip(shore, :nonzero)
-  fill_path(pen, bare_rock(voyage), "#8b8d88")
+  fill_path(pen, bare_rock(seabed), "#8b8d88")
   fill_path(pen, ground_above(seabed.heights, high_water + dune_height), "#b9cc7e")
   fill_path(pen, ground_above(seabed.heights, high_water + 2 * dune_height + 50), "#8fb56b")
   pen.draw_image(relief_tint(seabed), 0, 0, columns, rows)
   pen.restore()
 }
 
-fn bare_rock(voyage: Voyage) -> Path2D {
-  ground_above(List.filled_by(cell_count, cell => -voyage.works.seabed.sand_at(cell)), -12)
+fn bare_rock(seabed: Seabed) -> Path2D {
+  ground_above(List.filled_by(cell_count, cell => -seabed.sand_at(cell)), -12)
 }

@@ -8,6 +8,8 @@ pub type Surface = sea | stick
 // Its bit among the buttons that are down. A finger or a pen that's touching sets it too.
 const left_button = 1
 
+pub fn is_left_down(event: browser.PointerEvent) -> Bool { (event.buttons & left_button) != 0 }
+
 // Handlers in the markup would have the element keep the mouse until all its buttons were up, so a
 // press elsewhere could seem to be on it. These keep the mouse only while the left one is down.
 pub fn listen(element: Element, surface: Surface) {
@@ -20,7 +22,7 @@ pub fn listen(element: Element, surface: Surface) {
 // While another button is down, the left one's press and release each come as a pointermove.
 fn follow(event: browser.PointerEvent, element: Element, surface: Surface) {
   id = event.pointer_id
-  if (event.buttons & left_button) == 0 {
+  if not is_left_down(event) {
     let_go(id, element)
   } else if event.button == 0 {
     take_hold(id, element, surface)

@@ -1,4 +1,6 @@
 // The first screen, where the player picks a job while the pilot works behind it.
+import icons { Icon }
+import /site/src/editor
 import /site/src/game
 import /site/src/rules/jobs { Job }
 
@@ -12,6 +14,7 @@ pub view Title() {
     <ol class="jobs">
       for job in Job.all { <li><JobButton job={job}/></li> }
     </ol>
+    <button id="draw" on.click={editor.open_blank()}><Icon name={icons.brush}/>"Draw a job"</button>
   </section>
 }
 

@@ -1,0 +1,61 @@
+// A drawing in progress: where the brush is, the stroke that it's making, and what can be undone.
+import vectors { vec2 }
+import extra/undo { History }
+import ./rules/drawing { Drawing, Tool }
+import ./rules/grid { Point }
+
+pub type Hand = pointer(id: Int) | keys
+
+// A stroke belongs to the hand that began it, or a second finger would draw a line to the first.
+data Stroke { hand: Hand, tool: Tool, before: Drawing }
+
+pub type Sketch {
+  pub readonly drawing: Drawing,
+  pub readonly brush: Point = vec2(80.0, 36.0),
+  pub tool: Tool = :draw,
+  stroke: Stroke? = none,
+  history: History<Drawing>,
+}
+
+pub fn Sketch.new(take drawing: Drawing) -> Sketch {
+  Sketch { drawing, history: History<Drawing>.new(max_steps: Size.max_items()) }
+}
+
+pub fn Sketch.press(edit self, hand: Hand, place: Point) {
+  @lift(hand)
+  if @stroke is not none { return }
+  @stroke = Stroke { hand, tool: @tool, before: @drawing }
+  @brush = place
+  @drawing.sweep(place, place, @tool)
+}
+
+pub fn Sketch.move_to(edit self, hand: Hand, place: Point) {
+  if @stroke is some(stroke) {
+    if stroke.hand != hand { return }
+    @drawing.sweep(@brush, place, stroke.tool)
+  }
+
+  @brush = place
+}
+
+pub fn Sketch.lift(edit self, hand: Hand) {
+  if @stroke?.hand == hand { @end_stroke() }
+}
+
+// A stroke that changed nothing isn't a step, or Undo would seem not to work.
+pub fn Sketch.end_stroke(edit self) {
+  stroke = @stroke.take() else return
+  if stroke.before != @drawing { @history.record(stroke.before) }
+}
+
+pub fn Sketch.clear(edit self) {
+  @end_stroke()
+  @history.change(edit @drawing, it => it = Drawing())
+}
+
+pub fn Sketch.can_undo(self) -> Bool { @history.can_undo() }
+
+pub fn Sketch.undo(edit self) {
+  @end_stroke()
+  @history.undo(edit @drawing)
+}

@@ -1,0 +1,54 @@
+// The screen on which a job is drawn.
+import icons { Icon }
+import /site/src/editor
+import /site/src/figures { clock, hectares }
+import /site/src/game
+import /site/src/rules/design { Limit, least_area, limit_missed, most_area, tide_seconds }
+import ./easel { Easel }
+
+pub view Board() {
+  <div class="board">
+    <header>
+      <h1>"Draw a job"</h1>
+      <button on.click={game.show_title()}><Icon name={icons.arrow_left}/>"Back"</button>
+    </header>
+    <Easel/>
+    <section class="panel">
+      <Tools/>
+      <Measures/>
+    </section>
+  </div>
+}
+
+view Tools() {
+  <div class="tools" role="group" aria-label="Tools">
+    <button aria-pressed={editor.sketch.tool == :draw} on.click={editor.choose(:draw)}>
+      <Icon name={icons.brush}/>"Draw"
+    </button>
+    <button aria-pressed={editor.sketch.tool == :erase} on.click={editor.choose(:erase)}>
+      <Icon name={icons.eraser}/>"Erase"
+    </button>
+    <button disabled={not editor.sketch.can_undo()} on.click={editor.undo()}>
+      <Icon name={icons.undo_2}/>"Undo"
+    </button>
+    <button on.click={editor.clear()}><Icon name={icons.trash_2}/>"Clear"</button>
+  </div>
+}
+
+view Measures() {
+  live missed = limit_missed(editor.area)
+
+  <dl class="measures">
+    <div><dt>"Area"</dt><dd>{hectares(editor.area)}</dd></div>
+    <div><dt>"Tide"</dt><dd>{clock(tide_seconds(editor.area))}</dd></div>
+  </dl>
+  <p class="limit" class.missed={@missed is not none} role="status">{verdict(@missed)}</p>
+}
+
+fn verdict(missed: Limit?) -> Text {
+  match missed {
+    some(:too_small) => "Too small: {hectares(least_area)} is the least."
+    some(:too_large) => "Too large: {hectares(most_area)} is the most."
+    none => "That's a job. Each square is a hectare."
+  }
+}

@@ -1,0 +1,85 @@
+// The sea with its field marked, on which an outline is drawn.
+import browser
+import vectors { vec2 }
+import /site/src/editor
+import /site/src/paint/backdrop { paint_backdrop, pixels_per_cell }
+import /site/src/rules/drawing { brush_radius, field_east, field_north, field_south, field_west }
+import /site/src/rules/grid { Point, columns, rows }
+import ./island { Island }
+import ./pointer { is_left_down }
+
+pub view Easel() {
+  <div class="easel">
+    <div class="frame">
+      <div class="map" on.mount={listen(element)} on.contextmenu={event.prevent_default()}>
+        <canvas
+          width={columns * pixels_per_cell}
+          height={rows * pixels_per_cell}
+          on.mount={if element.get_context("2d") is some(pen) { paint_backdrop(pen) }}
+        ></canvas>
+        <svg viewBox="0 0 {columns} {rows}" aria-hidden="true">
+          <Field/>
+          <Island drawing={editor.sketch.drawing}/>
+          <circle
+            class="brush {editor.sketch.tool.name}"
+            cx={editor.sketch.brush.x}
+            cy={editor.sketch.brush.y}
+            r={brush_radius}
+          />
+        </svg>
+      </div>
+    </div>
+  </div>
+}
+
+// Its lines are 100 m apart, so each square is a hectare.
+view Field() {
+  edge = "M{field_west} {field_north}H{field_east}V{field_south}H{field_west}z"
+
+  <path class="beyond" d="M0 0H{columns}V{rows}H0z{edge}"/>
+  for x in field_west + 1..field_east if x % 10 == 0 {
+    <path class="line" d="M{x} {field_north}V{field_south}"/>
+  }
+  for y in field_north + 1..field_south if y % 10 == 0 {
+    <path class="line" d="M{field_west} {y}H{field_east}"/>
+  }
+  <path class="edge" d={edge}/>
+  <text x={field_west} y={field_north - 3}>"{field_west * 10} m east"</text>
+  <text class="before" x={field_east} y={field_north - 3}>"{(field_east * 10).with_commas()} m"</text>
+  <text class="before" x={field_west - 2} y={field_north + 1}>"{field_north * 10} m south"</text>
+  <text class="before" x={field_west - 2} y={field_south - 1}>"{field_south * 10} m"</text>
+}
+
+// As on the sea, the mouse draws by its left button alone, whatever the others do.
+fn listen(map: Element) {
+  map.on_pointerdown(event => follow(event, map))
+  map.on_pointermove(event => follow(event, map))
+  map.on_pointerup(event => follow(event, map))
+  map.on_pointercancel(event => editor.lift(:pointer(event.pointer_id)))
+}
+
+// The event's `button` is the one that has just gone down or come up, and 0 is the left.
+fn follow(event: browser.PointerEvent, map: Element) {
+  id = event.pointer_id
+  if event.button == 0 and is_left_down(event) {
+    // This fails for a pointer that has already gone, whose last event is still to come.
+    map.set_pointer_capture(id) catch _ {}
+    return editor.press(:pointer(id), place_of(event, map))
+  }
+
+  // The button may have come up where the page couldn't hear it.
+  if event.button != 0 and not is_left_down(event) { editor.lift(:pointer(id)) }
+
+  // A browser sends one move a frame, and a fast pointer may have turned corners since the last.
+  if event.supports("getCoalescedEvents") {
+    for step in event.get_coalesced_events() { editor.move_to(:pointer(id), place_of(step, map)) }
+  }
+
+  editor.move_to(:pointer(id), place_of(event, map))
+  if not is_left_down(event) { editor.lift(:pointer(id)) }
+}
+
+fn place_of(event: browser.PointerEvent, map: Element) -> Point {
+  box = map.get_bounding_client_rect()
+  vec2(event.client_x - box.x, event.client_y - box.y) * F64(columns) / box.width
+}

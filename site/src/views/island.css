@@ -1,0 +1,4 @@
+path { stroke-linejoin: round; }
+.shoal { fill: none; stroke: #60cdc4; stroke-width: 3.4; opacity: 0.55; }
+.surf { fill: none; stroke: #ffffffd0; stroke-width: 0.7; }
+.sand { fill: #f7e3ae; }

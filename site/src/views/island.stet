@@ -1,0 +1,24 @@
+// A drawing's cells as sand in the shallows, for an <svg> that's measured in cells.
+import /site/src/rules/drawing { Drawing }
+import /site/src/rules/grid { columns }
+
+pub view Island(drawing: Drawing) {
+  live path = path_of(drawing)
+
+  <path class="shoal" d={@path}/>
+  <path class="surf" d={@path}/>
+  <path class="sand" d={@path}/>
+}
+
+// A rectangle for each run of cells in a row.
+fn path_of(drawing: Drawing) -> Text {
+  var path = "", run = 0
+  for cell in drawing.cells() {
+    run += 1
+    if drawing.has(cell + 1) { continue }
+    path.add("M{cell % columns + 1} {cell / columns}v1h-{run}v-1z")
+    run = 0
+  }
+
+  path
+}
