@@ -16,7 +16,7 @@ pub fn open_blank() {
 pub fn choose(tool: Tool) { @sketch.tool = tool }
 pub fn press(hand: Hand, place: Point) { @sketch.press(hand, place) }
 pub fn move_to(hand: Hand, place: Point) { @sketch.move_to(hand, place) }
+pub fn nudge(step: Point) { @sketch.nudge(step) }
 pub fn lift(hand: Hand) { @sketch.lift(hand) }
-pub fn end_stroke() { @sketch.end_stroke() }
 pub fn clear() { @sketch.clear() }
 pub fn undo() { @sketch.undo() }

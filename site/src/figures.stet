@@ -1,5 +1,6 @@
 // How the page writes its numbers.
 import vectors { vec2 }
+import ./rules/grid { Point }
 import ./rules/keel { Pose }
 
 pub fn clock(seconds: Int) -> Text { "{seconds / 60}:{(seconds % 60).zero_pad(2)}" }
@@ -12,11 +13,14 @@ pub fn meters(centimeters: Int) -> Text {
 // A cell is a hundred square meters.
 pub fn hectares(cells: Int) -> Text { "{cells / 100}.{(cells % 100).zero_pad(2)} ha" }
 
+pub fn place(point: Point) -> Text {
+  "{(point.x * 10.0).to_fixed(0)} m east and {(point.y * 10.0).to_fixed(0)} m south"
+}
+
 // The heading is a compass's, with north at zero.
 pub fn whereabouts(pose: Pose) -> Text {
-  (east, south) = (pose.position.x * 10.0, pose.position.y * 10.0)
   degrees = (pose.heading.to_degrees().round() + 90.0).floor_mod(360.0)
-  "The dredger is {east.to_fixed(0)} m east and {south.to_fixed(0)} m south, heading {degrees.to_fixed(0)} degrees."
+  "The dredger is {place(pose.position)}, heading {degrees.to_fixed(0)} degrees."
 }
 
 expect whereabouts(Pose { position: vec2(33.0, 4.52), heading: -3.14 })

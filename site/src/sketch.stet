@@ -1,7 +1,7 @@
 // A drawing in progress: where the brush is, the stroke that it's making, and what can be undone.
 import vectors { vec2 }
 import extra/undo { History }
-import ./rules/drawing { Drawing, Tool }
+import ./rules/drawing { Drawing, Tool, field_east, field_north, field_south, field_west }
 import ./rules/grid { Point }
 
 pub type Hand = pointer(id: Int) | keys
@@ -38,12 +38,22 @@ pub fn Sketch.move_to(edit self, hand: Hand, place: Point) {
   @brush = place
 }
 
+// The keys move the brush by whole cells, and keep it on the field.
+pub fn Sketch.nudge(edit self, step: Point) {
+  place = vec2(
+    (@brush.x.round() + step.x).clamp(F64(field_west), F64(field_east)),
+    (@brush.y.round() + step.y).clamp(F64(field_north), F64(field_south)),
+  )
+
+  @move_to(:keys, place)
+}
+
 pub fn Sketch.lift(edit self, hand: Hand) {
   if @stroke?.hand == hand { @end_stroke() }
 }
 
 // A stroke that changed nothing isn't a step, or Undo would seem not to work.
-pub fn Sketch.end_stroke(edit self) {
+fn Sketch.end_stroke(edit self) {
   stroke = @stroke.take() else return
   if stroke.before != @drawing { @history.record(stroke.before) }
 }

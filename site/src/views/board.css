@@ -24,6 +24,12 @@ dd { margin: 0; font: 700 1.9rem / 1.15 var(--font-heading); }
 .panel .limit { margin-top: -0.6rem; color: var(--mist); font-size: 0.9rem; }
 .panel .missed { color: var(--coral); }
 
+.hint { color: var(--mist); font-size: 0.85rem; line-height: 1.6; }
+
+@media (pointer: coarse) {
+  .hint span { display: none; }
+}
+
 @media (max-width: 960px), (max-height: 480px) {
   .board { grid-template-columns: 16rem minmax(0, 1fr); column-gap: 0.75rem; padding: 0.5rem 0.75rem; }
   h1 { font-size: 1.6rem; }

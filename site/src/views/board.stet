@@ -1,5 +1,6 @@
 // The screen on which a job is drawn.
 import icons { Icon }
+import widgets/shortcuts { KeyCaps }
 import /site/src/editor
 import /site/src/figures { clock, hectares }
 import /site/src/game
@@ -16,6 +17,7 @@ pub view Board() {
     <section class="panel">
       <Tools/>
       <Measures/>
+      <HowToDraw/>
     </section>
   </div>
 }
@@ -33,6 +35,18 @@ view Tools() {
     </button>
     <button on.click={editor.clear()}><Icon name={icons.trash_2}/>"Clear"</button>
   </div>
+}
+
+view HowToDraw() {
+  <p class="hint">
+    "Drag in the field to draw an island's outline. It may have several parts, and lagoons. "
+    <span id="board-keys">
+      "Or move the brush with the arrows, faster with "
+      <kbd class="shortcut"><kbd>"Shift"</kbd></kbd>
+      ", and hold "
+      <KeyCaps keys="space"/>" to draw."
+    </span>
+  </p>
 }
 
 view Measures() {

@@ -1,4 +1,4 @@
-import test_tabs { BrowserTab, css, open_blank_tab }
+import test_tabs { BrowserTab, css, open_blank_tab, open_tab }
 import /site/src/player { cells_shown, measures, open_board, stroke }
 import /site/src/rules/drawing { Drawing, atoll, long_bar, stroked }
 
@@ -52,6 +52,46 @@ test "the right button doesn't draw" {
   tab.point_at(css(".map svg"), 80.0, 36.0)
   tab.right_click(css(".map svg"))
   expect measures(tab)[0] == "0.00 ha"
+}
+
+fn press_times(tab: BrowserTab, key: Str, times: Int) {
+  for _ in 0..times { tab.press(key) }
+}
+
+test "keys alone can draw, erase and undo" {
+  tab = open_tab("/")
+  tab.set_frame_rate(5)
+  tab.press_in("Draw a job", "enter")
+  press_times(tab, "shift+left", 4)
+  expect tab.name_of(css(".map")) == "The field. The brush is 600 m east and 360 m south."
+  tab.key_down("space")
+  press_times(tab, "shift+right", 7)
+  tab.key_repeat("space")
+  press_times(tab, "right", 5)
+  tab.key_up("space")
+  press_times(tab, "shift+left", 4)
+  expect shows(tab, long_bar())
+
+  press_times(tab, "tab", 2)
+  tab.press("enter")
+  press_times(tab, "shift+tab", 2)
+  tab.press("space")
+  expect measures(tab)[0] == "2.40 ha"
+  press_times(tab, "tab", 3)
+  press_times(tab, "enter", 2)
+  expect measures(tab)[0] == "0.00 ha"
+}
+
+test "the keys' brush stops at the field's edge, and lifts when the focus leaves" {
+  tab = open_board()
+  press_times(tab, "shift+up", 6)
+  press_times(tab, "down", 2)
+  expect tab.name_of(css(".map")) == "The field. The brush is 800 m east and 120 m south."
+  tab.key_down("space")
+  tab.press("tab")
+  tab.key_up("space")
+  tab.press_in(css(".map"), "shift+down")
+  expect shows(tab, stroked(Drawing(), :draw, [(800, 120)]))
 }
 
 fn open_on_phone() -> BrowserTab {

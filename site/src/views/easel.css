@@ -7,6 +7,7 @@
   border-radius: 0.6rem;
   box-shadow: 0 1rem 3rem #0008;
 }
+.frame:has(:focus-visible) { outline: 2px solid var(--gold); outline-offset: 2px; }
 
 .map {
   position: relative;
@@ -28,7 +29,7 @@ text { fill: var(--foam); font-size: 1.9px; dominant-baseline: central; }
 
 .brush { display: none; fill: #ffffff30; stroke: var(--navy); stroke-width: 0.3; }
 .brush.erase { fill: #ff826650; stroke: #bf3219; }
-.map:active .brush { display: inline; }
+.map:active .brush, .map:focus-visible .brush { display: inline; }
 
 @media (hover: hover) {
   .map:hover .brush { display: inline; }

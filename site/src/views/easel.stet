@@ -2,6 +2,7 @@
 import browser
 import vectors { vec2 }
 import /site/src/editor
+import /site/src/figures { place }
 import /site/src/paint/backdrop { paint_backdrop, pixels_per_cell }
 import /site/src/rules/drawing { brush_radius, field_east, field_north, field_south, field_west }
 import /site/src/rules/grid { Point, columns, rows }
@@ -11,7 +12,19 @@ import ./pointer { is_left_down }
 pub view Easel() {
   <div class="easel">
     <div class="frame">
-      <div class="map" on.mount={listen(element)} on.contextmenu={event.prevent_default()}>
+      <div
+        class="map"
+        role="application"
+        aria-label="The field. The brush is {place(editor.sketch.brush)}."
+        aria-describedby="board-keys"
+        tabindex="0"
+        autofocus
+        on.mount={listen(element)}
+        on.contextmenu={event.prevent_default()}
+        on.keydown={key_down(event)}
+        on.keyup={if event.code == "Space" { editor.lift(:keys) }}
+        on.blur={editor.lift(:keys)}
+      >
         <canvas
           width={columns * pixels_per_cell}
           height={rows * pixels_per_cell}
@@ -48,6 +61,27 @@ view Field() {
   <text class="before" x={field_east} y={field_north - 3}>"{(field_east * 10).with_commas()} m"</text>
   <text class="before" x={field_west - 2} y={field_north + 1}>"{field_north * 10} m south"</text>
   <text class="before" x={field_west - 2} y={field_south - 1}>"{field_south * 10} m"</text>
+}
+
+table step_for(key: Str) -> Point? {
+  "ArrowLeft"  => vec2(-1.0, 0.0)
+  "ArrowRight" => vec2(1.0, 0.0)
+  "ArrowUp"    => vec2(0.0, -1.0)
+  "ArrowDown"  => vec2(0.0, 1.0)
+  else         => none
+}
+
+fn key_down(event: KeyEvent) {
+  // A Mac doesn't report keys that come up while Command is down.
+  if event.meta { editor.lift(:keys) }
+  if event.ctrl or event.meta or event.alt { return }
+  if step_for(event.key) is some(step) {
+    event.prevent_default()
+    editor.nudge(step * if event.shift { 5.0 } else { 1.0 })
+  } else if event.code == "Space" {
+    event.prevent_default()
+    if not event.repeat { editor.press(:keys, editor.sketch.brush) }
+  }
 }
 
 // As on the sea, the mouse draws by its left button alone, whatever the others do.
