@@ -1,6 +1,7 @@
 // What the page tests share, including a player who can see only what the page shows.
 import test_tabs { BrowserTab, TestColor, css, open_tab, wait }
 import vectors { vec2 }
+import ./rules/drawing { Drawing }
 import ./rules/grid { Point, angle_of, cell_at, cells_around, center_of, turn_between, unit_toward }
 
 // This window shows exactly the whole sea. A low frame rate makes the tests quick, and doesn't
@@ -30,11 +31,26 @@ pub fn stroke(tab: BrowserTab, places: [(Int, Int)]) {
   tab.pointer_up()
 }
 
+pub fn draw_long_bar(name: Str = "Long Bar") -> BrowserTab {
+  tab = open_board()
+  stroke(tab, [(600, 360), (1000, 360)])
+  tab.type("Name", name)
+  tab
+}
+
+pub fn give_up(tab: BrowserTab) {
+  tab.key_down("w")
+  wait(400ms)
+  tab.key_up("w")
+  tab.click("Pause")
+  tab.click("Give up")
+}
+
 // The board's area and tide.
 pub fn measures(tab: BrowserTab) -> List<Text> { tab.texts(css(".measures dd")) }
 
 // The cells that a picture shows as sand, read back from its rectangles.
-pub fn cells_shown(tab: BrowserTab, picture: Str) -> List<Int> {
+fn cells_shown(tab: BrowserTab, picture: Str) -> List<Int> {
   path = tab.attribute(css("{picture} .sand"), "d") else ""
   var cells = List<Int>()
   for rectangle in path.split('M').list()[1..] {
@@ -44,6 +60,10 @@ pub fn cells_shown(tab: BrowserTab, picture: Str) -> List<Int> {
   }
 
   cells
+}
+
+pub fn shows(tab: BrowserTab, drawing: Drawing, picture: Str = ".map") -> Bool {
+  cells_shown(tab, picture) == drawing.cells().map(cell => Int(cell))
 }
 
 pub fn gauge(tab: BrowserTab, name: Str) -> List<Text> { tab.texts(css(".{name} :is(b, small)")) }

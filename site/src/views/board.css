@@ -24,6 +24,10 @@ dd { margin: 0; font: 700 1.9rem / 1.15 var(--font-heading); }
 .panel .limit { margin-top: -0.6rem; color: var(--mist); font-size: 0.9rem; }
 .panel .missed { color: var(--coral); }
 
+input { background: var(--navy-light); }
+footer { display: grid; grid-template-columns: 1fr 1fr; gap: 0.5rem; }
+footer .primary { grid-column: span 2; }
+
 .hint { color: var(--mist); font-size: 0.85rem; line-height: 1.6; }
 
 @media (pointer: coarse) {

@@ -4,7 +4,9 @@ import widgets/shortcuts { KeyCaps }
 import /site/src/editor
 import /site/src/figures { clock, hectares }
 import /site/src/game
-import /site/src/rules/design { Limit, least_area, limit_missed, most_area, tide_seconds }
+import /site/src/rules/design {
+  Limit, default_name, least_area, limit_missed, most_area, tide_seconds,
+}
 import ./easel { Easel }
 
 pub view Board() {
@@ -17,6 +19,11 @@ pub view Board() {
     <section class="panel">
       <Tools/>
       <Measures/>
+      <label>
+        "Name"
+        <input placeholder={default_name} value={editor.name} on.input={editor.rename(value)}/>
+      </label>
+      <Actions/>
       <HowToDraw/>
     </section>
   </div>
@@ -35,6 +42,16 @@ view Tools() {
     </button>
     <button on.click={editor.clear()}><Icon name={icons.trash_2}/>"Clear"</button>
   </div>
+}
+
+view Actions() {
+  live is_refused = editor.job is none
+
+  <footer>
+    <button class="primary" disabled={@is_refused} on.click={editor.play()}>
+      <Icon name={icons.play}/>"Play"
+    </button>
+  </footer>
 }
 
 view HowToDraw() {

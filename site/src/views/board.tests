@@ -1,18 +1,15 @@
 import test_tabs { BrowserTab, css, open_blank_tab, open_tab }
-import /site/src/player { cells_shown, measures, open_board, stroke }
+import /site/src/player { measures, open_board, shows, stroke }
 import /site/src/rules/drawing { Drawing, atoll, long_bar, stroked }
 
 with test_tabs
-
-fn shows(tab: BrowserTab, drawing: Drawing) -> Bool {
-  cells_shown(tab, ".map") == drawing.cells().map(cell => Int(cell))
-}
 
 test "a click is too small, and a drag from outside the field draws only inside it" {
   tab = open_board()
   expect measures(tab) == ["0.00 ha", "1:00"] and tab.is_disabled("Undo")
   stroke(tab, [(800, 360)])
   expect measures(tab)[0] == "0.32 ha" and tab.is_visible("Too small: 1.50 ha is the least.")
+  expect tab.is_disabled("Play")
 
   tab.click("Clear")
   stroke(tab, [(300, 100), (700, 100)])
@@ -45,6 +42,7 @@ test "the figures follow a stroke as it's made, and say when it's too large" {
   tab.pointer_down()
   tab.point_at(css(".map svg"), 110.0, 15.0)
   expect measures(tab) == ["8.68 ha", "5:30"] and tab.is_visible("Too large: 8.00 ha is the most.")
+  expect tab.is_disabled("Play")
 }
 
 test "the right button doesn't draw" {

@@ -9,9 +9,10 @@
 }
 
 .gauge { display: grid; gap: 3px; min-width: 0; container-type: inline-size; }
-p { display: flex; justify-content: space-between; align-items: baseline; column-gap: 0.4rem; margin: 0; font-size: 0.85rem; line-height: 1.2; }
+p { display: flex; justify-content: space-between; align-items: baseline; column-gap: 0.4rem; min-width: 0; margin: 0; font-size: 0.85rem; line-height: 1.2; }
 b { font-size: 1.2rem; }
 small { color: var(--mist); font-size: 0.75rem; line-height: 1.2; }
+.name { max-width: 100%; overflow: hidden; text-overflow: ellipsis; }
 .alarm { color: var(--coral); }
 
 .bar { position: relative; height: 8px; border-radius: 4px; background: var(--navy-light); }

@@ -20,7 +20,7 @@ view Island() {
   live spilled = game.voyage.survey.spill_percent()
 
   <section class="gauge island" aria-label="Island">
-    <p><span>{game.voyage.job.title()}</span><b>"{@filled}%"</b></p>
+    <p><span class="name">{game.voyage.job.title()}</span><b>"{@filled}%"</b></p>
     <Bar percent={@filled}>
       for goal in [passing_fill, fine_fill] {
         <span class="goal" class.met={@filled >= goal} style.left="{goal}%">"★"</span>

@@ -10,7 +10,7 @@
   background: #0c2438d8;
   pointer-events: none;
 }
-.briefing p { margin: 0; }
+.briefing p { margin: 0; overflow-wrap: anywhere; }
 .briefing b { margin-right: 0.4rem; color: var(--sand); font: 700 1.25rem var(--font-heading); }
 
 .keys { display: flex; flex-wrap: wrap; gap: 0.6rem 1.6rem; margin: 0; font-size: 0.85rem; }

@@ -2,6 +2,7 @@
 import browser
 import icons { Icon }
 import extra/zoomable { Zoomable }
+import /site/src/editor
 import /site/src/figures { clock, hectares }
 import /site/src/game
 import /site/src/paint/chart
@@ -112,5 +113,6 @@ view NextSteps() {
     <button class="primary" on.click={game.start(:stock(next_job))}>"Next job"</button>
   }
   <button class.primary={next is none} on.click={game.start(job)}>"Try again"</button>
+  if job is :drawn(drawn) { <button on.click={editor.open(drawn)}>"Edit"</button> }
   <button on.click={game.show_title()}>"All jobs"</button>
 }
