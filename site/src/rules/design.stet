@@ -1,4 +1,5 @@
 // A job that a player has drawn: its name, its outline and their limits.
+import json { Json }
 import unicode
 import ./drawing { Drawing }
 
@@ -13,9 +14,11 @@ pub type Name = Text where 1 <= it.char_count() <= longest_name
 
 // This is all that a link holds. Only a design can be played, kept or shared.
 pub data Design { name: Name, drawing: Drawing } where least_area <= drawing.area() <= most_area
+Design is Json
 
 // Two jobs may have the same design, so each has an id to keep their results apart.
 pub data DrawnJob { id: Text, design: Design }
+DrawnJob is Json
 
 pub type Limit = too_small | too_large
 

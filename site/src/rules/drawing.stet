@@ -1,4 +1,5 @@
 // The cells that a player has drawn, and the brush that draws them.
+import json { Json }
 import ./grid { Cell, Point, cell_count, center_of, columns }
 
 // The field is the part of the sea that can be drawn on. These are its edges, in cells.
@@ -20,6 +21,7 @@ type Slot = Int where 0 <= it < field_size
 // are clear, or the same cells could make two different drawings.
 pub data Drawing { bits: List<u8> }
   where bits.size == byte_count and bits[byte_count - 1] < 1 << (field_size % 8)
+Drawing is Json
 
 pub type Tool = draw | erase
 

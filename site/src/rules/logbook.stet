@@ -6,6 +6,12 @@ import ./survey { Stars }
 pub data Entry { stars: Stars, fill_percent: Int }
 Entry is Json
 
+// More stars beat a fuller outline.
+pub fn Entry.beats(self, best: Entry?) -> Bool {
+  other = best else return true
+  (@stars, @fill_percent) > (other.stars, other.fill_percent)
+}
+
 // Entries are kept by the job's name, so that jobs can be added or reordered.
 pub type Logbook { entries: Map<Text, Entry> = Map() }
 pub Logbook is Json
@@ -15,7 +21,6 @@ pub fn Logbook.new() -> Logbook { Logbook {} }
 pub fn Logbook.best(self, job: Job) -> Entry? { @entries.get(job.name) }
 pub fn Logbook.stars(self, job: Job) -> Int { @best(job)?.stars else 0 }
 
-// More stars beat a fuller outline.
 pub fn Logbook.record(edit self, job: Job, entry: Entry) {
   claim @stars(job) == max(old @stars(job), entry.stars)
   claim @best(job) == entry or @best(job) == old @best(job)
@@ -27,12 +32,7 @@ pub fn Logbook.record(edit self, job: Job, entry: Entry) {
 
   claim every other: Job { other == job or @best(other) == old @best(other) }
 
-  if @best(job) is some(best)
-      and (best.stars, best.fill_percent) >= (entry.stars, entry.fill_percent) {
-    return
-  }
-
-  @entries[job.name] = entry
+  if entry.beats(@best(job)) { @entries[job.name] = entry }
 }
 
 // The first job that hasn't been passed, or else the one with the most left to win.

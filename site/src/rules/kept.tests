@@ -1,0 +1,46 @@
+import ./design { named }
+import ./drawing { atoll, long_bar, stroked }
+
+const one_star = Entry { stars: 1, fill_percent: 64 }
+
+fn starred_bar() -> KeptJob {
+  var kept = KeptJob(DrawnJob { id: "bar", design: named("Long Bar", long_bar()) }, 7)
+  kept.record(copy kept.job, one_star)
+  kept
+}
+
+test "a new name keeps the result, and a new outline clears it for good" {
+  var kept = starred_bar()
+  renamed = named("Tern Cay", long_bar())
+  cut = named("Tern Cay", stroked(long_bar(), :erase, [(800, 360)]))
+  expect not kept.would_lose_result(renamed) and kept.would_lose_result(cut)
+  kept.revise(renamed)
+  expect kept.best == one_star and kept.job.design == renamed
+  kept.revise(cut)
+  expect kept.best is none and not kept.would_lose_result(renamed)
+  kept.revise(renamed)
+  expect kept.best is none and kept.rank == 7
+}
+
+fn stars_after(id: Str, name: Str, is_same_outline: Bool, stars: Int, fill_percent: Int) -> Int? {
+  var kept = starred_bar()
+  design = named(name, if is_same_outline { long_bar() } else { atoll() })
+  kept.record(DrawnJob { id, design }, Entry { stars, fill_percent })
+  kept.best?.stars
+}
+
+test stars_after {
+  "bar", "Long Bar", true, 2, 90  => 2
+  "bar", "Renamed", true, 2, 90   => 2
+  "bar", "Long Bar", true, 0, 99  => 1
+  "bar", "Long Bar", false, 2, 90 => 1
+  "twin", "Long Bar", true, 2, 90 => 1
+}
+
+test "a kept job reads back as it was, unless it's outside the limits" {
+  saved = json.encode(starred_bar())
+  expect json.try_decode<KeptJob>(saved) == starred_bar()
+  expect json.try_decode<KeptJob>(saved.replace("AAAA", "////")) is none
+  expect json.try_decode<KeptJob>(saved.replace("AAAA", "")) is none
+  expect json.try_decode<KeptJob>(saved.replace("Long Bar", "W".repeat(31))) is none
+}
