@@ -1,4 +1,6 @@
 // The Dredger's Recoil: build an island from a boat that's pushed around by its own spray.
+import widgets/dialog
+import widgets/toasts
 import ./commands
 import ./game
 import ./rules/logbook { Logbook }
@@ -36,5 +38,7 @@ view Page() {
     }
     if game.screen == :title { <Title/> }
     if game.screen == :paused { <Pause/> }
+    <dialog.ConfirmDialog/>
+    <toasts.ToastList/>
   </main>
 }

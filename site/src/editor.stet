@@ -1,9 +1,11 @@
 // The job that's on the drawing board.
 import page
+import widgets/toasts
 import ./game
 import ./rules/design { DrawnJob, design_of, longest_name, name_from }
 import ./rules/drawing { Drawing, Tool }
 import ./rules/grid { Point }
+import ./shelf
 import ./sketch { Hand, Sketch }
 
 pub var sketch = Sketch(Drawing())
@@ -26,8 +28,14 @@ fn show(job_id: Str, job_name: Str, drawing: Drawing) {
   game.show_board()
 }
 
+pub fn save() {
+  if @job is some(job) and shelf.keep(job) { toasts.show("Saved", kind: :success) }
+}
+
 pub fn play() {
-  if @job is some(job) { game.start(:drawn(job)) }
+  played = @job else return
+  _ = shelf.keep(played)
+  game.start(:drawn(played))
 }
 
 // A field's own `maxlength` would count an emoji as two characters.

@@ -38,6 +38,11 @@ pub fn draw_long_bar(name: Str = "Long Bar") -> BrowserTab {
   tab
 }
 
+// The names of the drawn jobs that the title lists.
+pub fn listed(tab: BrowserTab) -> List<Text> { tab.texts(css(".kept b")) }
+
+pub fn answer(tab: BrowserTab, button: Str) { tab.click(css("dialog button", text: button)) }
+
 pub fn give_up(tab: BrowserTab) {
   tab.key_down("w")
   wait(400ms)

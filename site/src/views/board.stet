@@ -51,6 +51,7 @@ view Actions() {
     <button class="primary" disabled={@is_refused} on.click={editor.play()}>
       <Icon name={icons.play}/>"Play"
     </button>
+    <button disabled={@is_refused} on.click={editor.save()}><Icon name={icons.save}/>"Save"</button>
   </footer>
 }
 

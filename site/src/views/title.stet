@@ -1,8 +1,7 @@
 // The first screen, where the player picks a job while the pilot works behind it.
-import icons { Icon }
-import /site/src/editor
 import /site/src/game
 import /site/src/rules/jobs { Job }
+import ./kept { KeptJobs }
 
 pub view Title() {
   <section class="title">
@@ -14,7 +13,7 @@ pub view Title() {
     <ol class="jobs">
       for job in Job.all { <li><JobButton job={job}/></li> }
     </ol>
-    <button id="draw" on.click={editor.open_blank()}><Icon name={icons.brush}/>"Draw a job"</button>
+    <KeptJobs/>
   </section>
 }
 

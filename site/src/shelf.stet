@@ -1,0 +1,45 @@
+// The drawn jobs that this browser keeps. Each has a key of its own, so two tabs that save at the
+// same moment can't lose each other's. A change starts from what's stored, and not from `jobs`,
+// which may not have heard of another tab's save yet.
+import json
+import storage
+import widgets/toasts
+import ./rules/design { DrawnJob }
+import ./rules/kept { KeptJob }
+
+const prefix = "job/"
+
+// The newest is first.
+pub var jobs = read_all()
+
+live other_tabs = storage.watch(prefix, on.outside_change: @jobs = read_all())
+
+// A job that can't be read isn't listed, and is left as it is.
+fn read_all() -> List<KeptJob> {
+  kept = Storage.keys(:local).filter_map(key => find(try key.strip_prefix(prefix)))
+  kept.sorted_by(it => it.rank).reversed()
+}
+
+pub fn find(id: Str) -> KeptJob? {
+  kept = try json.try_decode<KeptJob>(try Storage.get(:local, "{prefix}{id}"))
+  if kept.job.id == id { kept } else { none }
+}
+
+// Returns false if the browser wouldn't store it.
+pub fn keep(job: DrawnJob) -> Bool {
+  var kept = find(job.id) else KeptJob(job, next_rank())
+  kept.revise(job.design)
+  write(job.id, kept, "This browser wouldn't store the job. You can still play it.")
+}
+
+// The clock alone could be set back.
+fn next_rank() -> Int { max(Clock.now().ms(), (read_all().first()?.rank else 0) + 1) }
+
+pub fn delete(id: Str) { _ = write(id, none, "This browser wouldn't delete the job.") }
+
+fn write(id: Str, kept: KeptJob?, if_refused: Str) -> Bool {
+  is_stored = Storage.set(:local, "{prefix}{id}", kept.map(it => json.encode(it)))
+  if not is_stored { toasts.show(if_refused, kind: :error, duration: 10s) }
+  @jobs = read_all()
+  is_stored
+}

@@ -1,0 +1,54 @@
+// The title's list of the jobs that the player has drawn.
+import icons { Icon }
+import widgets/dialog
+import /site/src/editor
+import /site/src/figures { clock, hectares }
+import /site/src/game
+import /site/src/rules/design { DrawnJob, tide_seconds }
+import /site/src/rules/kept { KeptJob }
+import /site/src/shelf
+import ./island { Thumbnail }
+
+pub view KeptJobs() {
+  <section class="drawn">
+    <button id="draw" on.click={editor.open_blank()}><Icon name={icons.brush}/>"Draw a job"</button>
+    if not shelf.jobs.is_empty() {
+      <ul aria-label="Drawn jobs">
+        for kept in shelf.jobs key kept.job.id { <Row kept={kept}/> }
+      </ul>
+    }
+  </section>
+}
+
+view Row(kept: KeptJob) {
+  live name = kept.job.design.name
+  live area = kept.job.design.drawing.area()
+
+  <li class="kept">
+    <Thumbnail drawing={kept.job.design.drawing}/>
+    <b>{@name}</b>
+    <small>"{hectares(@area)} in {clock(tide_seconds(@area))}"</small>
+    <div class="actions">
+      <button class="start" aria-label="Start {@name}" on.click={game.start(:drawn(kept.job))}>
+        "Start"
+      </button>
+      <button aria-label="Edit {@name}" on.click={editor.open(kept.job)}>"Edit"</button>
+      <button aria-label="Delete {@name}" on.click={ask_to_delete(kept.job)}>"Delete"</button>
+    </div>
+  </li>
+}
+
+action ask_to_delete(job: DrawnJob) {
+  skip if running
+
+  is_sure = await dialog.confirm(
+    "Delete {job.design.name}?",
+    detail: "Its outline and its best result will be lost.",
+    accept: "Delete",
+    is_destructive: true,
+  )
+
+  if not is_sure { return }
+  shelf.delete(job.id)
+  Window.focus("draw")
+}
