@@ -5,6 +5,7 @@ import ./commands
 import ./game
 import ./rules/logbook { Logbook }
 import ./rules/voyage { Voyage }
+import ./shelf
 import ./views/board { Board }
 import ./views/bridge { Dashboard, Mate }
 import ./views/help { Briefing, Pause }
@@ -18,6 +19,18 @@ claim before Logbook.record(_, job, entry) {
   any Voyage.stars(voyage) returned stars {
     entry.stars == stars and stars > 0 and voyage.job == :stock(job)
   }
+}
+
+claim before shelf.record(job, entry) {
+  any Voyage.stars(voyage) returned stars {
+    entry.stars == stars and stars > 0 and voyage.job == :drawn(job)
+  }
+}
+
+// A kept job, or its result, is only lost once the player has said yes.
+claim before shelf.delete(_) { last dialog.confirm returned true }
+claim before shelf.keep(job) {
+  last shelf.would_lose_result(job) returned false or last dialog.confirm returned true
 }
 
 view Page() {

@@ -1,5 +1,6 @@
 // The job that's on the drawing board.
 import page
+import widgets/dialog
 import widgets/toasts
 import ./game
 import ./rules/design { DrawnJob, design_of, longest_name, name_from }
@@ -12,6 +13,9 @@ pub var sketch = Sketch(Drawing())
 pub var name = ""
 var id = ""
 
+// The latest save, if the browser wouldn't store it.
+var refused: DrawnJob? = none
+
 pub live area = @sketch.drawing.area()
 
 // This is none while the outline is outside the limits.
@@ -21,6 +25,11 @@ pub live job =
 pub fn open_blank() { show(page.uuid(), "", Drawing()) }
 pub fn open(job: DrawnJob) { show(job.id, job.design.name, job.design.drawing) }
 
+// Another tab may have changed the job since it was started.
+pub fn open_played(job: DrawnJob) {
+  open(if @refused == job { job } else { shelf.find(job.id)?.job else job })
+}
+
 fn show(job_id: Str, job_name: Str, drawing: Drawing) {
   @id = job_id
   @name = job_name
@@ -29,13 +38,29 @@ fn show(job_id: Str, job_name: Str, drawing: Drawing) {
 }
 
 pub fn save() {
-  if @job is some(job) and shelf.keep(job) { toasts.show("Saved", kind: :success) }
+  if await keep_job() is not none and @refused is none { toasts.show("Saved", kind: :success) }
 }
 
 pub fn play() {
-  played = @job else return
-  _ = shelf.keep(played)
-  game.start(:drawn(played))
+  if await keep_job() is some(job) { game.start(:drawn(job)) }
+}
+
+// Returns none if the job isn't within the limits, or the player would rather keep its old outline.
+fn keep_job() -> DrawnJob? {
+  drawn = try @job
+  if shelf.would_lose_result(drawn) {
+    is_sure = await dialog.confirm(
+      "Save the new outline?",
+      detail: "This job's best result was earned on its old outline, and will be cleared.",
+      accept: "Save and clear",
+      is_destructive: true,
+    )
+
+    if not is_sure { return none }
+  }
+
+  @refused = if shelf.keep(drawn) { none } else { drawn }
+  drawn
 }
 
 // A field's own `maxlength` would count an emoji as two characters.

@@ -11,6 +11,7 @@ import ./rules/logbook { Entry, Logbook }
 import ./rules/pilot { Pilot }
 import ./rules/tide { tick_seconds, ticks_per_second }
 import ./rules/voyage { Voyage }
+import ./shelf
 
 // A page that stalls for longer than this loses the time, so that the boat doesn't leap ahead.
 const longest_frame = 0.25
@@ -71,7 +72,12 @@ task finish_job {
   run while @screen == :job and @voyage.ending is not none
 
   entry = Entry { stars: @voyage.stars(), fill_percent: @voyage.survey.fill_percent() }
-  if entry.stars > 0 and @voyage.job is :stock(job) { @saved.change(it => it.record(job, entry)) }
+  if entry.stars > 0 {
+    match @voyage.job {
+      :stock(job) => @saved.change(it => it.record(job, entry))
+      :drawn(job) => shelf.record(job, entry)
+    }
+  }
 
   // The last splashes settle before the chart comes out.
   await sleep(1200ms)

@@ -83,6 +83,11 @@ pub fn color_of(tab: BrowserTab, x: F64, y: F64) -> TestColor {
   tab.color_at(css(".sea"), x * 8.0, y * 8.0)
 }
 
+// This is about the same shape as Tern Cay, so `build_tern_cay` can play it.
+pub fn draw_tern_cay(tab: BrowserTab) {
+  stroke(tab, [(680, 290), (640, 310), (640, 350), (680, 370), (720, 310), (680, 330), (790, 400)])
+}
+
 // Circles Tern Cay at full throttle while sweeping the spray across it, and heads home once it's
 // 65% filled. It looks at the page five times a second, and returns the last fill that it saw.
 pub fn build_tern_cay(tab: BrowserTab) -> Int {

@@ -6,6 +6,7 @@ import storage
 import widgets/toasts
 import ./rules/design { DrawnJob }
 import ./rules/kept { KeptJob }
+import ./rules/logbook { Entry }
 
 const prefix = "job/"
 
@@ -25,6 +26,10 @@ pub fn find(id: Str) -> KeptJob? {
   if kept.job.id == id { kept } else { none }
 }
 
+pub fn would_lose_result(job: DrawnJob) -> Bool {
+  find(job.id) is some(kept) and kept.would_lose_result(job.design)
+}
+
 // Returns false if the browser wouldn't store it.
 pub fn keep(job: DrawnJob) -> Bool {
   var kept = find(job.id) else KeptJob(job, next_rank())
@@ -34,6 +39,13 @@ pub fn keep(job: DrawnJob) -> Bool {
 
 // The clock alone could be set back.
 fn next_rank() -> Int { max(Clock.now().ms(), (read_all().first()?.rank else 0) + 1) }
+
+// A job that has been deleted meanwhile stays deleted.
+pub fn record(played: DrawnJob, entry: Entry) {
+  var kept = find(played.id) else return
+  kept.record(played, entry)
+  _ = write(played.id, kept, "This browser wouldn't store the result.")
+}
 
 pub fn delete(id: Str) { _ = write(id, none, "This browser wouldn't delete the job.") }
 

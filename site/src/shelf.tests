@@ -1,5 +1,9 @@
-import test_tabs { BrowserTab, css, open_tab, role }
-import ./player { answer, draw_long_bar, gauge, give_up, listed, open_board, shows, stroke }
+import json
+import test_tabs { BrowserTab, css, open_tab, wait }
+import ./player {
+  answer, build_tern_cay, draw_long_bar, draw_tern_cay, gauge, give_up, listed, open_board, shows,
+  stroke,
+}
 import ./rules/drawing { long_bar, stroked }
 
 with test_tabs
@@ -33,6 +37,7 @@ test "Play keeps the job, and after a reload it has the same cells and no result
 }
 
 test "Back drops what hasn't been saved, and an edit changes a job in its place" {
+  set_time_limit(3m)
   tab = draw_long_bar()
   tab.click("Back")
   expect listed(tab) == []
@@ -91,6 +96,7 @@ test "a save loses no job that this tab hasn't heard of, or can't read" {
 }
 
 test "a job that the browser won't store can still be played and edited, and the page says so" {
+  set_time_limit(3m)
   tab = draw_long_bar()
   tab.set_storage_full(true)
   tab.click(each("Save", "Play"))
@@ -102,4 +108,102 @@ test "a job that the browser won't store can still be played and edited, and the
   expect shows(tab, long_bar())
   tab.click("Back")
   expect listed(tab) == []
+}
+
+// Gives the only kept job a star, as another tab would.
+fn award_star(tab: BrowserTab, is_heard: Bool = true) {
+  key = tab.stored_keys(:local).first_where(it => it.starts_with("job/")) else panic("no job")
+  var kept = json.decode<KeptJob>(tab.stored(:local, key) else "")
+  kept.record(copy kept.job, Entry { stars: 1, fill_percent: 64 })
+  tab.store(:local, key, json.encode(kept), is_heard: is_heard)
+}
+
+test "a new name keeps a job's star, and a new outline clears it once the player says yes" {
+  set_time_limit(3m)
+  (tab, title) = (open_title(), open_title())
+  save_new(tab, "Long Bar")
+  award_star(tab)
+  tab.store(:local, "logbook", `{"entries":{"tern_cay":{"stars":3,"fill_percent":97}}}`)
+  tab.click("Edit Long Bar")
+  tab.type("Name", "Tern Cay")
+  tab.click("Save")
+  expect listed(title) == ["Tern Cay"] and title.texts(css(".best")) == ["97% ★★★", "64% ★☆☆"]
+
+  tab.click("Erase")
+  stroke(tab, [(800, 360)])
+  tab.click("Undo")
+  tab.click("Save")
+  expect tab.count(css("dialog")) == 0 and title.texts(css(".kept .best")) == ["64% ★☆☆"]
+
+  stroke(tab, [(800, 360)])
+  for button in ["Save", "Play"] {
+    tab.click(button)
+    answer(tab, "Cancel")
+    expect shows(title, long_bar(), picture: ".kept") and title.count(css(".kept .best")) == 1
+  }
+
+  tab.click("Save")
+  answer(tab, "Save and clear")
+  expect shows(title, stroked(long_bar(), :erase, [(800, 360)]), picture: ".kept")
+  expect title.texts(css(".best")) == ["97% ★★★"]
+}
+
+test "a star that another tab has just earned is kept by a new name, and asked about otherwise" {
+  set_time_limit(3m)
+  tab = draw_long_bar()
+  tab.click("Save")
+  award_star(tab, is_heard: false)
+  if each(false, true) {
+    stroke(tab, [(800, 200)])
+    tab.click("Save")
+    answer(tab, "Cancel")
+  } else {
+    tab.type("Name", "Renamed")
+    tab.click("Save")
+  }
+
+  tab.click("Back")
+  tab.reload()
+  expect tab.texts(css(".kept .best")) == ["64% ★☆☆"]
+}
+
+test "Edit on the results opens the job as it's now kept, unless the browser refused this one" {
+  set_time_limit(3m)
+  tab = draw_long_bar()
+  tab.click("Play")
+  other = open_title()
+  other.click("Edit Long Bar")
+  other.type("Name", "Renamed")
+  other.click("Save")
+  give_up(tab)
+  tab.click("Edit")
+  expect tab.value("Name") == "Renamed"
+
+  tab.set_storage_full(true)
+  tab.type("Name", "Renamed once more")
+  tab.click("Play")
+  give_up(tab)
+  tab.click("Edit")
+  expect tab.value("Name") == "Renamed once more"
+}
+
+test "a drawn job's star goes to that job, and not to its twin or to one of the five" {
+  set_time_limit(10m)
+  tab = open_title()
+  tab.resize(1024, 648)
+  for button in ["Save", "Play"] {
+    tab.click("Draw a job")
+    draw_tern_cay(tab)
+    tab.type("Name", "Tern Cay")
+    tab.click(button)
+    if button == "Save" { tab.click("Back") }
+  }
+
+  filled = build_tern_cay(tab)
+  wait(1s)
+  expect tab.texts(css("h1")) == ["An island, of a sort"]
+  expect tab.is_visible("Edit") and not tab.is_visible("Next job")
+  tab.reload()
+  expect tab.texts(css(".best")) == ["{filled}% ★☆☆"] and tab.count(css(".kept")) == 2
+  expect tab.count(css(".kept:first-child .best")) == 1
 }

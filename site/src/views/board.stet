@@ -48,10 +48,10 @@ view Actions() {
   live is_refused = editor.job is none
 
   <footer>
-    <button class="primary" disabled={@is_refused} on.click={editor.play()}>
+    <button class="primary" disabled={@is_refused} on.click={await editor.play()}>
       <Icon name={icons.play}/>"Play"
     </button>
-    <button disabled={@is_refused} on.click={editor.save()}><Icon name={icons.save}/>"Save"</button>
+    <button disabled={@is_refused} on.click={await editor.save()}><Icon name={icons.save}/>"Save"</button>
   </footer>
 }
 

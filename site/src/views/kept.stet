@@ -7,6 +7,7 @@ import /site/src/game
 import /site/src/rules/design { DrawnJob, tide_seconds }
 import /site/src/rules/kept { KeptJob }
 import /site/src/shelf
+import ./best { Best }
 import ./island { Thumbnail }
 
 pub view KeptJobs() {
@@ -27,6 +28,7 @@ view Row(kept: KeptJob) {
   <li class="kept">
     <Thumbnail drawing={kept.job.design.drawing}/>
     <b>{@name}</b>
+    if kept.best is some(best) { <Best entry={best}/> }
     <small>"{hectares(@area)} in {clock(tide_seconds(@area))}"</small>
     <div class="actions">
       <button class="start" aria-label="Start {@name}" on.click={game.start(:drawn(kept.job))}>

@@ -32,12 +32,9 @@ h1 small { display: block; color: inherit; font-size: 0.5em; font-style: italic;
 .job small { grid-column: 2 / 4; color: var(--mist); font-size: 0.8rem; line-height: 1.3; }
 .number { grid-row: 1 / 3; align-self: center; font: italic 1.7rem var(--font-heading); opacity: 0.7; text-align: center; }
 
-.best { font-size: 0.85rem; }
-.job:not(.suggested) .stars { color: var(--gold); }
-
 .job.suggested { background: var(--gold); color: var(--navy); }
 .job.suggested:hover { background: #ffd866; }
-.job.suggested small { color: inherit; }
+.job.suggested small, .job.suggested :global(.stars) { color: inherit; }
 
 @media (max-width: 640px) {
   .title { order: 1; width: auto; height: 60%; padding: 1rem 1.1rem; }

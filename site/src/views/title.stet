@@ -1,6 +1,7 @@
 // The first screen, where the player picks a job while the pilot works behind it.
 import /site/src/game
 import /site/src/rules/jobs { Job }
+import ./best { Best }
 import ./kept { KeptJobs }
 
 pub view Title() {
@@ -29,12 +30,7 @@ view JobButton(job: Job) {
   >
     <span class="number">{Int(job) + 1}</span>
     <b>{job.title}</b>
-    if game.logbook.best(job) is some(best) {
-      <span class="best">
-        "{best.fill_percent}% "
-        <span class="stars">"{"★".repeat(best.stars)}{"☆".repeat(3 - best.stars)}"</span>
-      </span>
-    }
+    if game.logbook.best(job) is some(best) { <Best entry={best}/> }
     <small>{job.brief}</small>
   </button>
 }

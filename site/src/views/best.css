@@ -1,0 +1,2 @@
+.best { font-size: 0.85rem; }
+.stars { color: var(--gold); }
