@@ -12,7 +12,7 @@ pub const brush_radius = 3.0
 
 const field_width = field_east - field_west
 const field_size = field_width * (field_south - field_north)
-const byte_count = (field_size + 7) / 8
+pub const byte_count = (field_size + 7) / 8
 
 // A cell's number within the field, row by row.
 type Slot = Int where 0 <= it < field_size
@@ -26,6 +26,11 @@ Drawing is Json
 pub type Tool = draw | erase
 
 pub fn Drawing.new() -> Drawing { Drawing { bits: List.filled(byte_count, u8(0)) } }
+
+pub fn Drawing.from_bits(bits: [u8]) -> Drawing? {
+  if bits.size != byte_count or bits[byte_count - 1] >= 1 << (field_size % 8) { return none }
+  Drawing { bits }
+}
 
 fn slot_of(cell: Cell) -> Slot? {
   (column, row) = (cell % columns, cell / columns)
