@@ -3,7 +3,7 @@ import page
 import widgets/dialog
 import widgets/toasts
 import ./game
-import ./rules/design { DrawnJob, design_of, longest_name, name_from }
+import ./rules/design { Design, DrawnJob, design_of, longest_name, name_from }
 import ./rules/drawing { Drawing, Tool }
 import ./rules/grid { Point }
 import ./shelf
@@ -24,6 +24,10 @@ pub live job =
 
 pub fn open_blank() { show(page.uuid(), "", Drawing()) }
 pub fn open(job: DrawnJob) { show(job.id, job.design.name, job.design.drawing) }
+
+pub fn open_shared(design: Design) {
+  open(shelf.find_design(design)?.job else DrawnJob { id: page.uuid(), design })
+}
 
 // Another tab may have changed the job since it was started.
 pub fn open_played(job: DrawnJob) {

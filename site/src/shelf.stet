@@ -4,7 +4,7 @@
 import json
 import storage
 import widgets/toasts
-import ./rules/design { DrawnJob }
+import ./rules/design { Design, DrawnJob }
 import ./rules/kept { KeptJob }
 import ./rules/logbook { Entry }
 
@@ -24,6 +24,10 @@ fn read_all() -> List<KeptJob> {
 pub fn find(id: Str) -> KeptJob? {
   kept = try json.try_decode<KeptJob>(try Storage.get(:local, "{prefix}{id}"))
   if kept.job.id == id { kept } else { none }
+}
+
+pub fn find_design(design: Design) -> KeptJob? {
+  read_all().first_where(kept => kept.job.design == design)
 }
 
 pub fn would_lose_result(job: DrawnJob) -> Bool {

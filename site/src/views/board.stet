@@ -1,12 +1,16 @@
 // The screen on which a job is drawn.
+import browser
 import icons { Icon }
+import widgets/dialog
 import widgets/shortcuts { KeyCaps }
+import widgets/toasts
 import /site/src/editor
 import /site/src/figures { clock, hectares }
 import /site/src/game
 import /site/src/rules/design {
   Limit, default_name, least_area, limit_missed, most_area, tide_seconds,
 }
+import /site/src/sharing
 import ./easel { Easel }
 
 pub view Board() {
@@ -45,14 +49,42 @@ view Tools() {
 }
 
 view Actions() {
-  live is_refused = editor.job is none
+  var uncopied_link: Text? = none
+  live is_unfit = editor.job is none
+
+  fn copy_link() {
+    link = sharing.link_to(editor.job?.design else return)
+    if await Clipboard.write(link) {
+      toasts.show("Link copied", kind: :success)
+    } else {
+      @uncopied_link = link
+    }
+  }
 
   <footer>
-    <button class="primary" disabled={@is_refused} on.click={await editor.play()}>
+    <button class="primary" disabled={@is_unfit} on.click={await editor.play()}>
       <Icon name={icons.play}/>"Play"
     </button>
-    <button disabled={@is_refused} on.click={await editor.save()}><Icon name={icons.save}/>"Save"</button>
+    <button disabled={@is_unfit} on.click={await editor.save()}>
+      <Icon name={icons.save}/>"Save"
+    </button>
+    <button disabled={@is_unfit} on.click={await copy_link()}>
+      <Icon name={icons.link}/>"Copy link"
+    </button>
   </footer>
+  if @uncopied_link is some(link) {
+    <CopyByHand link={link} on.close={@uncopied_link = none}/>
+  }
+}
+
+view CopyByHand(link: Str, on.close) {
+  <dialog.Dialog aria-label="Copy the link" on.close={on.close()}>
+    <label>
+      "This browser wouldn't copy the link, so here it is."
+      <input readonly autofocus value={link} on.mount={element.select()}/>
+    </label>
+    <button on.click={on.close()}>"Done"</button>
+  </dialog.Dialog>
 }
 
 view HowToDraw() {

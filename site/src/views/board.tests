@@ -9,7 +9,7 @@ test "a click is too small, and a drag from outside the field draws only inside 
   expect measures(tab) == ["0.00 ha", "1:00"] and tab.is_disabled("Undo")
   stroke(tab, [(800, 360)])
   expect measures(tab)[0] == "0.32 ha" and tab.is_visible("Too small: 1.50 ha is the least.")
-  expect tab.is_disabled("Play") and tab.is_disabled("Save")
+  expect ["Play", "Save", "Copy link"].all(button => tab.is_disabled(button))
 
   tab.click("Clear")
   stroke(tab, [(300, 100), (700, 100)])
@@ -42,7 +42,7 @@ test "the figures follow a stroke as it's made, and say when it's too large" {
   tab.pointer_down()
   tab.point_at(css(".map svg"), 110.0, 15.0)
   expect measures(tab) == ["8.68 ha", "5:30"] and tab.is_visible("Too large: 8.00 ha is the most.")
-  expect tab.is_disabled("Play") and tab.is_disabled("Save")
+  expect ["Play", "Save", "Copy link"].all(button => tab.is_disabled(button))
 }
 
 test "the right button doesn't draw" {

@@ -1,0 +1,66 @@
+import test_tabs { BrowserTab, css, open_tab, role }
+import ./player { draw_long_bar, listed, measures, open_board, shows, stroke }
+import ./rules/design { named }
+import ./rules/drawing { atoll, long_bar }
+
+with test_tabs
+
+const odd_name = "Île & <b>Co</b> #1"
+const refusal = "That link doesn't hold a job"
+
+// The copied link, without its site.
+fn copy_link(tab: BrowserTab) -> Text {
+  tab.click("Copy link")
+  (_, some(place)) = (tab.copied() else "").cut_text("://") else panic("no link was copied")
+  "/{place.cut('/').1 else ""}"
+}
+
+fn open_quietly(address: Str, browser: Str) -> BrowserTab {
+  tab = open_tab(address, browser: browser)
+  tab.set_frame_rate(5)
+  tab
+}
+
+test "a link shows its job in a fresh browser, which keeps it once, and only when it's saved" {
+  set_time_limit(3m)
+  sender = open_board()
+  stroke(sender, [(700, 260), (900, 260), (900, 460), (700, 460), (700, 260)])
+  sender.type("Name", odd_name)
+  link = copy_link(sender)
+  expect sender.has_text(css(".toasts"), "Link copied") and sender.stored_keys(:local) == []
+
+  tab = open_quietly(link, "friend")
+  expect shows(tab, atoll()) and measures(tab) == ["4.76 ha", "3:30"]
+  expect tab.value("Name") == odd_name
+  tab.click("Back")
+  expect listed(tab) == [] and tab.stored_keys(:local) == []
+
+  for _ in 0..2 {
+    tab.visit(link)
+    tab.click("Save")
+    tab.reload()
+    expect listed(tab) == [odd_name] and not tab.is_visible(refusal)
+  }
+
+  tab.visit(link[..link.size - 1])
+  expect tab.texts(css(".title [role=alert]")) == [refusal] and listed(tab) == [odd_name]
+  tab.click("Draw a job")
+  tab.click("Back")
+  expect not tab.is_visible(refusal)
+}
+
+test "a link to the same outline under another name is another job" {
+  set_time_limit(3m)
+  tab = draw_long_bar()
+  tab.click("Save")
+  tab.visit("/#{link_text(named("Other Bar", long_bar()))}")
+  tab.click("Save")
+  tab.click("Back")
+  expect listed(tab) == ["Other Bar", "Long Bar"]
+}
+
+test "a link that can't be read shows the title, and stores nothing" {
+  set_time_limit(3m)
+  tab = open_quietly(each("/#j", "/#job1-", "/#job1-%E0%zz.0"), "tab")
+  expect tab.is_visible(refusal) and tab.count(css(".job")) == 5 and tab.stored_keys(:local) == []
+}
