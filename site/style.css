@@ -35,3 +35,15 @@
 button:not(.primary, .plain) { border: 0; background: var(--navy-light); color: var(--foam); }
 button:not(.primary, .plain):hover { background: var(--navy-hover); }
 kbd kbd { border-color: #ffffff55; background: var(--navy-light); color: var(--foam); }
+
+dialog { color: var(--foam); background: var(--navy); overflow-wrap: anywhere; }
+dialog.confirm h2 { color: var(--sand); }
+dialog.confirm p { color: var(--mist); }
+dialog.confirm button.danger { background: #bf3219; }
+
+.toast { border-color: transparent; background: #17744a; color: var(--foam); font-weight: 600; }
+.toast[data-kind="error"] { background: #bf3219; }
+.toasts .toast button { background: none; }
+
+/* The briefing and the thumb stick have the bottom of the sea. */
+.game:has(.dashboard) .toasts { --toasts-inset: 9.5rem 1rem auto auto; }

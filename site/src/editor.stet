@@ -42,7 +42,9 @@ fn show(job_id: Str, job_name: Str, drawing: Drawing) {
 }
 
 pub fn save() {
-  if await keep_job() is not none and @refused is none { toasts.show("Saved", kind: :success) }
+  if await keep_job() is not none and @refused is none {
+    toasts.show("Saved", kind: :success, duration: 2s)
+  }
 }
 
 pub fn play() {

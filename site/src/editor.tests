@@ -63,11 +63,12 @@ test "a name has up to 30 characters, and a blank one is My island" {
   expect tab.texts(css(".island .name")) == ["My island"]
 }
 
-test "the longest name keeps inside its gauge" {
-  tab = draw_long_bar(name: "W".repeat(30))
+test "the longest name keeps inside its gauge, on one line" {
+  tab = draw_long_bar(name: each("W".repeat(30), "WWWWW ".repeat(5)))
   tab.click("Play")
   for width in [320, 390, 700, 1280] {
     tab.resize(width, 700)
     expect not tab.overflows_horizontally(css(".gauge, .gauge p, .dashboard, .briefing"))
+    expect tab.bounding_box(css(".island .name")).height < 20.0
   }
 }

@@ -55,7 +55,7 @@ view Actions() {
   fn copy_link() {
     link = sharing.link_to(editor.job?.design else return)
     if await Clipboard.write(link) {
-      toasts.show("Link copied", kind: :success)
+      toasts.show("Link copied", kind: :success, duration: 2s)
     } else {
       @uncopied_link = link
     }

@@ -12,7 +12,7 @@
 p { display: flex; justify-content: space-between; align-items: baseline; column-gap: 0.4rem; min-width: 0; margin: 0; font-size: 0.85rem; line-height: 1.2; }
 b { font-size: 1.2rem; }
 small { color: var(--mist); font-size: 0.75rem; line-height: 1.2; }
-.name { max-width: 100%; overflow: hidden; text-overflow: ellipsis; }
+.name { max-width: 100%; overflow: hidden; text-overflow: ellipsis; white-space: nowrap; }
 .alarm { color: var(--coral); }
 
 .bar { position: relative; height: 8px; border-radius: 4px; background: var(--navy-light); }

@@ -17,7 +17,7 @@
 dt { color: var(--gold); font-weight: 700; }
 dd { display: flex; align-items: center; gap: 2px; margin: 0; white-space: pre; }
 
-.pause { width: min(32rem, 100% - 1.5rem); max-width: none; color: var(--foam); background: var(--navy); }
+.pause { width: min(32rem, 100% - 1.5rem); max-width: none; }
 .pause h2 { color: var(--sand); font-size: 1.6rem; }
 .pause .keys { display: grid; grid-template-columns: 1fr 1fr; }
 .pause p { margin: 0; color: var(--mist); }

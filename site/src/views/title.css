@@ -11,7 +11,8 @@
 h1 { margin: 0; color: var(--sand); font-size: 2.75rem; line-height: 1; letter-spacing: -0.01em; }
 h1 small { display: block; color: inherit; font-size: 0.5em; font-style: italic; font-weight: 400; }
 .pitch { margin: 0; font-size: 0.95rem; line-height: 1.5; }
-.bad-link { margin: 0; padding: 0.5rem 0.85rem; border-radius: 0.6rem; background: #bf3219; font-weight: 600; }
+/* The suggested job has the focus, and may have scrolled the top of the title away. */
+.bad-link { position: sticky; top: 0; z-index: 1; margin: 0; padding: 0.5rem 0.85rem; border-radius: 0.6rem; background: #bf3219; font-weight: 600; }
 
 .jobs { display: grid; gap: 0.45rem; margin: 0; padding: 0; list-style: none; }
 
