@@ -2,7 +2,7 @@
 // Reads the words that are painted on the chart. A page test can only read its colors.
 import assert from "node:assert/strict"
 import test from "node:test"
-import { inTernCay } from "./support/tab.mjs"
+import { inTernCay, onTitle } from "./support/tab.mjs"
 
 // This runs in the page.
 function recordPaintedText() {
@@ -35,4 +35,18 @@ test("the caption counts land that's neither fill nor spill", () => inTernCay(as
   const totals = await tab.text(".totals")
   assert.match(totals, /^Outline filled4%Spilled outside0%/)
   assert.match(caption, /^0\.16 ha of new land/)
+}))
+
+test("a drawn job's chart is titled with its name", () => onTitle(async tab => {
+  await tab.drawLongBar()
+  await tab.run(() => document.querySelector("input").focus())
+  await tab.send("Input.insertText", { text: "Long Bar" })
+  await tab.click("Play")
+  await tab.keyDown("KeyW", "w")
+  await tab.wait(1)
+
+  await tab.run(recordPaintedText)
+  await tab.click("Pause")
+  await tab.click("Give up")
+  await tab.until(() => painted.includes("Long Bar"))
 }))

@@ -13,7 +13,15 @@ const contentTypes = { ".html": "text/html", ".js": "text/javascript", ".css": "
 const buttonBits = { left: 1, right: 2, middle: 4 }
 
 // Starts Tern Cay in a window that shows exactly the whole sea, and gives its tab to `play`.
-export async function inTernCay(play, { hasTouchScreen = false } = {}) {
+export function inTernCay(play, options) {
+  return onTitle(async tab => {
+    await tab.click("Start Tern Cay")
+    await tab.wait(0.4)
+    await play(tab)
+  }, options)
+}
+
+export async function onTitle(play, { hasTouchScreen = false } = {}) {
   const server = createServer(serveSite).listen(0, "127.0.0.1")
   await once(server, "listening")
   const profile = await mkdtemp(join(tmpdir(), "dredger-"))
@@ -28,8 +36,6 @@ export async function inTernCay(play, { hasTouchScreen = false } = {}) {
     await tab.send("Page.enable")
     await tab.send("Page.addScriptToEvaluateOnNewDocument", { source: `(${holdFrames})()` })
     await tab.send("Page.navigate", { url: `http://127.0.0.1:${server.address().port}/` })
-    await tab.click("Start Tern Cay")
-    await tab.wait(0.4)
     await play(tab)
   } finally {
     browser.kill()
@@ -140,6 +146,24 @@ class Tab {
   pointAt(x, y) {
     Object.assign(this.mouse, { x, y })
     return this.#tell("mouseMoved", Object.keys(buttonBits).find(it => this.isDown(it)))
+  }
+
+  // The pixel at a place on the board, which is given in meters east and south.
+  pixelOnBoard(east, south) {
+    return this.until((east, south) => {
+      const box = document.querySelector(".map")?.getBoundingClientRect()
+      return box && [box.x + east * box.width / 1280, box.y + south * box.width / 1280]
+    }, east, south)
+  }
+
+  async pointOnBoard(east, south) { await this.pointAt(...await this.pixelOnBoard(east, south)) }
+
+  async drawLongBar() {
+    await this.click("Draw a job")
+    await this.pointOnBoard(600, 360)
+    await this.press("left")
+    await this.pointOnBoard(1000, 360)
+    await this.letGo("left")
   }
 
   isDown(button) { return (this.mouse.buttons & buttonBits[button]) !== 0 }
