@@ -28,9 +28,10 @@ claim before shelf.record(job, entry) {
 }
 
 // A kept job, or its result, is only lost once the player has said yes.
-claim before shelf.delete(_) { last dialog.confirm returned true }
+claim before shelf.delete(_) { dialog.confirm returned true }
+
 claim before shelf.keep(job) {
-  last shelf.would_lose_result(job) returned false or last dialog.confirm returned true
+  shelf.would_lose_result(job) returned false or dialog.confirm returned true
 }
 
 view Page() {

@@ -59,8 +59,8 @@ fn cells_shown(tab: BrowserTab, picture: Str) -> List<Int> {
   path = tab.attribute(css("{picture} .sand"), "d") else ""
   var cells = List<Int>()
   for rectangle in path.split('M').list()[1..] {
-    [end, row, run] = numbers_in(rectangle.replace("v1h-", " ").replace("v-1z", ""))
-      else panic("not a rectangle")
+    [end, row, run] =
+      numbers_in(rectangle.replace("v1h-", " ").replace("v-1z", "")) else panic("not a rectangle")
     for column in end - run..end { cells.push(row * 128 + column) }
   }
 

@@ -23,6 +23,8 @@ DrawnJob is Json
 pub type Limit = too_small | too_large
 
 pub fn limit_missed(area: Int) -> Limit? {
+  claim (result == :too_small) == (area < 150) and (result == :too_large) == (area > 800)
+
   if area < least_area { :too_small } else if area > most_area { :too_large } else { none }
 }
 
@@ -31,8 +33,15 @@ pub fn name_from(typed: Str) -> Name {
 }
 
 pub fn design_of(name: Name, drawing: Drawing) -> Design? {
+  claim (result is not none) == (150 <= drawing.area() <= 800)
+  claim if result is some(design) { design.name == name and design.drawing == drawing }
+
   if limit_missed(drawing.area()) is none { Design { name, drawing } } else { none }
 }
 
 // A minute, and 30 seconds a hectare, rounded up to a whole ten.
-pub fn tide_seconds(area: Int) -> Int { (6000 + 30 * area).ceil_div(1000) * 10 }
+pub fn tide_seconds(area: Int) -> Int {
+  claim result % 10 == 0 and (result - 10) * 100 < 60 * 100 + 30 * area <= result * 100
+
+  (6000 + 30 * area).ceil_div(1000) * 10
+}

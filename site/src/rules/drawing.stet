@@ -21,15 +21,25 @@ type Slot = Int where 0 <= it < field_size
 // are clear, or the same cells could make two different drawings.
 pub data Drawing { bits: List<u8> }
   where bits.size == byte_count and bits[byte_count - 1] < 1 << (field_size % 8)
+
 Drawing is Json
 
 pub type Tool = draw | erase
 
-pub fn Drawing.new() -> Drawing { Drawing { bits: List.filled(byte_count, u8(0)) } }
+pub fn Drawing.new() -> Drawing {
+  claim every cell: Cell { not result.has(cell) }
+
+  Drawing { bits: List.filled(byte_count, u8(0)) }
+}
 
 pub fn Drawing.from_bits(bits: [u8]) -> Drawing? {
   if bits.size != byte_count or bits[byte_count - 1] >= 1 << (field_size % 8) { return none }
   Drawing { bits }
+}
+
+// The field's edges are written out again here, in meters, so that a slip above breaks a proof.
+spec fn is_in_field(cell: Cell) -> Bool {
+  450 < cell % 128 * 10 + 5 < 1180 and 100 < cell / 128 * 10 + 5 < 620
 }
 
 fn slot_of(cell: Cell) -> Slot? {
@@ -41,10 +51,15 @@ fn slot_of(cell: Cell) -> Slot? {
 fn mask_of(slot: Slot) -> u8 { u8(1) << (slot % 8) }
 
 pub fn Drawing.has(self, cell: Cell) -> Bool {
+  claim if result { is_in_field(cell) }
+
   slot_of(cell) is some(slot) and (@bits[slot / 8] & mask_of(slot)) != 0
 }
 
 pub fn Drawing.cells(self) -> List<Cell> {
+  claim every cell: Cell { result.has(cell) == @has(cell) }
+  claim every i in 1..result.size { result[i - 1] < result[i] }
+
   var cells = List<Cell>()
   for cell in 0..cell_count {
     if @has(cell) { cells.push(cell) }
@@ -58,6 +73,10 @@ pub fn Drawing.area(self) -> Int { @cells().size }
 
 // A cell that's outside the field is left alone.
 pub fn Drawing.mark(edit self, cell: Cell, tool: Tool) {
+  claim every other: Cell {
+    @has(other) == if other == cell and is_in_field(cell) { tool == :draw } else { old @has(other) }
+  }
+
   slot = slot_of(cell) else return
   byte = @bits[slot / 8]
   @bits[slot / 8] = if tool == :draw { byte | mask_of(slot) } else { byte & ~mask_of(slot) }
@@ -65,7 +84,17 @@ pub fn Drawing.mark(edit self, cell: Cell, tool: Tool) {
 
 // Marks all that the brush passes over, on a straight line between two places.
 pub fn Drawing.sweep(edit self, from: Point, to: Point, tool: Tool) {
+  claim every cell: Cell {
+    is_marked = is_in_field(cell) and is_brushed(center_of(cell), from, to)
+    @has(cell) == if is_marked { tool == :draw } else { old @has(cell) }
+  }
+
   for cell in 0..cell_count {
+    invariant every other: Cell {
+      is_marked = other < cell and is_in_field(other) and is_brushed(center_of(other), from, to)
+      @has(other) == if is_marked { tool == :draw } else { old @has(other) }
+    }
+
     if is_brushed(center_of(cell), from, to) { @mark(cell, tool) }
   }
 }

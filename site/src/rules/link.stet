@@ -14,10 +14,20 @@ pub fn link_text(design: Design) -> Text {
 }
 
 pub fn design_in(text: Str) -> Design? {
+  // Only a job's whole link opens it.
+  claim if result is some(design) { text == link_text(design) }
+
   (encoded, _) = (try text.strip_prefix(prefix)).cut('.')
   body = try codec.from_base64_exact(encoded, codec.base64_url_safe)
   if body.size < byte_count { return none }
   drawing = try Drawing.from_bits(body[..byte_count])
   design = try design_of(try Name.of(Text(try body[byte_count..].utf8())), drawing)
   if link_text(design) == text { design } else { none }
+}
+
+pub proof fn opens_its_job(design: Design) { claim design_in(link_text(design)) == design }
+
+pub proof fn cut_short_opens_nothing(design: Design, text: Str) {
+  require link_text(design).starts_with(text) and text.size < link_text(design).size
+  claim design_in(text) is none
 }

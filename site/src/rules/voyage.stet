@@ -1,8 +1,9 @@
 // One attempt at a job, from high water until the boat is home or the tide is out.
 import ./assignment { Assignment }
 import ./boat { climbs_no_bank, floats_if_deep, is_free_to_leave_edge }
+import ./design { tide_seconds }
 import ./dredger { Dredger, Orders }
-import ./grid { Point }
+import ./grid { Cell, Point }
 import ./harbor { Harbor }
 import ./jobs { Job }
 import ./keel { Sounding, draft, sound }
@@ -70,6 +71,24 @@ pub fn Voyage.new(job: Job) -> Voyage { Voyage.on(:stock(job)) }
 pub fn Voyage.on(job: Assignment) -> Voyage {
   claim result.job == job and result.tick == 0 and result.ending is none
   claim result.works.seabed == first_seabed(job.plan()) and result.works.dug == 0
+
+  // A drawn job's outline is just the cells that were drawn, and land that touches one isn't spill.
+  claim if job is :drawn(drawn) {
+    every cell: Cell { result.site.plot.has(cell) == drawn.design.drawing.has(cell) }
+  }
+
+  claim if job is :drawn(drawn) {
+    every cell in result.site.sea {
+      result.site.fairway.has(cell) == every other in drawn.design.drawing.cells() {
+        (cell % 128 - other % 128).abs() > 1 or (cell / 128 - other / 128).abs() > 1
+      }
+    }
+  }
+
+  claim if job is :drawn(drawn) {
+    result.tide.high_water == 120
+      and result.tide.seconds == tide_seconds(drawn.design.drawing.area())
+  }
 
   plan = job.plan()
   seabed = first_seabed(plan)

@@ -58,7 +58,9 @@ view Field() {
   }
   <path class="edge" d={edge}/>
   <text x={field_west} y={field_north - 3}>"{field_west * 10} m east"</text>
-  <text class="before" x={field_east} y={field_north - 3}>"{(field_east * 10).with_commas()} m"</text>
+  <text class="before" x={field_east} y={field_north - 3}>
+    "{(field_east * 10).with_commas()} m"
+  </text>
   <text class="before" x={field_west - 2} y={field_north + 1}>"{field_north * 10} m south"</text>
   <text class="before" x={field_west - 2} y={field_south - 1}>"{field_south * 10} m"</text>
 }

@@ -113,6 +113,8 @@ view NextSteps() {
     <button class="primary" on.click={game.start(:stock(next_job))}>"Next job"</button>
   }
   <button class.primary={next is none} on.click={game.start(job)}>"Try again"</button>
-  if job is :drawn(drawn) { <button on.click={editor.open_played(drawn)}>"Edit"</button> }
+  if job is :drawn(drawn) {
+    <button on.click={editor.open_played(drawn)}>"Edit"</button>
+  }
   <button on.click={game.show_title()}>"All jobs"</button>
 }

@@ -8,7 +8,9 @@ import ./kept { KeptJobs }
 pub view Title() {
   <section class="title">
     <h1><small>"The"</small>" Dredger’s Recoil"</h1>
-    if sharing.is_link_bad { <p class="bad-link" role="alert">"That link doesn't hold a job"</p> }
+    if sharing.is_link_bad {
+      <p class="bad-link" role="alert">"That link doesn't hold a job"</p>
+    }
     <p class="pitch">
       "Suck sand off the seabed, and throw it to build an island. The spray is also your strongest "
       "engine, so mind where it sends you, and leave yourself a way home before the tide goes out."
