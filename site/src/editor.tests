@@ -72,3 +72,12 @@ test "the longest name keeps inside its gauge, on one line" {
     expect tab.bounding_box(css(".island .name")).height < 20.0
   }
 }
+
+test "random clicks and keys on the board break nothing" {
+  set_time_limit(5m)
+  tab = draw_long_bar()
+  tab.click("Save")
+  tab.resize(700, 400)
+  tab.run_random_steps(30)
+  expect tab.is_visible(css(".game"))
+}

@@ -1,7 +1,8 @@
-import test_tabs { BrowserTab, css, open_tab, role }
+import test_tabs { BrowserTab, css, open_tab }
 import ./player { draw_long_bar, listed, measures, open_board, shows, stroke }
 import ./rules/design { named }
 import ./rules/drawing { atoll, long_bar }
+import ./shelf { award_star }
 
 with test_tabs
 
@@ -63,4 +64,31 @@ test "a link that can't be read shows the title, and stores nothing" {
   set_time_limit(3m)
   tab = open_quietly(each("/#j", "/#job1-", "/#job1-%E0%zz.0"), "tab")
   expect tab.is_visible(refusal) and tab.count(css(".job")) == 5 and tab.stored_keys(:local) == []
+}
+
+test "a link holds no result, and opens its kept job with the star that it has" {
+  set_time_limit(3m)
+  tab = draw_long_bar()
+  tab.click("Save")
+  link = copy_link(tab)
+  award_star(tab)
+  expect copy_link(tab) == link
+  tab.visit(link)
+  tab.click("Save")
+  tab.click("Back")
+  expect listed(tab) == ["Long Bar"] and tab.texts(css(".best")) == ["64% ★☆☆"]
+}
+
+test "a link that's pasted while a question is open answers it with no" {
+  set_time_limit(3m)
+  tab = draw_long_bar()
+  tab.click("Save")
+  award_star(tab)
+  stroke(tab, [(800, 200)])
+  tab.click("Play")
+  expect tab.count(css("dialog")) == 1
+  tab.visit("/#{link_text(named("Atoll", atoll()))}")
+  expect tab.count(css("dialog")) == 0 and shows(tab, atoll())
+  tab.click("Back")
+  expect shows(tab, long_bar(), picture: ".kept") and tab.count(css(".best")) == 1
 }

@@ -111,7 +111,7 @@ test "a job that the browser won't store can still be played and edited, and the
 }
 
 // Gives the only kept job a star, as another tab would.
-fn award_star(tab: BrowserTab, is_heard: Bool = true) {
+pub fn award_star(tab: BrowserTab, is_heard: Bool = true) {
   key = tab.stored_keys(:local).first_where(it => it.starts_with("job/")) else panic("no job")
   var kept = json.decode<KeptJob>(tab.stored(:local, key) else "")
   kept.record(copy kept.job, Entry { stars: 1, fill_percent: 64 })
