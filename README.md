@@ -90,8 +90,9 @@ link out of its address, so a reload shows the title.
 
 The game runs in ticks, 60 to a second. In each one the pump digs, the nozzle sprays, the boat
 moves, and then heaps may slump. The three rules of SPEC.md are proved of a whole tick, for any
-orders, in `Voyage.advance`. It's also proved that a voyage's other public methods move neither the
-sand, the boat nor the clock. The proofs cover calls that return, and don't rule out a panic.
+orders and any job, drawn or not, in `Voyage.advance`. It's also proved that a voyage's other public
+methods move neither the sand, the boat nor the clock. The proofs cover calls that return, and don't
+rule out a panic.
 
 **Sand dug always equals sand aboard plus sand laid down, in whole units.** Sand is laid at the
 moment that it leaves the nozzle, so none is ever in the air. The arc is a picture that arrives
@@ -153,9 +154,31 @@ as it stands.
   player. The page records only stars that a voyage has earned, and recording a result never makes a
   job's entry worse. The figure for new land counts every cell that began as sea and is now above
   high water, wherever it lies. That's the only count that the chart's caption turns into hectares.
-- Only tested: how far a cell is from the outline, which decides whether it's inside or spill,
-  that the totals and the caption do show the new land, that the page does record a result and keeps
-  it after a reload, and that it records none for the pilot that plays behind the title.
+- Only tested: how far a cell is from one of the five outlines, which decides whether it's inside or
+  spill, that the totals and the caption do show the new land, that the page does record a result
+  and keeps it after a reload, and that it records none for the pilot that plays behind the title.
+
+**A job that's played, kept or opened from its link is the one that was drawn, cell for cell.**
+
+- Proved: a drawing has no cell outside the field, and a move of the brush changes just the field's
+  cells that were found to be under it. Only 1.50 to 8.00 ha makes a job. A drawn job's outline is
+  exactly its cells, new land is spill exactly when it touches none of them, and its tide is as
+  given above. A kept job's text reads back as the same job, and so does a link's. No other text
+  opens as a link, and in particular none that's cut short.
+- Only tested: which cells are within 30 m of a move, the pointer and the keys, Undo, the names, the
+  pictures, and that the page puts those texts in the browser's storage and address, and gets them
+  back. So is the start: afloat, with a way home and nothing filled. That's tried on four outlines,
+  and on a shoal under the whole field, which is higher than any job's.
+
+**A best result belongs only to the job and the very outline that earned it.**
+
+- Proved: a kept job takes a result only from a voyage with its own id and outline, and never a
+  worse one. A new outline clears the result, and a new name doesn't. A drawn job's stars never go
+  to one of the five. The page deletes a job only after a yes, and saves one only after a yes or
+  after finding that no result would be lost.
+- Only tested: that the page looks up the right stored job for those steps, the order of the list,
+  saves from two tabs, and a browser that won't store. A browser has no lock on this storage, so if
+  two tabs change the same job within a few milliseconds, one change may be lost.
 
 **Each of the five jobs can earn three stars.** This is only tested. The pilot that plays behind the title earns
 them at the first three jobs. A second computer player, in pilot.tests, earns them at Starfish and
@@ -170,18 +193,23 @@ stranded there.
 drawn gestures of three fingers in stick.tests, and of three mouse buttons in test/mouse.mjs.
 
 The rest is tested and not proved: the recoil and handling, the search for a way home, the advice,
-and the gauges, picture and chart, which page tests read back in Chromium. One page test plays a
-whole job with the keys and the pointer. The sound runs in the tests, but nobody has listened to it.
+and the gauges, picture and chart, which page tests read back in Chromium. Page tests play two whole
+jobs, one of them drawn, with the keys and the pointer. The sound runs in the tests, but nobody has
+listened to it.
 
 ## The code
 
 - site/src/rules/ is the game, and knows nothing of the page. Start at voyage.stet.
 - site/src/paint/ draws the sea and the chart on 2D canvases.
-- site/src/views/ is the markup, and site/src/game.stet is the page's state.
+- site/src/views/ is the markup, and site/src/game.stet is the page's state. Beside that,
+  editor.stet has the board's, shelf.stet has the kept jobs, and sharing.stet opens links.
 - test/ has scripts that drive Chromium themselves, since a page test can neither hold the right
   button nor read the words on a canvas. They run `chromium`, or what CHROME or CHROME_PATH names.
 
-The page uses Stet's look, icons, dialog, shortcuts and zoomable. Keys that are held have their own
-handler, since shortcuts only hears presses. For the same reason the help is written out, and isn't
-the shortcuts' sheet. The advice isn't a toast, because it stays for as long as it's true. The
-totals are a short list of labels and values, so they don't use data_table.
+The page uses Stet's look, icons, dialog, toasts, shortcuts, undo and zoomable. Keys that are held
+have their own handler, since shortcuts only hears presses. For the same reason the help is written
+out, and isn't the shortcuts' sheet. The advice and the word on a bad link aren't toasts, because
+they stay for as long as they're true. The totals are a short list of labels and values, and the
+kept jobs are cards in a fixed order, so neither uses data_table. The board isn't zoomable, since a
+drag there draws. Kept jobs don't use `storage.records`, which changes its own copy of a record and
+goes on listing one that the browser has refused.

@@ -66,7 +66,12 @@ pub type Voyage {
     if old @ending is none and @ending == :home and @seconds_left() > 35 { @stars() > 0 }
   }
 
-pub fn Voyage.new(job: Job) -> Voyage { Voyage.on(:stock(job)) }
+pub fn Voyage.new(job: Job) -> Voyage {
+  claim result.job == :stock(job) and result.tick == 0 and result.ending is none
+  claim result.works.seabed == first_seabed(job.plan()) and result.works.dug == 0
+
+  Voyage.on(:stock(job))
+}
 
 pub fn Voyage.on(job: Assignment) -> Voyage {
   claim result.job == job and result.tick == 0 and result.ending is none
