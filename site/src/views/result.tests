@@ -195,7 +195,9 @@ test "in a window of any size, the whole chart shows and nothing covers it" {
       tab.scroll_by(css(".result"), 0.0, -2000.0)
       wait(200ms)
       paper = tab.bounding_box(css(".chart"))
-      others = tab.bounding_boxes(css(".game :not(.chart, :has(.chart))"))
+
+      // The element around the toasts has no box to measure.
+      others = tab.bounding_boxes(css(".game :not(.chart, :has(.chart), :has(> .toasts))"))
       expect others.size > 20 and others.filter(box => box.overlaps(paper)) == []
       for box in [paper, tab.bounding_box("Show all")] {
         expect 0.0 <= box.x and box.x + box.width <= F64(width)
