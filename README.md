@@ -22,10 +22,11 @@ It's written in Stet, whose pages are experimental. It has only been tried in Ch
 | Spray | Hold the left button on the sea, or Space | The same finger |
 | Motor | W A S D, or the arrows | The stick |
 | Start or stop digging | E | Pump |
+| Open or shut the doors in the bottom | Q | Dump |
 | Pause and help | P or Escape | The pause button |
 | Sound | M | The sound button |
 
-The keys are named for an American keyboard, and are in the same places on any other. E, P and M
+The keys are named for an American keyboard, and are in the same places on any other. E, Q, P and M
 also answer to their own letters, wherever those aren't on a key that drives.
 
 The mouse sprays from a press of its left button on the sea until that button is let go, whatever
@@ -38,6 +39,16 @@ everything, and a finger that stayed on the stick counts again as soon as it mov
 Only sand above high water counts as island, and it's drawn pale. Red hatching marks the water
 that's too shallow at your present load. If you wall yourself in you can dig out through sand, but
 not through rock.
+
+Dump drops the load through doors in the bottom, with no recoil. Opening them stops the pump, which
+stays off until you start it. With an empty hopper, Dump does nothing. Up to 75 m³ runs out in a
+tick, so a full load takes two seconds. Each cubic meter settles on the deepest of the cells whose
+centers are within 36 m of the boat's middle, and no cell is raised to less than 30 cm below the
+keel. Where that leaves no room, the sand stays aboard and the doors stay open, and it runs again
+over deeper water. The motor and the spray work as ever, and the spray has first call on the sand.
+
+The doors shut when the hopper is empty, on a second press, or when the pump is started. A pause
+leaves them as they are, and every job starts with them shut. The title's pilot doesn't dump.
 
 The harbor ends the job only when the island gauge shows 60% or more, or the clock shows 0:35 or
 less. That goes for a boat that's already lying there, too. At any other time it's just water, and
