@@ -35,6 +35,28 @@ test "the pilot passes Starfish and The Noose" {
   expect piloted(each(Job.starfish, :noose)).stars() >= 1
 }
 
+// The tick at which the pilot's game ends, the sand that it has dug and laid, and a sum that
+// changes if any of that lies in another cell.
+fn end_of(job: Job) -> (Int, Int, Int, Int) {
+  voyage = piloted(job)
+  var placed = 0
+  for cell, height in voyage.works.seabed.heights { placed += cell * height }
+
+  (voyage.tick, voyage.works.dug, voyage.works.laid, placed)
+}
+
+// These were recorded before the boat had doors, which the pilot never opens.
+test "the pilot's five games end just as they always have" {
+  set_time_limit(5m)
+  expect Job.all.map(end_of) == [
+    (4198, 79_640, 79_640, -6_071_184_546),
+    (8199, 140_040, 140_040, -4_634_423_633),
+    (7685, 126_168, 126_168, -5_649_374_263),
+    (11_653, 180_383, 180_383, -5_000_928_300),
+    (13_581, 217_944, 217_944, -4_982_140_765),
+  ]
+}
+
 // The boat's path is chaotic, so any change to the handling deals a new game. The expert wins most
 // of those, and has a few tries, as a player would.
 test "Starfish and The Noose can earn three stars" {
