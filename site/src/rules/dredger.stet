@@ -1,5 +1,7 @@
-// The dredger's machinery: a pump that digs, a nozzle that throws, and a feeble propeller.
+// The dredger's machinery: a pump that digs, a nozzle that throws, doors that dump, and a feeble
+// propeller.
 import ./boat { Boat, climbs_no_bank, floats_if_deep, is_free_to_leave_edge }
+import ./doors { dump }
 import ./grid { Cell, Point, angle_of, cells_around, kept_inside, turn_between, unit_toward }
 import ./keel { Pose }
 import ./sandworks { Load, Sandworks, hopper_capacity }
@@ -37,6 +39,7 @@ pub data Orders {
   aim: Aim = :nudge(0.0, 0.0),
   is_spraying: Bool = false,
   is_pumping: Bool = false,
+  is_dumping: Bool = false,
 }
 
 // The throttle and rudder that take a boat along `direction`. It backs while that's behind it.
@@ -45,9 +48,16 @@ pub fn helm_toward(boat: Boat, direction: Point) -> Orders {
   Orders { throttle: turn.cos(), rudder: (2.5 * turn - 0.6 * boat.spin).clamp(-1.0, 1.0) }
 }
 
-// The nozzle holds its bearing while the hull turns under it. `intake` and `flow` are the sand that
-// was dug and thrown in the latest tick.
-pub data Dredger { boat: Boat, bearing: F64, throw: F64 = 16.0, intake: Int = 0, flow: Int = 0 }
+// The nozzle holds its bearing while the hull turns under it. `intake`, `flow` and `dumped` are the
+// sand that was dug, thrown and dropped through the doors in the latest tick.
+pub data Dredger {
+  boat: Boat,
+  bearing: F64,
+  throw: F64 = 16.0,
+  intake: Int = 0,
+  flow: Int = 0,
+  dumped: Int = 0,
+}
 
 pub fn Dredger.new(pose: Pose) -> Dredger { Dredger { boat: Boat { pose }, bearing: pose.heading } }
 
@@ -64,7 +74,7 @@ pub fn Dredger.has_sand_in_reach(self, works: Sandworks) -> Bool {
 
 // Runs the machinery for a tick, and returns how hard the boat struck a bank.
 pub fn Dredger.work(edit self, orders: Orders, edit works: Sandworks, water_level: Int) -> F64 {
-  spec midway = (old self).midway(orders, old works)
+  spec midway = (old self).midway(orders, old works, water_level)
   claim identical(works, midway.works)
     and identical(self, Dredger { ..midway.dredger, boat: @boat })
   claim floats_if_deep(
@@ -78,6 +88,7 @@ pub fn Dredger.work(edit self, orders: Orders, edit works: Sandworks, water_leve
   claim is_free_to_leave_edge(@boat)
 
   @move_sand(orders, edit works)
+  @work_doors(orders, edit works, water_level)
   @boat = @driven(orders, works.aboard)
   @boat.travel(works, water_level)
 }
@@ -106,12 +117,20 @@ fn Dredger.move_sand(edit self, orders: Orders, edit works: Sandworks) {
   @flow = if orders.is_spraying { spray(edit works, @landing()) } else { 0 }
 }
 
-// The dredger and the sand partway through a tick, when the pump and the nozzle have run.
+// The doors come last, so that the spray has first call on the sand, and nothing that the tick digs
+// can sink the keel toward what they've dropped.
+fn Dredger.work_doors(edit self, orders: Orders, edit works: Sandworks, water_level: Int) {
+  @dumped = if orders.is_dumping { dump(edit works, @boat.pose.position, water_level) } else { 0 }
+}
+
+// The dredger and the sand partway through a tick, when the pump, the nozzle and the doors have
+// run.
 pub spec data Midway { dredger: Dredger, works: Sandworks }
 
-pub spec fn Dredger.midway(self, orders: Orders, works: Sandworks) -> Midway {
+pub spec fn Dredger.midway(self, orders: Orders, works: Sandworks, water_level: Int) -> Midway {
   var dredger = self, worked = works
   dredger.move_sand(orders, edit worked)
+  dredger.work_doors(orders, edit worked, water_level)
   Midway { dredger, works: worked }
 }
 

@@ -42,6 +42,21 @@ test "an empty nozzle has no recoil" {
   expect dredger.boat.pose.position == start
 }
 
+test "the spray and the motor drive a dumping boat, and the spray has first call on the sand" {
+  orders = Orders { throttle: 1.0, is_spraying: true }
+  var dumping = Dredger { ..dredger_facing_east(), bearing: pi }, works = sea_with_load(180)
+  run(edit dumping, edit works, Orders { ..orders, is_dumping: true }, 1)
+  expect (dumping.flow, dumping.dumped, works.aboard) == (50, 75, 55)
+
+  // It moves like any boat that has sprayed as much, and is left with the same load.
+  var shut = Dredger { ..dredger_facing_east(), bearing: pi }, lighter = sea_with_load(105)
+  run(edit shut, edit lighter, orders, 1)
+  expect dumping.boat == shut.boat and dumping.boat.velocity.x > 0.0
+
+  run(edit dumping, edit works, Orders { ..orders, is_dumping: true }, 1)
+  expect (dumping.flow, dumping.dumped, works.aboard) == (50, 5, 0)
+}
+
 test "all that's thrown comes down around the landing point, even at the edge of the sea" {
   position = each(start, vec2(124.0, 68.0))
   var dredger = Dredger(Pose { position, heading: 0.3 }), works = sea_with_load(37)

@@ -156,8 +156,8 @@ pub fn Voyage.new_land(self) -> Int {
 
 // Moves everything on by one tick.
 pub fn Voyage.advance(edit self, orders: Orders) {
-  spec midway = (old @dredger).midway(orders, old @works)
   spec water_level = (old @tide).level(old @tick)
+  spec midway = (old @dredger).midway(orders, old @works, water_level)
 
   claim if old @ending is not none { identical(self, old self) }
 
@@ -165,7 +165,7 @@ pub fn Voyage.advance(edit self, orders: Orders) {
   claim @works.dug == @works.aboard + @works.laid
   claim if old @ending is none {
     @works.dug == old @works.dug + midway.dredger.intake
-      and @works.laid == old @works.laid + midway.dredger.flow
+      and @works.laid == old @works.laid + midway.dredger.flow + midway.dredger.dumped
       and identical(@dredger, Dredger { ..midway.dredger, boat: @dredger.boat })
   }
 

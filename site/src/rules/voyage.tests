@@ -1,5 +1,7 @@
 import vectors { vec2 }
+import ./doors { is_under }
 import ./dredger { helm_toward }
+import ./grid { cell_count }
 import ./seabed { Seabed }
 
 fn sail(edit voyage: Voyage, orders: Orders, seconds: Int) {
@@ -141,7 +143,16 @@ test "land is new land whether it's inside the outline, just outside it or spill
 }
 
 type Third = Int where -3 <= it <= 3
-data Spell { throttle: Third, rudder: Third, swing: Third, is_spraying: Bool, is_pumping: Bool }
+
+data Spell {
+  throttle: Third,
+  rudder: Third,
+  swing: Third,
+  is_spraying: Bool,
+  is_pumping: Bool,
+  is_dumping: Bool,
+}
+
 type Spells = List<Spell> where it.size <= 8
 
 test "however it's handled, the boat stays on the sea and no sand is lost" (
@@ -157,6 +168,7 @@ test "however it's handled, the boat stays on the sea and no sand is lost" (
       aim: :nudge(F64(spell.swing) / 3.0, 0.0),
       is_spraying: spell.is_spraying,
       is_pumping: spell.is_pumping,
+      is_dumping: spell.is_dumping,
     }
 
     sail(edit voyage, orders, 1)
@@ -228,4 +240,58 @@ test "the falling tide grounds a boat that hasn't moved" {
   sail(edit early, Orders { throttle: 1.0 }, 1)
   sail(edit late, Orders { throttle: 1.0 }, 1)
   expect late.dredger.boat.velocity.x < 0.7 * early.dredger.boat.velocity.x
+}
+
+// At rest 400 m east and 360 m south, at high water. The load is dug from a heap in the far corner,
+// which leaves the seabed just as `bottom` gives it.
+pub fn loaded_over(load: Size, bottom: fn(Cell) -> Int) -> Voyage {
+  heaped = Seabed(cell => bottom(cell) + if cell == 0 { load } else { 0 }, _ => -900)
+  var voyage = with_seabed(Voyage(:tern_cay), heaped, load)
+  voyage.dredger.boat.pose.position = vec2(40.0, 36.0)
+  voyage
+}
+
+fn dump_for(edit voyage: Voyage, ticks: Int) {
+  for _ in 0..ticks { voyage.advance(Orders { is_dumping: true }) }
+}
+
+test "a full load runs out in two seconds, and neither moves nor turns the boat" {
+  var voyage = loaded_over(9000, _ => -500)
+  boat = voyage.dredger.boat
+  dump_for(edit voyage, 60)
+  expect voyage.works.aboard == 4500 and voyage.draft() == 140
+  dump_for(edit voyage, 60)
+  expect voyage.works.aboard == 0 and voyage.works.laid == 9000 and voyage.dredger.boat == boat
+}
+
+test "a load spreads evenly over the 44 cells within 36 m" {
+  var voyage = loaded_over(1760, _ => -500)
+  dump_for(edit voyage, 24)
+  expect voyage.works.seabed.heights.count(height => height == -460) == 44
+  for cell in 0..cell_count {
+    expect voyage.works.seabed.heights[cell] == if is_under(cell, 400, 360) { -460 } else { -500 }
+  }
+}
+
+test "a load settles on the deeper side" {
+  var voyage = loaded_over(880, cell => if cell / 128 >= 36 { -550 } else { -500 })
+  dump_for(edit voyage, 12)
+  expect voyage.works.seabed.heights.count(height => height == -510) == 22
+  for cell in 0..cell_count {
+    south = if is_under(cell, 400, 360) { -510 } else { -550 }
+    expect voyage.works.seabed.heights[cell] == if cell / 128 >= 36 { south } else { -500 }
+  }
+}
+
+// The sea is 4 m deep east of column 50, and has just 30 cm under the full keel until then.
+test "a load that has no room waits aboard, and runs out over deeper water" {
+  var voyage = loaded_over(9000, cell => max(-280, -110 - 50 * max(cell % 128 - 50, 0)))
+  dump_for(edit voyage, 60)
+  expect voyage.works.aboard == 9000
+  for _ in 0..10 * 60 {
+    voyage.advance(Orders { throttle: 1.0, is_dumping: true })
+    expect not voyage.sounding().is_aground()
+  }
+
+  expect voyage.works.aboard == 0
 }
