@@ -4,10 +4,11 @@ import ./controls { Control, control_for }
 import ./game
 import ./sound
 
-type Shortcut = pump | sound | pause
+type Shortcut = pump | dump | sound | pause
 
 const commands: List<Command<Shortcut>> = [
   Command { id: :pump, label: "Start or stop the pump", keys: "e" },
+  Command { id: :dump, label: "Open or shut the doors", keys: "q" },
   Command { id: :sound, label: "Turn the sound on or off", keys: "m" },
   Command { id: :pause, label: "Pause", keys: "p" },
   Command { id: :pause, label: "Pause", keys: "escape" },
@@ -17,6 +18,7 @@ const commands: List<Command<Shortcut>> = [
 // to its letter's place on an American keyboard.
 table shortcut_at(code: Str) -> Shortcut? {
   "KeyE" => :pump
+  "KeyQ" => :dump
   "KeyM" => :sound
   "KeyP" => :pause
   else   => none
@@ -43,6 +45,7 @@ pub fn key_down(event: KeyEvent) {
   match meaning {
     :held(control) => game.hold(:keyboard(event.code), control)
     :pressed(:pump) => game.toggle_pump()
+    :pressed(:dump) => game.toggle_doors()
     :pressed(:sound) => sound.toggle()
     :pressed(:pause) => game.pause()
   }

@@ -18,7 +18,7 @@ test "a job that's paused in the middle of a spray stays paused when Space is le
 test "no key that was already down ends a pause, however long it's held" {
   set_time_limit(3m)
   tab = start_job()
-  for key in ["space", "escape", "enter", "p", "e", "m", "w", "down", "j"] {
+  for key in ["space", "escape", "enter", "p", "e", "q", "m", "w", "down", "j"] {
     tab.key_down(key)
     if not is_paused(tab) { tab.click("Pause") }
     for _ in 0..3 {
@@ -47,6 +47,11 @@ test "a fresh press of Space, Enter, Escape or P ends a pause, even if it's a lo
 test "on a Dvorak keyboard, the pump's key is still the one beside the motor's" {
   expect meaning_of(KeyEvent { code: "KeyW", key: "," }) == :held(:ahead)
   expect meaning_of(KeyEvent { code: "KeyE", key: "." }) == :pressed(:pump)
+}
+
+test "on a French keyboard, the doors' key is beside the motor's, and the letter Q still steers" {
+  expect meaning_of(KeyEvent { code: "KeyQ", key: "a" }) == :pressed(:dump)
+  expect meaning_of(KeyEvent { code: "KeyA", key: "q" }) == :held(:port)
 }
 
 // Each layout has what these keys type.
@@ -88,8 +93,9 @@ test "printing the help doesn't end the pause" {
   expect is_paused(tab)
 }
 
-test "the briefing says which key pauses" {
-  expect start_job().texts(css(".briefing kbd kbd")).has("P")
+test "the briefing says which keys pause and dump" {
+  shown = start_job().texts(css(".briefing kbd kbd"))
+  expect shown.has("P") and shown.has("Q")
 }
 
 test "the help has a key for every shortcut" {

@@ -4,6 +4,7 @@ import ./paint/camera { Camera }
 import ./rules/boat { Boat }
 import ./rules/dredger { Aim, Orders, helm_toward }
 import ./rules/grid { Point }
+import ./rules/sandworks { Load }
 
 pub type Control =
   | ahead
@@ -42,8 +43,15 @@ pub type Controls {
   held: Map<Holder, Control> = Map(),
   pointer: Point? = none,
   fingers: List<Finger> = [],
-  pub is_pumping: Bool = true,
+  pub readonly is_pumping: Bool = true,
+  pub readonly is_dumping: Bool = false,
 }
+  // The pump never runs while the doors are open.
+  claim not (@is_pumping and @is_dumping)
+  // Nothing else works those two, and in particular a pause doesn't.
+  claim every pub method except [reset, toggle_pump, toggle_doors, shut_doors_if_empty] {
+    @is_pumping == old @is_pumping and @is_dumping == old @is_dumping
+  }
 
 pub fn Controls.new() -> Controls { Controls {} }
 
@@ -66,8 +74,33 @@ pub fn Controls.release_all(edit self) {
 
 // A thumb may stay on the stick while the job is started over.
 pub fn Controls.reset(edit self) {
+  claim @is_pumping and not @is_dumping
+
   self = Controls { fingers: @fingers }
   @release_all()
+}
+
+pub fn Controls.toggle_pump(edit self) {
+  claim @is_pumping != old @is_pumping
+  claim if @is_pumping { not @is_dumping } else { @is_dumping == old @is_dumping }
+
+  @is_pumping = not @is_pumping
+  @is_dumping = false
+}
+
+pub fn Controls.toggle_doors(edit self, aboard: Load) {
+  claim if aboard == 0 { identical(self, old self) }
+  claim if aboard > 0 { @is_dumping != old @is_dumping and not @is_pumping }
+
+  if aboard == 0 { return }
+  @is_pumping = false
+  @is_dumping = not @is_dumping
+}
+
+pub fn Controls.shut_doors_if_empty(edit self, aboard: Load) {
+  claim @is_dumping == (old @is_dumping and aboard > 0) and @is_pumping == old @is_pumping
+
+  if aboard == 0 { @is_dumping = false }
 }
 
 pub fn Controls.point_at(edit self, pixel: Point) { @pointer = pixel }
@@ -100,6 +133,8 @@ pub fn Controls.is_driving(self) -> Bool {
 }
 
 pub fn Controls.orders(self, camera: Camera, boat: Boat) -> Orders {
+  claim result.is_pumping == @is_pumping and result.is_dumping == @is_dumping
+
   aim: Aim = match @pointer {
     some(pixel) => :at(camera.place_at(pixel))
     none => :nudge(@axis(:swing_left, :swing_right), @axis(:nearer, :farther))
@@ -111,7 +146,13 @@ pub fn Controls.orders(self, camera: Camera, boat: Boat) -> Orders {
     Orders { throttle: @axis(:astern, :ahead), rudder: @axis(:port, :starboard) }
   }
 
-  Orders { ..helm, aim, is_spraying: @is_held(:spray), is_pumping: @is_pumping }
+  Orders {
+    ..helm,
+    aim,
+    is_spraying: @is_held(:spray),
+    is_pumping: @is_pumping,
+    is_dumping: @is_dumping,
+  }
 }
 
 fn Controls.axis(self, negative: Control, positive: Control) -> F64 {

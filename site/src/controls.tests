@@ -1,4 +1,5 @@
 import ./rules/keel { Pose }
+import ./rules/voyage { Voyage, loaded_over }
 
 const scrolled = Camera { corner: vec2(20.0, 0.0), scale: 10.0 }
 const eastbound = Boat { pose: Pose { position: vec2(30.0, 30.0), heading: 0.0 } }
@@ -44,4 +45,42 @@ test "a finger whose lift was never heard doesn't steer, or keep the stick from 
   controls.touch_stick(1)
   controls.tilt_stick(1, vec2(-1.0, 0.0))
   expect controls.stick() == vec2(0.0, 1.0)
+}
+
+fn run(edit controls: Controls, edit voyage: Voyage, ticks: Int) {
+  for _ in 0..ticks {
+    voyage.advance(controls.orders(scrolled, voyage.dredger.boat))
+    controls.shut_doors_if_empty(voyage.works.aboard)
+  }
+}
+
+// A full boat, 60 ticks after its doors were opened.
+fn half_dumped() -> (Controls, Voyage) {
+  var controls = Controls(), voyage = loaded_over(9000, _ => -500)
+  controls.toggle_pump()
+  controls.toggle_doors(voyage.works.aboard)
+  run(edit controls, edit voyage, 60)
+  (controls, voyage)
+}
+
+test "the doors shut in the tick that empties the hopper" {
+  var (controls, voyage) = half_dumped()
+  run(edit controls, edit voyage, 59)
+  expect controls.is_dumping and voyage.works.aboard == 75
+  run(edit controls, edit voyage, 1)
+  expect not controls.is_dumping and not controls.is_pumping and voyage.works.aboard == 0
+}
+
+test "a second press keeps the rest aboard, and leaves the pump off" {
+  var (controls, voyage) = half_dumped()
+  controls.toggle_doors(voyage.works.aboard)
+  run(edit controls, edit voyage, 60)
+  expect not controls.is_dumping and not controls.is_pumping and voyage.works.aboard == 4500
+}
+
+test "starting the pump shuts the doors, and digs" {
+  var (controls, voyage) = half_dumped()
+  controls.toggle_pump()
+  run(edit controls, edit voyage, 60)
+  expect not controls.is_dumping and voyage.works.aboard == 4500 + 60 * 30
 }

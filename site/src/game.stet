@@ -93,7 +93,8 @@ pub fn release_all() { @controls.release_all() }
 pub fn point_at(pixel: Point) { @controls.point_at(pixel) }
 pub fn touch_stick(id: Int) { @controls.touch_stick(id) }
 pub fn tilt_stick(id: Int, tilt: Point) { @controls.tilt_stick(id, tilt) }
-pub fn toggle_pump() { @controls.is_pumping = not @controls.is_pumping }
+pub fn toggle_pump() { @controls.toggle_pump() }
+pub fn toggle_doors() { @controls.toggle_doors(@voyage.works.aboard) }
 
 pub fn pass_time(seconds: F64, camera: Camera) {
   @unspent_seconds += min(seconds, longest_frame)
@@ -115,6 +116,7 @@ fn tick_player(camera: Camera) {
   }
 
   @voyage.advance(orders)
+  @controls.shut_doors_if_empty(@voyage.works.aboard)
   @effects.advance(@voyage)
   if @voyage.tick % ticks_between_advice == 1 or @voyage.ending is not none {
     @advice = advice_for(@voyage, orders.is_pumping)

@@ -1,5 +1,5 @@
 // What the page tests share, including a player who can see only what the page shows.
-import test_tabs { BrowserTab, TestColor, css, open_tab, wait }
+import test_tabs { BrowserTab, TestColor, css, open_blank_tab, open_tab, wait }
 import vectors { vec2 }
 import ./rules/drawing { Drawing }
 import ./rules/grid { Point, angle_of, cell_at, cells_around, center_of, turn_between, unit_toward }
@@ -12,6 +12,25 @@ pub fn start_job(title: Str = "Tern Cay") -> BrowserTab {
   tab.set_frame_rate(5)
   tab.click("Start {title}")
   tab
+}
+
+pub fn start_on_phone(height: Int = 760) -> BrowserTab {
+  tab = open_blank_tab()
+  tab.add_touch_screen()
+  tab.resize(390, height)
+  tab.visit("/")
+  tab.set_frame_rate(5)
+  tab.tap("Start Tern Cay")
+  tab
+}
+
+// Makes the first move, and waits while the pump fills the hopper.
+pub fn fill_hopper(tab: BrowserTab) {
+  tab.key_down("w")
+  wait(200ms)
+  tab.key_up("w")
+  wait(7s)
+  expect gauge(tab, "hopper")[0] == "9,000 m³"
 }
 
 pub fn open_board(browser: Str = "tab") -> BrowserTab {

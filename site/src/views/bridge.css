@@ -9,7 +9,11 @@
 }
 
 .switches { display: flex; gap: 0.4rem; }
-.switches .pump[aria-pressed="true"] { background: var(--gold); color: var(--navy); }
+.switches .machine[aria-pressed="true"] { background: var(--gold); color: var(--navy); }
+
+@media (pointer: coarse) {
+  .machine { min-width: 2.75rem; }
+}
 
 .advice {
   position: absolute;
@@ -30,9 +34,13 @@
   .advice { inset: 0.6rem 0.75rem auto; font-size: 0.85rem; }
 }
 
+/* With its word under its icon, each of these is about as narrow as the buttons that have no word. */
+@media (max-width: 1100px) {
+  .switches .machine { flex-direction: column; gap: 0; padding: 0.15rem; font-size: 0.75rem; line-height: 1.2; }
+}
+
 @media (max-width: 640px) {
   .switches { display: grid; grid-template-columns: auto auto; }
-  .pump { grid-column: span 2; }
 }
 
 @media (max-height: 480px) {

@@ -9,13 +9,22 @@ pub view Dashboard() {
     <Gauges/>
     <div class="switches">
       <button
-        class="pump"
+        class="machine"
         title="Start or stop digging (E)"
         aria-pressed={game.controls.is_pumping}
         on.click={game.toggle_pump()}
       >
         <Icon name={icons.power}/>
         "Pump"
+      </button>
+      <button
+        class="machine"
+        title="Open or shut the doors in the bottom (Q)"
+        aria-pressed={game.controls.is_dumping}
+        on.click={game.toggle_doors()}
+      >
+        <Icon name={icons.arrow_down_from_line}/>
+        "Dump"
       </button>
       <button
         class="icon"

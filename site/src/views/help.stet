@@ -47,12 +47,15 @@ pub view Pause() {
 }
 
 view HowToDrive() {
-  <p class="touch">"Hold a finger on the sea to spray there. Push the stick to motor."</p>
+  <p class="touch">
+    "Hold a finger on the sea to spray there. Push the stick to motor. Tap Dump to drop your load."
+  </p>
   <dl class="keys">
     <div><dt>"Aim"</dt><dd>"Mouse, or "<Keys letters="ijkl"/></dd></div>
     <div><dt>"Spray"</dt><dd>"Hold click, or "<KeyCaps keys="space"/></dd></div>
     <div><dt>"Motor"</dt><dd>"Arrows, or "<Keys letters="wasd"/></dd></div>
     <div><dt>"Pump"</dt><dd>"On or off "<KeyCaps keys="e"/></dd></div>
+    <div><dt>"Dump"</dt><dd>"Drop your load "<KeyCaps keys="q"/></dd></div>
     <div><dt>"Sound"</dt><dd><KeyCaps keys="m"/></dd></div>
     <div><dt>"Pause"</dt><dd><KeyCaps keys="p"/></dd></div>
   </dl>

@@ -1,18 +1,8 @@
 import random
-import test_tabs { BrowserTab, css, open_blank_tab, wait }
-import /site/src/player { gauge, numbers_in }
+import test_tabs { BrowserTab, css, wait }
+import /site/src/player { gauge, numbers_in, start_on_phone }
 
 with test_tabs
-
-fn start_on_phone() -> BrowserTab {
-  tab = open_blank_tab()
-  tab.add_touch_screen()
-  tab.resize(390, 760)
-  tab.visit("/")
-  tab.set_frame_rate(5)
-  tab.tap("Start Tern Cay")
-  tab
-}
 
 fn sand_laid(tab: BrowserTab) -> Int { numbers_in(gauge(tab, "hopper")[1])[1] }
 
