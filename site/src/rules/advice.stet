@@ -17,7 +17,7 @@ pub table Advice  | tone: Tone | words: Str {
   aground_on_rock | :urgent    | "Aground on rock, which can't be dug. Back off if you can."
   head_back_out   | :urgent    | "Not enough island yet. Head back out, and fill at least 60%."
   walled_in       | :urgent    | "You're walled in! Dig a channel, or you won't get home."
-  lighten         | :urgent    | "You're too deep to get home. Stop the pump, and spray astern."
+  lighten         | :urgent    | "You're too deep to get home. Dump your load, or spray astern."
   island_done     | :good      | "That's a fine island. Run for the harbor!"
   last_call       | :urgent    | "The tide is nearly out. Run for the harbor!"
   home            | :good      | "Safe in harbor."

@@ -24,6 +24,11 @@ test advice_at {
   120, -300, -900, -100, 0    => :last_call
 }
 
+test "a boat that's too deep to get home is told of its doors" {
+  expect advice_at(120, -300, -900, -100, 4000).words
+    == "You're too deep to get home. Dump your load, or spray astern."
+}
+
 fn advice_in_harbor(floor: Int, rock: Int, load: Size, is_pumping: Bool) -> Advice {
   voyage = in_harbor(at_second(Voyage(:tern_cay), 10))
   advice_for(with_seabed(voyage, Seabed(_ => floor, _ => rock), load), is_pumping)
