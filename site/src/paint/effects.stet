@@ -1,9 +1,10 @@
-// The arc of sand, the splashes and the wake. They're only for show, and hold none of the sand that
-// the rules count.
+// The arc of sand, the splashes, the wake and the cloud from the doors. They're only for show, and
+// hold none of the sand that the rules count.
 import browser
 import math { tau }
 import random
 import vectors { vec2 }
+import /site/src/rules/doors { dump_reach }
 import /site/src/rules/dredger { Dredger, splash_radius, spray_rate }
 import /site/src/rules/grid { Point, cell_at, unit_toward }
 import /site/src/rules/tide { tick_seconds }
@@ -20,6 +21,7 @@ data Puff { kind: PuffKind, position: Point, drift: Point, progress: F64 = 0.0 }
 table PuffKind | color: Str | seconds: F64 | radius: F64 | opacity: F64 | is_airborne: Bool {
   wake         | "#ffffff"  | 1.5          | 1.1         | 0.3          | false
   silt         | "#d9c48c"  | 2.2          | 2.4         | 0.16         | false
+  cloud        | "#c9a966"  | 1.2          | 2.0         | 0.2          | false
   splash       | "#ffffff"  | 0.6          | 1.2         | 0.7          | true
   dust         | "#e5bd6f"  | 0.7          | 1.3         | 0.6          | true
 }
@@ -68,6 +70,10 @@ fn Effects.stir_water(edit self, voyage: Voyage) {
   if @rng.float() < speed / 9.0 { @puff(:wake, boat.pose.ahead(-2.8), 0.8) }
   if @rng.float() < speed / 20.0 { @puff(:wake, boat.pose.ahead(2.8), 1.4) }
   if voyage.dredger.intake > 0 and @rng.chance(0.25) { @puff(:silt, boat.pose.ahead(-1.5), 1.6) }
+  if voyage.dredger.dumped > 0 {
+    @puff(:cloud, boat.pose.position + @any_direction() * (0.7 * dump_reach), 1.6)
+  }
+
   if voyage.sounding().is_aground() and @rng.float() < speed / 3.0 {
     @puff(:dust, boat.pose.ahead(@rng.float() * 6.0 - 3.0), 3.0)
   }

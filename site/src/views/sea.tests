@@ -1,5 +1,5 @@
 import test_tabs { BrowserTab, TestColor, becomes_true, css, role, wait }
-import /site/src/player { color_of, gauge, numbers_in, start_job }
+import /site/src/player { color_of, fill_hopper, gauge, numbers_in, start_job }
 import /site/src/rules/voyage { Voyage }
 
 with test_tabs
@@ -54,6 +54,22 @@ test "a full boat grounds on the shoal, and spraying floats it off" {
   tab.key_down("space")
   wait(2s)
   expect tab.has_text(css(".keel"), "Under keel") and not tab.has_text(role(:status), "Aground")
+}
+
+// The boat comes to rest about 340 m east and 400 m south.
+fn is_cloudy_beside_boat(tab: BrowserTab) -> List<Bool> {
+  [37.5, 42.5].map(south => color_of(tab, 34.0, south).r > 90)
+}
+
+test "the water clouds on both sides of the hull while sand falls, and then clears" {
+  tab = start_job()
+  fill_hopper(tab)
+  expect is_cloudy_beside_boat(tab) == [false, false]
+  tab.press("q")
+  wait(1s)
+  expect is_cloudy_beside_boat(tab) == [true, true]
+  wait(3s)
+  expect is_cloudy_beside_boat(tab) == [false, false]
 }
 
 // The boat starts in row 40, over columns 30 to 35.
