@@ -30,6 +30,20 @@ test "so does a tap on Dump, on a phone" {
   expect_load_runs_out(tab)
 }
 
+test "Dump answers a second finger, while the first goes on steering" {
+  tab = start_on_phone()
+  fill_hopper(tab)
+  tab.finger_down(css(".stick"), 64.0, 2.0)
+  for is_open in [true, false] {
+    tab.finger_down("Dump", 20.0, 20.0, finger: 2)
+    tab.finger_up(finger: 2)
+    wait(400ms)
+    expect switched_on(tab).has("Dump") == is_open and aboard(tab) == 9000 - 24 * 75
+  }
+
+  expect tab.bounding_box(css(".knob")).y < tab.bounding_box(css(".stick")).y
+}
+
 test "a drawn job has the same doors" {
   tab = draw_long_bar()
   tab.click("Play")
