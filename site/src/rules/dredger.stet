@@ -1,7 +1,7 @@
 // The dredger's machinery: a pump that digs, a nozzle that throws, doors that dump, and a feeble
 // propeller.
 import ./boat { Boat, climbs_no_bank, floats_if_deep, is_free_to_leave_edge }
-import ./doors { dump }
+import ./doors { dump, is_dump }
 import ./grid { Cell, Point, angle_of, cells_around, kept_inside, turn_between, unit_toward }
 import ./keel { Pose }
 import ./sandworks { Load, Sandworks, hopper_capacity }
@@ -75,6 +75,7 @@ pub fn Dredger.has_sand_in_reach(self, works: Sandworks) -> Bool {
 // Runs the machinery for a tick, and returns how hard the boat struck a bank.
 pub fn Dredger.work(edit self, orders: Orders, edit works: Sandworks, water_level: Int) -> F64 {
   spec midway = (old self).midway(orders, old works, water_level)
+  spec doorless = (old self).without_doors(orders, old works)
   claim identical(works, midway.works)
     and identical(self, Dredger { ..midway.dredger, boat: @boat })
   claim floats_if_deep(
@@ -86,6 +87,20 @@ pub fn Dredger.work(edit self, orders: Orders, edit works: Sandworks, water_leve
   )
   claim climbs_no_bank(old @boat.pose, @boat.pose, works, water_level)
   claim is_free_to_leave_edge(@boat)
+
+  // Open doors dump what the spray has left aboard, and shut ones move no sand.
+  claim if orders.is_dumping {
+    is_dump(doorless.works, works, old @boat.pose.position, water_level)
+  } else {
+    identical(works, doorless.works)
+  }
+
+  // Either way they leave the pump and the nozzle alone, and add no push or turn.
+  claim identical(midway.dredger, Dredger { ..doorless.dredger, dumped: @dumped })
+  claim identical(
+    midway.dredger.driven(orders, works.aboard),
+    doorless.dredger.driven(Orders { ..orders, is_dumping: false }, works.aboard),
+  )
 
   @move_sand(orders, edit works)
   @work_doors(orders, edit works, water_level)
@@ -131,6 +146,13 @@ pub spec fn Dredger.midway(self, orders: Orders, works: Sandworks, water_level: 
   var dredger = self, worked = works
   dredger.move_sand(orders, edit worked)
   dredger.work_doors(orders, edit worked, water_level)
+  Midway { dredger, works: worked }
+}
+
+// The same, as the pump and the nozzle leave them.
+pub spec fn Dredger.without_doors(self, orders: Orders, works: Sandworks) -> Midway {
+  var dredger = self, worked = works
+  dredger.move_sand(orders, edit worked)
   Midway { dredger, works: worked }
 }
 

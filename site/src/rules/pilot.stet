@@ -28,6 +28,8 @@ pub fn Pilot.new(job: Job) -> Pilot {
 }
 
 pub fn Pilot.orders(edit self, voyage: Voyage) -> Orders {
+  claim not result.is_dumping
+
   if voyage.tick % ticks_between_plans == 0 { @plan(voyage) }
   helm = steer(voyage, @waypoint else voyage.position())
   is_wanting_sand = not @is_homeward and @may_dig[cell_at(voyage.position())]

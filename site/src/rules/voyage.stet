@@ -158,6 +158,7 @@ pub fn Voyage.new_land(self) -> Int {
 pub fn Voyage.advance(edit self, orders: Orders) {
   spec water_level = (old @tide).level(old @tick)
   spec midway = (old @dredger).midway(orders, old @works, water_level)
+  spec doorless = (old @dredger).without_doors(orders, old @works)
 
   claim if old @ending is not none { identical(self, old self) }
 
@@ -175,6 +176,15 @@ pub fn Voyage.advance(edit self, orders: Orders) {
     midway.works.aboard == @works.aboard
       and floats_if_deep(driven, @dredger.boat, @knock, midway.works, water_level)
       and climbs_no_bank(old @dredger.boat.pose, @dredger.boat.pose, midway.works, water_level)
+  }
+
+  // Dumping never lifts the bottom to within 30 cm of the keel, and so makes no land.
+  claim if old @ending is none {
+    every cell: Cell {
+      height = midway.works.seabed.heights[cell]
+      height == doorless.works.seabed.heights[cell]
+        or (water_level - @draft() - height >= 30 and height < @tide.high_water)
+    }
   }
 
   // A boat at the edge of the sea has lost all its speed toward it.
@@ -244,6 +254,7 @@ pub fn Voyage.abandon(edit self) {
 
 fn Voyage.end(edit self, ending: Ending) {
   proved require ending != :home or @is_in_harbor()
+  claim @ending == ending
 
   @take_fix()
   @ending = ending
