@@ -48,7 +48,8 @@ keel. Where that leaves no room, the sand stays aboard and the doors stay open, 
 over deeper water. The motor and the spray work as ever, and the spray has first call on the sand.
 
 The doors shut when the hopper is empty, on a second press, or when the pump is started. A pause
-leaves them as they are, and every job starts with them shut. The title's pilot doesn't dump.
+leaves them as they are, and every job starts with them shut. On a touch screen, Dump also answers a
+second finger while the first steers or sprays. The title's pilot doesn't dump.
 
 The harbor ends the job only when the island gauge shows 60% or more, or the clock shows 0:35 or
 less. That goes for a boat that's already lying there, too. At any other time it's just water, and
@@ -99,15 +100,15 @@ link out of its address, so a reload shows the title.
 
 ## The rules, and how they're checked
 
-The game runs in ticks, 60 to a second. In each one the pump digs, the nozzle sprays, the boat
-moves, and then heaps may slump. The three rules of SPEC.md are proved of a whole tick, for any
-orders and any job, drawn or not, in `Voyage.advance`. It's also proved that a voyage's other public
-methods move neither the sand, the boat nor the clock. The proofs cover calls that return, and don't
-rule out a panic.
+The game runs in ticks, 60 to a second. In each one the pump digs, the nozzle sprays, the doors
+dump, the boat moves, and then heaps may slump. The three rules of SPEC.md are proved of a whole
+tick, for any orders and any job, drawn or not, in `Voyage.advance`. It's also proved that a
+voyage's other public methods move neither the sand, the boat nor the clock. The proofs cover calls
+that return, and don't rule out a panic.
 
 **Sand dug always equals sand aboard plus sand laid down, in whole units.** Sand is laid at the
-moment that it leaves the nozzle, so none is ever in the air. The arc is a picture that arrives
-0.4 s later.
+moment that it leaves the nozzle or the doors, so none is ever in the air. The arc is a picture that
+arrives 0.4 s later.
 
 - Proved: the rule, and that the seabed and the hopper together always hold the sand that the job
   began with. The pump only lowers cells within its reach, and the spray only raises cells around
@@ -122,13 +123,32 @@ moment that it leaves the nozzle, so none is ever in the air. The arc is a pictu
   water than its draft, which is 80 cm and 1 cm more for each 75 m³ aboard. Each of those cells is
   under some point of the keel. They always include the cells under its stern, its bow, its middle
   and the two points halfway between. A tick uses the tide at its start, and the load and the seabed
-  as its pump and nozzle have left them. With water enough both where the boat is and where it's
-  going, the bottom neither stops nor slows it. No move ends with the keel more than 25 cm into one
-  of those cells, or further in if the boat was already deeper than that. The tide falls evenly, and
-  never rises.
+  as its pump, nozzle and doors have left them. With water enough both where the boat is and where
+  it's going, the bottom neither stops nor slows it. No move ends with the keel more than 25 cm into
+  one of those cells, or further in if the boat was already deeper than that. The tide falls evenly,
+  and never rises.
 - Only tested: that no cell between those five points is left out, that the sine and cosine put the
   keel along the heading, that a shoal does slow the boat, and that a fast boat can't skip through a
   thin wall, which is tried on the mole and on a diagonal wall one cell thick.
+
+**Dumping never lifts the bottom to within 30 cm of the keel, and so makes no land.** The keel's
+depth goes by the tide at the start of the tick, and the load before that tick's sand runs out.
+Exactly 30 cm is allowed. The tide goes on falling, so a boat can ground later on its own dump.
+
+- Proved: the rule, for any orders. The doors raise only cells that were found within 36 m, and no
+  cell gets a cubic meter while another of those is deeper. They let out 75 m³ a tick, or all that
+  the spray has left aboard, unless none of those cells has room. They add no push or turn. The pump
+  is never on while they're open. A press with an empty hopper changes nothing, and otherwise opens
+  or shuts them and leaves the pump off. Starting the pump shuts them. The pilot never dumps.
+- Only tested: that the search for those cells leaves none out, the key and the button, that the
+  page shuts the doors at an empty hopper and at the start of a job, and leaves them be in a pause,
+  and the cloud.
+
+**A job in which the doors stay shut plays exactly as before.**
+
+- Proved: shut doors move no sand, and add no push or turn.
+- Only tested: that nothing else has changed. The pilot's five games end in the same tick as they
+  did before there were doors, with the same books and the same checksum of the seabed.
 
 **The edge of the sea stops a boat.** Its middle can come within 30 m of the edge. There it loses
 all its speed toward that edge, and keeps its speed along it and its spin. It doesn't bounce,
@@ -145,8 +165,9 @@ as it stands.
 
 - Proved: every third tick of a job gives each cell one turn. A cell slumps at its turn exactly when
   it has sand and is over one of those limits, and the sand goes to the lowest of its eight
-  neighbors. Nothing else moves the seabed, apart from the pump and the spray. Each pass that moves
-  sand lowers the sum of the squares of the heights, so heaps that are left alone come to rest.
+  neighbors. Nothing else moves the seabed, apart from the pump, the spray and the doors. Each pass
+  that moves sand lowers the sum of the squares of the heights, so heaps that are left alone come to
+  rest.
 - Only tested: how much sand slides in a turn, and how soon a heap settles.
 
 **The harbor ends a job only with 60% filled, or 0:35 or less on the clock.**
