@@ -100,11 +100,18 @@ link out of its address, so a reload shows the title.
 
 ## The rules, and how they're checked
 
-The game runs in ticks, 60 to a second. In each one the pump digs, the nozzle sprays, the doors
-dump, the boat moves, and then heaps may slump. The three rules of SPEC.md are proved of a whole
-tick, for any orders and any job, drawn or not, in `Voyage.advance`. It's also proved that a
-voyage's other public methods move neither the sand, the boat nor the clock. The proofs cover calls
-that return, and don't rule out a panic.
+The sea is a grid of cells, each 10 m square. The game runs in ticks, 60 to a second. In each one
+the pump digs, the nozzle sprays, the doors dump, the boat moves, and then heaps may slump. What's
+proved below holds for any job, drawn or not, however it's played. Only a tick can move the sand,
+the boat or the clock, and most of the claims are on `Voyage.advance`, which runs one.
+
+Three gaps are shared by all the rules:
+
+- **A cell could be missed.** The pump, the spray, the doors, the keel and the brush each work on
+  the cells that a search finds. It's only tested that those searches leave none out.
+- **The page is only tested,** except where a rule says otherwise. That includes passing on each key
+  and tap, running 60 ticks a second, showing the right figures, and using the browser's storage.
+- **The proofs don't rule out a panic.**
 
 **Sand dug always equals sand aboard plus sand laid down, in whole units.** Sand is laid at the
 moment that it leaves the nozzle or the doors, so none is ever in the air. The arc is a picture that
@@ -113,50 +120,47 @@ arrives 0.4 s later.
 - Proved: the rule, and that the seabed and the hopper together always hold the sand that the job
   began with. The pump only lowers cells within its reach, and the spray only raises cells around
   its landing point. Rock never moves.
-- Only tested: that the search for those cells leaves none out, where the landing point is, and
-  which cell the pump takes first.
+- Only tested: where the landing point is, and which cell the pump takes first.
 
-**The boat grounds only where the water is shallower than its current draft.** The keel is a line
-48 m long, down the middle of the hull. The hull's sides and ends don't feel the bottom.
+**The boat grounds only where the water is shallower than its current draft.** The draft is 80 cm,
+and 1 cm more for each 75 m³ aboard. The keel is a line 48 m long, down the middle of the hull. The
+hull's sides and ends don't feel the bottom.
 
-- Proved: the boat is aground exactly when one of the cells that were found under the keel has less
-  water than its draft, which is 80 cm and 1 cm more for each 75 m³ aboard. Each of those cells is
-  under some point of the keel. They always include the cells under its stern, its bow, its middle
-  and the two points halfway between. A tick uses the tide at its start, and the load and the seabed
-  as its pump, nozzle and doors have left them. With water enough both where the boat is and where
-  it's going, the bottom neither stops nor slows it. No move ends with the keel more than 25 cm into
-  one of those cells, or further in if the boat was already deeper than that. The tide falls evenly,
-  and never rises.
-- Only tested: that no cell between those five points is left out, that the sine and cosine put the
-  keel along the heading, that a shoal does slow the boat, and that a fast boat can't skip through a
-  thin wall, which is tried on the mole and on a diagonal wall one cell thick.
+- Proved: the boat is aground exactly when a cell that its keel feels has less water than its draft.
+  The keel feels only cells that are under it, and always those under its ends, its middle and the
+  two points halfway between. With water enough both where the boat is and where it's going, the
+  bottom neither stops nor slows it. No move ends with the keel more than 25 cm into the bottom,
+  unless it was already deeper, and then it goes no deeper. A move goes by the tide at the start of
+  its tick, and by the load and the seabed after that tick's digging, spraying and dumping. The tide
+  falls evenly, and never rises.
+- Only tested: that the keel lies along the boat's heading, that a shoal does slow the boat, and
+  that a fast boat can't skip through a thin wall. That's tried on the mole, and on a diagonal wall
+  one cell thick.
 
-**Dumping never lifts the bottom to within 30 cm of the keel, and so makes no land.** The keel's
-depth goes by the tide at the start of the tick, and the load before that tick's sand runs out.
-Exactly 30 cm is allowed. The tide goes on falling, so a boat can ground later on its own dump.
+**Dumping never lifts the bottom to within 30 cm of the keel, and so makes no land.** This goes by
+the keel's depth just before each tick's sand runs out, and exactly 30 cm is allowed. The tide goes
+on falling, so a boat can ground later on its own dump.
 
-- Proved: the rule, for any orders. The doors raise only cells that were found within 36 m, and no
-  cell gets a cubic meter while another of those is deeper. They let out 75 m³ a tick, or all that
-  the spray has left aboard, unless none of those cells has room. They add no push or turn. The pump
-  is never on while they're open. A press with an empty hopper changes nothing, and otherwise opens
-  or shuts them and leaves the pump off. Starting the pump shuts them. The pilot never dumps.
-- Only tested: that the search for those cells leaves none out, the key and the button, that the
-  page shuts the doors at an empty hopper and at the start of a job, and leaves them be in a pause,
-  and the cloud.
+- Proved: the rule. The doors raise only cells within 36 m, the deepest first. They let out 75 m³ a
+  tick, or all that the spray has left aboard, unless there's no more room. They add no push or
+  turn. The pump is never on while they're open, and starting it shuts them. With an empty hopper,
+  Dump changes nothing. Otherwise it opens or shuts them, and leaves the pump off. The pilot behind
+  the title never dumps.
+- Only tested: that the doors shut at an empty hopper and at the start of a job, and stay as they
+  are in a pause.
 
-**A job in which the doors stay shut plays exactly as before.**
+**A job in which the doors stay shut plays exactly as it did before there were doors.**
 
 - Proved: shut doors move no sand, and add no push or turn.
-- Only tested: that nothing else has changed. The pilot's five games end in the same tick as they
-  did before there were doors, with the same books and the same checksum of the seabed.
+- Only tested: that nothing else has changed. The pilot's five games end in the same tick as before,
+  with the same totals of sand and the same checksum of the seabed.
 
-**The edge of the sea stops a boat.** Its middle can come within 30 m of the edge. There it loses
-all its speed toward that edge, and keeps its speed along it and its spin. It doesn't bounce,
-there's no knock, and the edge never grounds it. In a corner both edges count.
+**The edge of the sea stops a boat.** Its middle stops 30 m from the edge. There it loses all its
+speed toward that edge, and keeps its speed along it and its spin. It doesn't bounce, there's no
+knock, and the edge never grounds it. In a corner both edges count.
 
 - Proved: no tick ends with a boat at an edge and moving toward it, whether it's afloat or aground.
-  With water enough, a move makes that speed zero, changes no other speed or the spin, and has no
-  knock.
+  With water enough, the edge takes away that speed and no other, and gives no knock.
 - Only tested: that the boat stays on the sea, and backs off the edge as quickly as from rest.
 
 **Heaps steeper than the limit slump toward their lowest neighbor.** The limit is a drop of 60 cm to
@@ -165,60 +169,58 @@ as it stands.
 
 - Proved: every third tick of a job gives each cell one turn. A cell slumps at its turn exactly when
   it has sand and is over one of those limits, and the sand goes to the lowest of its eight
-  neighbors. Nothing else moves the seabed, apart from the pump, the spray and the doors. Each pass
-  that moves sand lowers the sum of the squares of the heights, so heaps that are left alone come to
-  rest.
+  neighbors. Nothing else moves the seabed, apart from the pump, the spray and the doors. Heaps that
+  are left alone come to rest.
 - Only tested: how much sand slides in a turn, and how soon a heap settles.
 
 **The harbor ends a job only with 60% filled, or 0:35 or less on the clock.**
 
 - Proved: after each tick the boat is home exactly when it's in the harbor and one of those is true.
-  That holds both of the gauges, and of the seabed's own heights and the ticks that have passed. So
-  with more than 0:35 left the harbor never ends a job without a star. The tide catches only a boat
-  that's outside it at low water, and no job goes on past then.
-- Only tested: which places count as the harbor, and that the page runs 60 ticks a second.
+  That goes by the sand as it then lies, and never by a gauge that's out of date. So with more than
+  0:35 left the harbor never ends a job without a star. The tide catches only a boat that's outside
+  it at low water, and no job goes on past then.
+- Only tested: which places count as the harbor.
 
 **Stars go by the island as it lies when the job ends.**
 
-- Proved: however a job ends, its survey is of the seabed at that moment, and of that job's outline
-  and high water. Each cell is counted once, and land that was there from the start isn't spill.
-  Stars are earned at just the thresholds above, and only at home. The percentages round against the
-  player. The page records only stars that a voyage has earned, and recording a result never makes a
-  job's entry worse. The figure for new land counts every cell that began as sea and is now above
-  high water, wherever it lies. That's the only count that the chart's caption turns into hectares.
-- Only tested: how far a cell is from one of the five outlines, which decides whether it's inside or
-  spill, that the totals and the caption do show the new land, that the page does record a result
-  and keeps it after a reload, and that it records none for the pilot that plays behind the title.
+- Proved: however a job ends, its fill and spill are counted from the seabed at that moment, by that
+  job's own outline and high water. Each cell is counted once, and land that was there from the
+  start isn't spill. Stars are earned only at home, and at just the thresholds in "How to play". The
+  percentages round against the player. New land is every cell that began as sea and is now above
+  high water, wherever it lies. The page records only stars that were earned at that job, and a new
+  result never replaces a better one.
+- Only tested: which cells are inside each of the five outlines, and which are far enough out to be
+  spill. So is that the page does record a result, with the right fill, and that it records none for
+  the pilot.
 
 **A job that's played, kept or opened from its link is the one that was drawn, cell for cell.**
 
-- Proved: a drawing has no cell outside the field, and a move of the brush changes just the field's
-  cells that were found to be under it. Only 1.50 to 8.00 ha makes a job. A drawn job's outline is
-  exactly its cells, new land is spill exactly when it touches none of them, and its tide is as
-  given above. A kept job's text reads back as the same job, and so does a link's. No other text
-  opens as a link, and in particular none that's cut short.
-- Only tested: which cells are within 30 m of a move, the pointer and the keys, Undo, the names, the
-  pictures, and that the page puts those texts in the browser's storage and address, and gets them
-  back. So is the start: afloat, with a way home and nothing filled. That's tried on four outlines,
-  and on a shoal under the whole field, which is higher than any job's.
+- Proved: a drawing has no cell outside the field, and the brush changes only the cells under it.
+  Only 1.50 to 8.00 ha makes a job. A drawn job's outline is exactly its cells, new land is spill
+  exactly when it touches none of them, and its tide is as "Drawing a job" says. The text that's
+  written for a kept job or a link reads back as the same job. No other text opens as a link, and
+  one that's cut short never does.
+- Only tested: that the cells under the brush are those within 30 m of its path, Undo, and the
+  tidying of names. So is the start: afloat, with a way home and nothing filled. That's tried on
+  four outlines, and on a shoal under the whole field, which is higher than any job's.
 
 **A best result belongs only to the job and the very outline that earned it.**
 
-- Proved: a kept job takes a result only from a voyage with its own id and outline, and never a
-  worse one. A new outline clears the result, and a new name doesn't. A drawn job's stars never go
-  to one of the five. The page deletes a job only after a yes, and saves one only after a yes or
-  after finding that no result would be lost.
-- Only tested: that the page looks up the right stored job for those steps, the order of the list,
-  saves from two tabs, and a browser that won't store. A browser has no lock on this storage, so if
-  two tabs change the same job within a few milliseconds, one change may be lost.
+- Proved: a kept job takes a result only from a game of that job with its present outline, and never
+  a worse one. A new outline clears the result, and a new name doesn't. A drawn job's stars never go
+  to one of the five. The page deletes a job only after a yes. It saves one only after a yes, or
+  after a check that finds no result to lose.
+- Only tested: that this check answers rightly for what's stored, and that a save or a result goes
+  to the right stored job. So are the order of the list, saves from two tabs, and a browser that
+  won't store. If two tabs change the same job within a few milliseconds, one change may be lost.
 
-**Each of the five jobs can earn three stars.** This is only tested. The pilot that plays behind the title earns
-them at the first three jobs. A second computer player, in pilot.tests, earns them at Starfish and
-The Noose within eight tries. Both give only orders that the controls can, but faster and more
+**Each of the five jobs can earn three stars.** This is only tested. The pilot behind the title
+earns them at the first three jobs. A second computer player, in pilot.tests, earns them at Starfish
+and The Noose within eight tries. Both give only orders that the controls can, but faster and more
 exactly than a person could, so this doesn't show how hard a job is.
 
-**The pilot behind the title gets home from all five jobs.** This is only tested. The pilot needn't
-back off when it butts the mole, and doesn't. So the second player, which borrows its run home, can be
+**The pilot behind the title gets home from all five jobs.** This is only tested. The pilot doesn't
+back off when it butts the mole. So the second player, which goes home in the same way, can be
 stranded there.
 
 **The boat never sprays or motors on an input that has been let go.** This is only tested, with
