@@ -51,3 +51,53 @@ I saw each of these, and each may be deliberate.
   place pauses, since they type Q and P.
 - **Should a full name refuse more letters?** With 30 characters in the board's Name, each one
   that's typed in the middle silently removes the last.
+
+## 2027-01-09, second review, of df40524
+
+The code is the same as above, and I looked where that review didn't. In the built site, in
+Chromium, I tried two tabs, two fingers on the sea, the browser's Back and Forward, double clicks,
+storage that's really full, Japanese input, high contrast, and saving charts under odd names. I
+measured the sound through mutes, pauses and restarts, and followed the title's pilot home from all
+five jobs. With an 8.00 ha job, or 300 kept ones, the page never stalled for more than 0.2 s.
+Outside the page, 20 jobs of half-random orders never left a floating boat wedged. No proved rule
+failed. I didn't try a real phone, another browser or a screen reader, and I didn't hear the sound.
+
+### Bugs
+
+**1. The spray stays aimed at a finger that has been lifted.**
+
+- Input: on a touch screen of 390 by 800, start Tern Cay. Hold one finger still on the outline, at
+  pixel (370, 440). After 1 s, touch the sea at (40, 300) with a second finger, and lift that one
+  0.2 s later. Keep the first where it is for 6 s more.
+- Right answer: once the second finger has gone, the nozzle aims at the first. README.md says that a
+  finger on the sea aims and "the same finger" sprays, and that the boat never sprays on an input
+  that has been let go. The stick and the board both ignore a second finger that brushes them.
+- What it did: the nozzle swung to the second finger and stayed there. For all 6 s it threw
+  10,800 m³ northwest, away from the outline, and the recoil drove the boat to the south edge of the
+  sea. It swung back only when the first finger moved. One pixel is enough, so on a real phone this
+  lasts for as long as the finger is still.
+
+**2. In high contrast, the results show three stars whatever was earned.** This only affects the
+look, and the right stars are kept.
+
+- Input: turn on forced colors, as Windows' contrast themes do. I emulated `forced-colors: active`.
+  Get home from Tern Cay with 68% filled, or just make a move and give up.
+- Right answer: one star looks earned, or none does, as in ordinary colors. The title tells them
+  apart by ★ and ☆.
+- What it did: all three goals had the same solid black star, so "★ Fill 90%" stood just above
+  "Outline filled 68%". During a job the gauges' bars vanish too, though their figures stay.
+
+### For the owner to decide
+
+I saw each of these. README.md allows the first two, and the third may be deliberate.
+
+- **Should a save ask before it undoes another tab's outline?** Have a kept job of 1.64 ha, with no
+  result, on the board in two tabs. Enlarge it to 2.28 ha in one, and Save. In the other, change
+  only its name, and Save. Nothing is asked, and the kept job is 1.64 ha again.
+- **Should the results say when a star isn't kept?** Start a drawn job, save another outline for it
+  in a second tab, and then get home with 81%. The results give a star and no warning, and the title
+  then lists the job with no result.
+- **Should "You're walled in!" wait until it's true?** At The Sickle, stop the pump, hold W for
+  4.4 s to cross the bar, and wait. At 1:52 the mate says "Dig a channel, or you won't get home."
+  Holding S then scrapes the boat back over the bar in 12 s, with nothing dug. A player who believes
+  the mate spends the tide on a channel that isn't needed yet.
