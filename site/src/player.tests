@@ -24,6 +24,12 @@ pub fn start_on_phone(height: Int = 760) -> BrowserTab {
   tab
 }
 
+// Unlike `tab.tap`, this leaves the first finger where it is.
+pub fn tap_with_second_finger(tab: BrowserTab, button: Str) {
+  tab.finger_down(button, 20.0, 20.0, finger: 2)
+  tab.finger_up(finger: 2)
+}
+
 // Makes the first move, and waits while the pump fills the hopper.
 pub fn fill_hopper(tab: BrowserTab) {
   tab.key_down("w")
