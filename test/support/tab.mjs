@@ -139,6 +139,20 @@ class Tab {
     }, label)
   }
 
+  // The pixel in the middle of an element.
+  middleOf(selector) {
+    return this.until(selector => {
+      const box = document.querySelector(selector)?.getBoundingClientRect()
+      return box && [box.x + box.width / 2, box.y + box.height / 2]
+    }, selector)
+  }
+
+  // Lands fingers, moves them, or with no pixels lifts them all.
+  touch(type, ...pixels) {
+    const touchPoints = pixels.map(([x, y], id) => ({ x, y, id }))
+    return this.send("Input.dispatchTouchEvent", { type, touchPoints })
+  }
+
   keyDown(code, key) { return this.send("Input.dispatchKeyEvent", { type: "keyDown", code, key }) }
   keyUp(code, key) { return this.send("Input.dispatchKeyEvent", { type: "keyUp", code, key }) }
 

@@ -1,5 +1,8 @@
+import random
 import test_tabs { BrowserTab, css, role, wait }
-import /site/src/player { fill_hopper, gauge, start_on_phone, tap_with_second_finger }
+import /site/src/player {
+  fill_hopper, gauge, listed, measures, start_on_phone, stroke, tap_with_second_finger,
+}
 
 with test_tabs
 
@@ -51,4 +54,96 @@ test "Dump keeps a tap in the middle of which another finger lands" {
   tab.finger_down(css(".stick"), 64.0, 2.0, finger: 2)
   tab.finger_up()
   expect is_on(tab, "Dump") and not is_on(tab, "Pump")
+}
+
+test "a thumb that never lifts keeps no screen's buttons from answering" {
+  set_time_limit(3m)
+  tab = start_on_phone(height: 800)
+  tab.finger_down(css(".stick"), 64.0, 2.0)
+  for button in ["Start over", "Give up"] {
+    tab.finger_move(css(".stick"), 2.0, if button == "Give up" { 60.0 } else { 64.0 })
+    expect is_clock_running(tab)
+    tap_with_second_finger(tab, "Pause")
+    tap_with_second_finger(tab, button)
+    expect tab.is_visible("The tide waits for your first move.") == (button == "Start over")
+  }
+
+  for button in ["Try again", "Pause", "All jobs", "Draw a job"] {
+    wait(1s)
+    tap_with_second_finger(tab, button)
+  }
+
+  stroke(tab, [(600, 360), (1000, 360)])
+  stroke(tab, [(800, 200)])
+  tap_with_second_finger(tab, "Undo")
+  expect measures(tab)[0] == "2.72 ha"
+  for button in ["Save", "Back"] { tap_with_second_finger(tab, button) }
+
+  expect listed(tab) == ["My island"]
+}
+
+table Spot | target: Str       | is_in_pause: Bool {
+  pump     | "[title$='(E)']"  | false
+  dump     | "[title$='(Q)']"  | false
+  sound    | "[title$='(M)']"  | false
+  pause    | "[title$='(P)']"  | false
+  stick    | ".stick"          | false
+  sea      | ".sea"            | false
+  gauge    | ".tide"           | false
+  resume   | ".pause .primary" | true
+  help     | ".pause h2"       | true
+}
+
+data Switches { is_pumping: Bool, is_dumping: Bool, is_audible: Bool, is_paused: Bool }
+
+fn switches_shown(tab: BrowserTab) -> Switches {
+  [is_pumping, is_dumping, is_audible] =
+    [Spot.pump, :dump, :sound].map(spot => is_on(tab, css(spot.target))) else panic("three")
+  Switches { is_pumping, is_dumping, is_audible, is_paused: is_paused(tab) }
+}
+
+// The hopper stays full, since no time passes.
+fn Switches.after_tap(self, spot: Spot) -> Switches {
+  match spot {
+    :pump => Switches { ..self, is_pumping: not @is_pumping, is_dumping: false }
+    :dump => Switches { ..self, is_pumping: false, is_dumping: not @is_dumping }
+    :sound => Switches { ..self, is_audible: not @is_audible }
+    :pause => Switches { ..self, is_paused: true }
+    :resume => Switches { ..self, is_paused: false }
+    :stick | :sea | :gauge | :help => self
+  }
+}
+
+// `tapping` is none once the finger has slid away, or what it began on has gone.
+data Contact { finger: Int, tapping: Spot? }
+
+test "whatever three fingers do, each tap on a button acts once, and nothing else does" {
+  set_time_limit(5m)
+  tab = with_full_hopper()
+  var rng = random.new(1), contacts = List<Contact>(), expected = switches_shown(tab)
+  for step in 0..300 {
+    finger = 1 + rng.below(3)
+    if contacts.find_where(it => it.finger == finger) is not some(at) {
+      spots = Spot.all.filter(it => it.is_in_pause == expected.is_paused)
+      spot = spots[rng.below(spots.size)]
+      tab.finger_down(css(spot.target), F64(12 + 4 * finger), 20.0, finger: finger)
+      contacts.push(Contact { finger, tapping: spot })
+    } else if rng.below(20) == 0 {
+      tab.cancel_touch()
+      contacts.clear()
+    } else if rng.below(6) == 0 {
+      backdrop = if expected.is_paused { ".pause" } else { ".sea" }
+      tab.finger_move(css(backdrop), 200.0, 200.0, finger: finger)
+      contacts[at].tapping = none
+    } else {
+      tab.finger_up(finger: finger)
+      if contacts.remove(at).tapping is some(spot) { expected = expected.after_tap(spot) }
+    }
+
+    for edit contact in contacts {
+      if contact.tapping == :resume and not expected.is_paused { contact.tapping = none }
+    }
+
+    expect (step, switches_shown(tab)) == (step, expected)
+  }
 }
