@@ -36,6 +36,9 @@ The stick follows whichever finger has been on it longest, of those still down, 
 middle when none is left. A finger that began on the stick never sprays. A pause lets go of
 everything, and a finger that stayed on the stick counts again as soon as it moves.
 
+A button acts once for each tap, as the finger lifts, whatever other fingers are doing. A finger
+that slides away, or that scrolls or zooms the page, hasn't tapped.
+
 Only sand above high water counts as island, and it's drawn pale. Red hatching marks the water
 that's too shallow at your present load. If you wall yourself in you can dig out through sand, but
 not through rock.
@@ -48,8 +51,7 @@ keel. Where that leaves no room, the sand stays aboard and the doors stay open, 
 over deeper water. The motor and the spray work as ever, and the spray has first call on the sand.
 
 The doors shut when the hopper is empty, on a second press, or when the pump is started. A pause
-leaves them as they are, and every job starts with them shut. On a touch screen, Dump also answers a
-second finger while the first steers or sprays. The title's pilot doesn't dump.
+leaves them as they are, and every job starts with them shut. The title's pilot doesn't dump.
 
 The harbor ends the job only when the island gauge shows 60% or more, or the clock shows 0:35 or
 less. That goes for a boat that's already lying there, too. At any other time it's just water, and
@@ -70,7 +72,7 @@ you haven't saved is lost, with its name, when you leave the results or reload.
 620 m south. Draw adds every cell of the field whose center is within 30 m of the pointer's path,
 and Erase removes them in the same way. By keys, the arrows move the brush 10 m, or 50 m with Shift,
 and it marks for as long as Space is down. A stroke belongs to whatever began it, so a second finger
-does nothing. Undo takes back each stroke or Clear in turn, and skips any that changed nothing.
+doesn't draw. Undo takes back each stroke or Clear in turn, and skips any that changed nothing.
 
 A name has up to 30 characters, counted as Unicode code points. Spaces at its ends are dropped, and
 a blank one is "My island". Play, Save and Copy link need 1.50 to 8.00 ha. An outline may have
@@ -226,6 +228,9 @@ stranded there.
 **The boat never sprays or motors on an input that has been let go.** This is only tested, with
 drawn gestures of three fingers in stick.tests, and of three mouse buttons in test/mouse.mjs.
 
+**Each tap on a button acts exactly once.** This is only tested, with drawn gestures of three
+fingers in taps.tests, and with flicks in test/touch.mjs. The touches are emulated.
+
 The rest is tested and not proved: the recoil and handling, the search for a way home, the advice,
 and the gauges, picture and chart, which page tests read back in Chromium. Page tests play two whole
 jobs, one of them drawn, with the keys and the pointer. The sound runs in the tests, but nobody has
@@ -237,8 +242,8 @@ listened to it.
 - site/src/paint/ draws the sea and the chart on 2D canvases.
 - site/src/views/ is the markup, and site/src/game.stet is the page's state. Beside that,
   editor.stet has the board's, shelf.stet has the kept jobs, and sharing.stet opens links.
-- test/ has scripts that drive Chromium themselves, since a page test can neither hold the right
-  button nor read the words on a canvas. They run `chromium`, or what CHROME or CHROME_PATH names.
+- test/ has scripts that drive Chromium themselves, since a page test can't hold the right button,
+  flick, or read the words on a canvas. They run `chromium`, or what CHROME or CHROME_PATH names.
 
 The page uses Stet's look, icons, dialog, toasts, shortcuts, undo and zoomable. Keys that are held
 have their own handler, since shortcuts only hears presses. For the same reason the help is written

@@ -1,4 +1,5 @@
 // The Dredger's Recoil: build an island from a boat that's pushed around by its own spray.
+import browser
 import widgets/dialog
 import widgets/toasts
 import ./commands
@@ -12,6 +13,7 @@ import ./views/help { Briefing, Pause }
 import ./views/result { Result }
 import ./views/sea { Sea }
 import ./views/stick { Stick }
+import ./views/taps
 import ./views/title { Title }
 
 // The page only records stars that a voyage has earned, and under that voyage's job.
@@ -37,7 +39,12 @@ claim before shelf.keep(job) {
 view Page() {
   live is_at_sea = game.screen is :job | :paused
 
-  <main class="game dark" on.keydown={commands.key_down(event)} on.keyup={commands.key_up(event)}>
+  <main
+    class="game dark"
+    on.mount={taps.listen(element)}
+    on.keydown={commands.key_down(event)}
+    on.keyup={commands.key_up(event)}
+  >
     if @is_at_sea { <Dashboard/> }
     if game.screen == :result and game.voyage.ending is some(ending) {
       <Result ending={ending}/>

@@ -8,7 +8,8 @@
   user-select: none;
 }
 
-.switches { display: flex; gap: 0.4rem; }
+/* A finger on a button and another that moves would otherwise be a pinch, and the tap be lost. */
+.switches { display: flex; gap: 0.4rem; touch-action: none; }
 .switches .machine[aria-pressed="true"] { background: var(--gold); color: var(--navy); }
 
 @media (pointer: coarse) {

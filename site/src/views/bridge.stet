@@ -1,5 +1,4 @@
 // What surrounds the sea while a job is under way.
-import browser
 import icons { Icon }
 import /site/src/game
 import /site/src/sound
@@ -23,7 +22,6 @@ pub view Dashboard() {
         title="Open or shut the doors in the bottom (Q)"
         aria-pressed={game.controls.is_dumping}
         on.click={game.toggle_doors()}
-        on.mount={element.on_touchstart(touch => dump_by_second_finger(touch))}
       >
         <Icon name={icons.arrow_down_from_line}/>
         "Dump"
@@ -42,14 +40,6 @@ pub view Dashboard() {
       </button>
     </div>
   </header>
-}
-
-// Chromium makes no click of a tap while another finger is steering or spraying. In a browser that
-// does, the click has to be prevented, or it would shut the doors again.
-fn dump_by_second_finger(touch: browser.TouchEvent) {
-  if touch.touches.size == 1 { return }
-  touch.prevent_default()
-  game.toggle_doors()
 }
 
 pub view Mate() {

@@ -8,6 +8,7 @@ import /site/src/rules/drawing { brush_radius, field_east, field_north, field_so
 import /site/src/rules/grid { Point, columns, rows }
 import ./island { Island }
 import ./pointer { is_left_down }
+import ./taps { prevent_coasting }
 
 pub view Easel() {
   <div class="easel">
@@ -92,6 +93,7 @@ fn listen(map: Element) {
   map.on_pointermove(event => follow(event, map))
   map.on_pointerup(event => follow(event, map))
   map.on_pointercancel(event => editor.lift(:pointer(event.pointer_id)))
+  prevent_coasting(map)
 }
 
 // The event's `button` is the one that has just gone down or come up, and 0 is the left.

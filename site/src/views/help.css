@@ -22,7 +22,8 @@ dd { display: flex; align-items: center; gap: 2px; margin: 0; white-space: pre; 
 .pause .keys { display: grid; grid-template-columns: 1fr 1fr; }
 .pause p { margin: 0; color: var(--mist); }
 .pause p + p { margin-top: 0.6rem; }
-footer { display: grid; grid-template-columns: repeat(4, 1fr); gap: 0.5rem; }
+/* As with the switches, a tap mustn't become half of a pinch. A short window still has to scroll. */
+footer { display: grid; grid-template-columns: repeat(4, 1fr); gap: 0.5rem; touch-action: pan-y; }
 
 .legend { display: grid; gap: 0.4rem; margin: 1.2rem 0; padding: 0; list-style: none; }
 .legend li { display: flex; align-items: center; gap: 0.7rem; margin: 0; }

@@ -2,6 +2,7 @@
 import browser
 import vectors { vec2 }
 import /site/src/game
+import ./taps { prevent_coasting }
 
 pub type Surface = sea | stick
 
@@ -17,6 +18,7 @@ pub fn listen(element: Element, surface: Surface) {
   element.on_pointermove(event => follow(event, element, surface))
   element.on_pointerup(event => let_go(event.pointer_id, element))
   element.on_pointercancel(event => let_go(event.pointer_id, element))
+  prevent_coasting(element)
 }
 
 // While another button is down, the left one's press and release each come as a pointermove.
