@@ -1,8 +1,8 @@
 import json
 import test_tabs { BrowserTab, css, open_tab, wait }
 import ./player {
-  answer, build_tern_cay, draw_long_bar, draw_tern_cay, gauge, give_up, listed, open_board, shows,
-  stroke,
+  answer, build_tern_cay, draw_long_bar, draw_tern_cay, gauge, give_up, listed, measures,
+  open_board, shows, stroke,
 }
 import ./rules/drawing { long_bar, stroked }
 
@@ -146,6 +146,100 @@ test "a new name keeps a job's star, and a new outline clears it once the player
   answer(tab, "Save and clear")
   expect shows(title, stroked(long_bar(), :erase, [(800, 360)]), picture: ".kept")
   expect title.texts(css(".best")) == ["97% ★★★"]
+}
+
+// The title's kept jobs, each as its name, any result, its area and its tide.
+fn cards(tab: BrowserTab) -> List<Text> {
+  tab.texts(css(".kept")).map(card => card.replace(" Start Edit Delete", ""))
+}
+
+fn is_asking(tab: BrowserTab) -> Bool { tab.count(css("dialog")) > 0 }
+
+// Long Bar is kept, and the page has been asked to save North Bar from the same board.
+fn saving_second_island() -> BrowserTab {
+  tab = draw_long_bar()
+  tab.click("Save")
+  expect not is_asking(tab)
+  tab.click("Clear")
+  stroke(tab, [(600, 200), (900, 200)])
+  tab.type("Name", "North Bar")
+  tab.click("Save")
+  expect is_asking(tab) and tab.has_text(css("dialog"), "Long Bar")
+  tab
+}
+
+test "a second island from the same board is asked about, and Cancel or Escape saves nothing" {
+  set_time_limit(3m)
+  tab = saving_second_island()
+  expect not tab.has_text(css("dialog"), "result")
+  if each(false, true) { tab.press("escape") } else { answer(tab, "Cancel") }
+  expect not is_asking(tab) and tab.is_focused("Save")
+  expect tab.value("Name") == "North Bar" and measures(tab)[0] == "2.12 ha"
+  tab.click("Back")
+  expect cards(tab) == ["Long Bar 2.72 ha in 2:30"]
+}
+
+test "Keep both adds the second island, and the board goes on with that one" {
+  tab = saving_second_island()
+  answer(tab, "Keep both")
+  tab.click("Save")
+  expect not is_asking(tab)
+  tab.click("Back")
+  expect cards(tab) == ["North Bar 2.12 ha in 2:10", "Long Bar 2.72 ha in 2:30"]
+}
+
+test "Replace leaves only the second island" {
+  tab = saving_second_island()
+  answer(tab, "Replace")
+  tab.click("Back")
+  expect cards(tab) == ["North Bar 2.12 ha in 2:10"]
+}
+
+test "Keep both leaves a star with its outline, and plays the new one" {
+  set_time_limit(3m)
+  tab = open_title()
+  save_new(tab, "Long Bar")
+  award_star(tab)
+  tab.click("Edit Long Bar")
+  tab.click("Erase")
+  stroke(tab, [(800, 360)])
+  tab.click("Play")
+  expect tab.has_text(css("dialog"), "Replacing it would clear its best result.")
+  answer(tab, "Keep both")
+  expect gauge(tab, "tide")[0] == "2:20"
+  give_up(tab)
+  tab.click("Edit")
+  expect measures(tab)[0] == "2.40 ha"
+  tab.click("Back")
+  expect cards(tab) == ["Long Bar 2.40 ha in 2:20", "Long Bar 64% ★☆☆ 2.72 ha in 2:30"]
+
+  for row in 1..=2 {
+    tab.click(css(".kept:nth-child({row}) button", text: "Edit"))
+    tab.type("Name", "Bar {row}")
+    tab.click("Save")
+    expect not is_asking(tab)
+    tab.click("Back")
+  }
+
+  expect cards(tab) == ["Bar 1 2.40 ha in 2:20", "Bar 2 64% ★☆☆ 2.72 ha in 2:30"]
+}
+
+test "a new name is asked about, if it would undo the outline that another tab has saved" {
+  set_time_limit(3m)
+  stale = draw_long_bar()
+  stale.click("Save")
+  other = open_title()
+  other.click("Edit Long Bar")
+  stroke(other, [(800, 200)])
+  other.click("Save")
+  answer(other, "Replace")
+
+  stale.type("Name", "Renamed")
+  stale.click("Save")
+  expect is_asking(stale)
+  answer(stale, "Cancel")
+  stale.click("Back")
+  expect cards(stale) == ["Long Bar 3.04 ha in 2:40"]
 }
 
 test "a star that another tab has just earned is kept by a new name, and asked about otherwise" {
