@@ -4,6 +4,7 @@ import widgets/dialog
 import widgets/toasts
 import ./commands
 import ./game
+import ./rules/kept { KeptJob }
 import ./rules/logbook { Logbook }
 import ./rules/voyage { Voyage }
 import ./shelf
@@ -34,6 +35,11 @@ claim before shelf.delete(_) { dialog.confirm returned true }
 
 claim before shelf.keep(job) {
   shelf.would_lose_result(job) returned false or dialog.confirm returned true
+}
+
+// This is the only way to change a kept outline, and it goes by the job as it's then stored.
+claim before KeptJob.revise(kept, design) {
+  design.drawing == kept.job.design.drawing or dialog.confirm returned true
 }
 
 view Page() {
