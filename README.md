@@ -85,13 +85,21 @@ job. Three stars are promised only for the five jobs, and a drawn one may not al
 
 **Keeping.** Save keeps the job in this browser, and stays on the board. Play saves it first. Back
 drops unsaved changes without asking, and so does a reload. The title lists kept jobs newest first,
-by when each was first saved. Two may share a name. Renaming a job keeps its best result. Saving a
-different outline clears the result, and asks first if there is one. Delete asks first too. If the
-browser won't store a job, the page says so, and it can still be played.
+by when each was first saved. Two may share a name. Renaming a job keeps its best result. Delete
+asks first. If the browser won't store a job, the page says so, and it can still be played.
 
-Jobs saved in two tabs are all kept. If both tabs edit the same job, the later save wins, and a save
-brings back a job that the other tab has deleted. A result is dropped if its job has been deleted,
-or given another outline, while it was being played.
+Save and Play ask before they put a different outline in place of the kept one. That goes by what's
+kept at that moment, from any tab. A new job, or a new name alone, asks nothing.
+
+- Replace saves over the kept job, and clears its result. The question warns if there is one. If
+  another tab has changed that job while the question was open, the page asks again.
+- Keep both leaves the kept job as it is. What's on the board becomes the newest job, with no
+  result, and the board or Play goes on with that one.
+- Cancel, or Escape, saves nothing and plays nothing.
+
+Jobs saved in two tabs are all kept. If both tabs rename the same job, the later save wins, and a
+save brings back a job that the other tab has deleted. A result is dropped if its job has been
+deleted, or given another outline, while it was being played.
 
 **Sharing.** Copy link gives an address that holds the name and the outline after its `#`, so no
 server sees them. It holds no result, and doesn't save the job. Opening it shows the job on the
@@ -206,15 +214,21 @@ as it stands.
   tidying of names. So is the start: afloat, with a way home and nothing filled. That's tried on
   four outlines, and on a shoal under the whole field, which is higher than any job's.
 
+**A kept outline is never replaced or deleted unless the player has said yes.**
+
+- Proved: the page gives a job that it has read from storage another outline only after the answer
+  Replace, to a question about that job exactly as it was read. It deletes a job only after a yes.
+- Only tested: that each button gives its own answer, what Keep both does, and that a save or a
+  deletion goes to the right stored job. So are the order of the list, saves from two tabs, and a
+  browser that won't store. If two tabs change the same job within a few milliseconds, one change
+  may be lost.
+
 **A best result belongs only to the job and the very outline that earned it.**
 
 - Proved: a kept job takes a result only from a game of that job with its present outline, and never
   a worse one. A new outline clears the result, and a new name doesn't. A drawn job's stars never go
-  to one of the five. The page deletes a job only after a yes. It saves one only after a yes, or
-  after a check that finds no result to lose.
-- Only tested: that this check answers rightly for what's stored, and that a save or a result goes
-  to the right stored job. So are the order of the list, saves from two tabs, and a browser that
-  won't store. If two tabs change the same job within a few milliseconds, one change may be lost.
+  to one of the five.
+- Only tested: that a result goes to the right stored job, and that the question warns of its loss.
 
 **Each of the five jobs can earn three stars.** This is only tested. The pilot behind the title
 earns them at the first three jobs. A second computer player, in pilot.tests, earns them at Starfish
@@ -241,7 +255,8 @@ listened to it.
 - site/src/rules/ is the game, and knows nothing of the page. Start at voyage.stet.
 - site/src/paint/ draws the sea and the chart on 2D canvases.
 - site/src/views/ is the markup, and site/src/game.stet is the page's state. Beside that,
-  editor.stet has the board's, shelf.stet has the kept jobs, and sharing.stet opens links.
+  editor.stet has the board's, shelf.stet has the kept jobs, question.stet asks before one is
+  replaced, and sharing.stet opens links.
 - test/ has scripts that drive Chromium themselves, since a page test can't hold the right button,
   flick, or read the words on a canvas. They run `chromium`, or what CHROME or CHROME_PATH names.
 

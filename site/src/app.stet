@@ -4,6 +4,7 @@ import widgets/dialog
 import widgets/toasts
 import ./commands
 import ./game
+import ./question
 import ./rules/kept { KeptJob }
 import ./rules/logbook { Logbook }
 import ./rules/voyage { Voyage }
@@ -33,13 +34,9 @@ claim before shelf.record(job, entry) {
 // A kept job, or its result, is only lost once the player has said yes.
 claim before shelf.delete(_) { dialog.confirm returned true }
 
-claim before shelf.keep(job) {
-  shelf.would_lose_result(job) returned false or dialog.confirm returned true
-}
-
-// This is the only way to change a kept outline, and it goes by the job as it's then stored.
+// This is the only way to change a kept outline. The yes has to be to the job as it's then stored.
 claim before KeptJob.revise(kept, design) {
-  design.drawing == kept.job.design.drawing or dialog.confirm returned true
+  design.drawing == kept.job.design.drawing or question.ask(kept) returned :replace
 }
 
 view Page() {

@@ -1,8 +1,8 @@
 // The job that's on the drawing board.
 import page
-import widgets/dialog
 import widgets/toasts
 import ./game
+import ./question
 import ./rules/design { Design, DrawnJob, design_of, longest_name, name_from }
 import ./rules/drawing { Drawing, Tool }
 import ./rules/grid { Point }
@@ -35,6 +35,7 @@ pub fn open_played(job: DrawnJob) {
 }
 
 fn show(job_id: Str, job_name: Str, drawing: Drawing) {
+  question.answer(:cancel)
   @id = job_id
   @name = job_name
   @sketch = Sketch(drawing)
@@ -51,21 +52,23 @@ pub fn play() {
   if await keep_job() is some(job) { game.start(:drawn(job)) }
 }
 
-// Returns none if the job isn't within the limits, or the player would rather keep its old outline.
+// Returns none if the job isn't within the limits, or the player cancels.
 fn keep_job() -> DrawnJob? {
-  drawn = try @job
-  if shelf.would_lose_result(drawn) {
-    is_sure = await dialog.confirm(
-      "Save the new outline?",
-      detail: "This job's best result was earned on its old outline, and will be cleared.",
-      accept: "Save and clear",
-      is_destructive: true,
-    )
-
-    if not is_sure { return none }
+  var drawn = try @job
+  var saving = shelf.keep(drawn, none)
+  while saving is :blocked(kept) {
+    match await question.ask(kept) {
+      :replace => saving = shelf.keep(drawn, kept)
+      :keep_both => {
+        @id = page.uuid()
+        drawn.id = @id
+        saving = shelf.keep(drawn, none)
+      }
+      :cancel => return none
+    }
   }
 
-  @refused = if shelf.keep(drawn) { none } else { drawn }
+  @refused = if saving == :refused { drawn } else { none }
   drawn
 }
 

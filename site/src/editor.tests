@@ -1,5 +1,5 @@
 import test_tabs { BrowserTab, css, role, wait }
-import ./player { color_of, draw_long_bar, gauge, give_up, open_board, shows, stroke }
+import ./player { answer, color_of, draw_long_bar, gauge, give_up, open_board, shows, stroke }
 import ./rules/drawing { long_bar }
 
 with test_tabs
@@ -51,6 +51,7 @@ test "the floats and the chart mark every shore, and those of the outline that's
   tab.click("Erase")
   stroke(tab, [(1020, 560), (1100, 560)])
   tab.click("Play")
+  answer(tab, "Replace")
   wait(1s)
   expect has_floats(tab, 78.0, 23.0) and not has_floats(tab, 105.0, 53.0)
 }

@@ -30,15 +30,17 @@ pub fn find_design(design: Design) -> KeptJob? {
   read_all().first_where(kept => kept.job.design == design)
 }
 
-pub fn would_lose_result(job: DrawnJob) -> Bool {
-  find(job.id) is some(kept) and kept.would_lose_result(job.design)
-}
+// It's `refused` if the browser wouldn't store it, and `blocked` if another outline is in its
+// place.
+pub type Saving = stored | refused | blocked(by: KeptJob)
 
-// Returns false if the browser wouldn't store it.
-pub fn keep(job: DrawnJob) -> Bool {
+// `given_up` is what the player has agreed to replace. Another tab may have changed it since.
+pub fn keep(job: DrawnJob, given_up: KeptJob?) -> Saving {
   var kept = find(job.id) else KeptJob(job, next_rank())
+  if kept.job.design.drawing != job.design.drawing and kept != given_up { return :blocked(kept) }
   kept.revise(job.design)
-  write(job.id, kept, "This browser wouldn't store the job. You can still play it.")
+  is_stored = write(job.id, kept, "This browser wouldn't store the job. You can still play it.")
+  if is_stored { :stored } else { :refused }
 }
 
 // The clock alone could be set back.

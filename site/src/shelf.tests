@@ -2,7 +2,7 @@ import json
 import test_tabs { BrowserTab, css, open_tab, wait }
 import ./player {
   answer, build_tern_cay, draw_long_bar, draw_tern_cay, gauge, give_up, listed, measures,
-  open_board, shows, stroke,
+  open_board, shows, stroke, tap_with_second_finger,
 }
 import ./rules/drawing { long_bar, stroked }
 
@@ -48,6 +48,7 @@ test "Back drops what hasn't been saved, and an edit changes a job in its place"
   stroke(tab, [(800, 360)])
   tab.type("Name", "Second")
   tab.click("Save")
+  answer(tab, "Replace")
   tab.click("Save")
   expect tab.has_text(css(".toasts"), "Saved")
   stroke(tab, [(700, 360)])
@@ -143,7 +144,7 @@ test "a new name keeps a job's star, and a new outline clears it once the player
   }
 
   tab.click("Save")
-  answer(tab, "Save and clear")
+  answer(tab, "Replace")
   expect shows(title, stroked(long_bar(), :erase, [(800, 360)]), picture: ".kept")
   expect title.texts(css(".best")) == ["97% ★★★"]
 }
@@ -240,6 +241,57 @@ test "a new name is asked about, if it would undo the outline that another tab h
   answer(stale, "Cancel")
   stale.click("Back")
   expect cards(stale) == ["Long Bar 3.04 ha in 2:40"]
+}
+
+test "a yes doesn't cover an outline or a star that came while the question was open" {
+  set_time_limit(3m)
+  tab = saving_second_island()
+  is_star = each(false, true)
+  if is_star {
+    award_star(tab, is_heard: false)
+  } else {
+    other = open_title()
+    other.click("Edit Long Bar")
+    stroke(other, [(800, 200)])
+    other.click("Save")
+    answer(other, "Replace")
+  }
+
+  answer(tab, "Replace")
+  expect tab.has_text(css("dialog"), if is_star { "clear its best result" } else { "3.04 ha" })
+  answer(tab, "Replace")
+  tab.click("Back")
+  expect cards(tab) == ["North Bar 2.12 ha in 2:10"]
+}
+
+test "Keep both leaves the kept job alone, even if the browser won't store the new one" {
+  tab = saving_second_island()
+  tab.set_storage_full(true)
+  answer(tab, "Keep both")
+  expect tab.has_text(css(".toasts"), "This browser wouldn't store the job.")
+  tab.set_storage_full(false)
+  tab.click("Save")
+  tab.click("Back")
+  expect cards(tab) == ["North Bar 2.12 ha in 2:10", "Long Bar 2.72 ha in 2:30"]
+}
+
+test "Save and Play that are tapped together ask one question, whose answer counts once" {
+  tab = saving_second_island()
+  answer(tab, "Cancel")
+  tab.finger_down("Play", 20.0, 20.0)
+  tap_with_second_finger(tab, "Save")
+  tab.finger_up()
+  answer(tab, "Keep both")
+  tab.click("Back")
+  expect listed(tab) == ["North Bar", "Long Bar"]
+}
+
+test "a bad link that's pasted while the question is open cancels it" {
+  tab = saving_second_island()
+  tab.visit("/#j")
+  expect cards(tab) == ["Long Bar 2.72 ha in 2:30"]
+  tab.click("Edit Long Bar")
+  expect not is_asking(tab)
 }
 
 test "a star that another tab has just earned is kept by a new name, and asked about otherwise" {

@@ -23,16 +23,9 @@ pub fn KeptJob.new(take job: DrawnJob, rank: Int) -> KeptJob {
   KeptJob { job, rank }
 }
 
-pub fn KeptJob.would_lose_result(self, design: Design) -> Bool {
-  @best is not none and design.drawing != @job.design.drawing
-}
-
 pub fn KeptJob.revise(edit self, take design: Design) {
   claim @job.design == design
   claim @best == if design.drawing == old @job.design.drawing { old @best } else { none }
-
-  // The question is asked just when there's a result to lose.
-  claim (@best != old @best) == (old self).would_lose_result(design)
 
   if design.drawing != @job.design.drawing { @best = none }
   @job.design = design

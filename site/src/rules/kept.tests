@@ -13,11 +13,10 @@ test "a new name keeps the result, and a new outline clears it for good" {
   var kept = starred_bar()
   renamed = named("Tern Cay", long_bar())
   cut = named("Tern Cay", stroked(long_bar(), :erase, [(800, 360)]))
-  expect not kept.would_lose_result(renamed) and kept.would_lose_result(cut)
   kept.revise(renamed)
   expect kept.best == one_star and kept.job.design == renamed
   kept.revise(cut)
-  expect kept.best is none and not kept.would_lose_result(renamed)
+  expect kept.best is none
   kept.revise(renamed)
   expect kept.best is none and kept.rank == 7
 }

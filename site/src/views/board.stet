@@ -12,6 +12,7 @@ import /site/src/rules/design {
 }
 import /site/src/sharing
 import ./easel { Easel }
+import ./replace { AskToReplace }
 
 pub view Board() {
   <div class="board">
@@ -31,6 +32,7 @@ pub view Board() {
       <HowToDraw/>
     </section>
   </div>
+  <AskToReplace/>
 }
 
 view Tools() {

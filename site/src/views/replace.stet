@@ -1,0 +1,26 @@
+// Asks what to do with a kept job, when the board has another outline for it.
+import widgets/dialog
+import /site/src/figures { hectares }
+import /site/src/question
+
+pub view AskToReplace() {
+  kept = question.subject else return
+
+  <dialog.AlertDialog
+    class="confirm"
+    aria-labelledby="question"
+    aria-describedby="stakes"
+    on.close={question.answer(:cancel)}
+  >
+    <h2 id="question">"Replace {kept.job.design.name}?"</h2>
+    <p id="stakes">
+      "It's kept with a different outline, of {hectares(kept.job.design.drawing.area())}."
+      if kept.best is not none { " Replacing it would clear its best result." }
+    </p>
+    <footer>
+      <button autofocus on.click={question.answer(:cancel)}>"Cancel"</button>
+      <button on.click={question.answer(:keep_both)}>"Keep both"</button>
+      <button class="danger" on.click={question.answer(:replace)}>"Replace"</button>
+    </footer>
+  </dialog.AlertDialog>
+}
