@@ -1,0 +1,74 @@
+import test_tabs { BrowserTab, css, wait }
+import /site/src/player { gauge, numbers_in, start_on_phone }
+
+with test_tabs
+
+// In pixels from the window's corner.
+table Spot  | x: F64 | y: F64 {
+  east      | 370.0  | 440.0
+  northwest | 40.0   | 300.0
+  north     | 220.0  | 200.0
+  south     | 260.0  | 580.0
+}
+
+type Step = land(finger: Int, Spot) | slide(finger: Int, Spot) | lift(finger: Int) | hold(Duration)
+
+// Gives the boat's place and the sand after each hold. The recoil shows where the nozzle aimed.
+fn outcome_of(steps: [Step]) -> List<Text> {
+  tab = start_on_phone(height: 800)
+  wait(400ms)
+  var seen = List<Text>()
+  for step in steps {
+    match step {
+      :land(finger, spot) => tab.finger_down(css(".game"), spot.x, spot.y, finger: finger)
+      :slide(finger, spot) => tab.finger_move(css(".game"), spot.x, spot.y, finger: finger)
+      :lift(finger) => tab.finger_up(finger: finger)
+      :hold(time) => {
+        wait(time)
+        seen.push("{tab.name_of(css(".sea"))} {gauge(tab, "hopper")[1]}")
+      }
+    }
+  }
+
+  tab.close()
+  seen
+}
+
+test "a second finger that brushes the sea changes nothing" {
+  set_time_limit(3m)
+  brushed = outcome_of([
+    :land(1, :east),
+    :hold(1s),
+    :land(2, :northwest),
+    :hold(200ms),
+    :lift(2),
+    :hold(6s),
+  ])
+
+  expect brushed == outcome_of([:land(1, :east), :hold(1s), :hold(200ms), :hold(6s)])
+}
+
+test "the nozzle swings to a still finger once the first lifts, and stops when both have" {
+  set_time_limit(3m)
+  handed_over = outcome_of([
+    :land(1, :east),
+    :land(2, :northwest),
+    :hold(1s),
+    :lift(1),
+    :hold(3s),
+    :lift(2),
+    :hold(1s),
+  ])
+
+  expect handed_over == outcome_of([
+    :land(1, :east),
+    :hold(1s),
+    :slide(1, :northwest),
+    :hold(3s),
+    :lift(1),
+    :hold(1s),
+  ])
+
+  [first, second, third] = handed_over.map(it => numbers_in(it)[4]) else panic("three holds")
+  expect 0 < first < second == third
+}
