@@ -1,3 +1,4 @@
+import random
 import test_tabs { BrowserTab, css, wait }
 import /site/src/player { gauge, numbers_in, start_on_phone }
 
@@ -71,4 +72,38 @@ test "the nozzle swings to a still finger once the first lifts, and stops when b
 
   [first, second, third] = handed_over.map(it => numbers_in(it)[4]) else panic("three holds")
   expect 0 < first < second == third
+}
+
+data Contact { finger: Int, spot: Spot }
+
+// Opening the page is slow, so this is one long session and not many short ones.
+test "any three fingers play as one finger would, that went wherever the oldest of them was" {
+  set_time_limit(5m)
+  var rng = random.new(1), contacts = List<Contact>()
+  var crowd = List<Step>(), alone = List<Step>()
+  for _ in 0..80 {
+    (finger, spot) = (1 + rng.below(3), Spot.all[rng.below(Spot.all.size)])
+    was_touching = not contacts.is_empty()
+    if contacts.find_where(it => it.finger == finger) is not some(at) {
+      crowd.push(:land(finger, spot))
+      contacts.push(Contact { finger, spot })
+    } else if rng.below(3) == 0 {
+      crowd.push(:slide(finger, spot))
+      contacts[at].spot = spot
+    } else {
+      crowd.push(:lift(finger))
+      _ = contacts.remove(at)
+    }
+
+    alone.push(match contacts.first() {
+      some(oldest) if was_touching => :slide(1, oldest.spot)
+      some(oldest) => :land(1, oldest.spot)
+      none => :lift(1)
+    })
+
+    crowd.push(:hold(200ms))
+    alone.push(:hold(200ms))
+  }
+
+  expect outcome_of(crowd) == outcome_of(alone)
 }
