@@ -33,8 +33,10 @@ The mouse sprays from a press of its left button on the sea until that button is
 the others do. Where the stick shows, the left button works that in the same way.
 
 The stick follows whichever finger has been on it longest, of those still down, and goes back to its
-middle when none is left. A finger that began on the stick never sprays. A pause lets go of
-everything, and a finger that stayed on the stick counts again as soon as it moves.
+middle when none is left. In the same way the nozzle aims at whichever finger has been on the sea
+longest, and sprays until none is left. A finger that began on the stick never sprays. A pause lets
+go of everything. A finger that stayed on the stick counts again as soon as it moves, and one that
+stayed on the sea then aims again, but doesn't spray.
 
 A button acts once for each tap, as the finger lifts, whatever other fingers are doing. A finger
 that slides away, or that scrolls or zooms the page, hasn't tapped.
@@ -241,6 +243,14 @@ stranded there.
 
 **The boat never sprays or motors on an input that has been let go.** This is only tested, with
 drawn gestures of three fingers in stick.tests, and of three mouse buttons in test/mouse.mjs.
+
+**A finger that has lifted never takes the aim from one that's still down.**
+
+- Proved: once the controls aim at the oldest finger on the sea, they go on aiming at whichever is
+  oldest as others land, move and lift, until the mouse or a key is used.
+- Only tested: that the fingers are kept in the order that they came, and that the nozzle goes where
+  the controls aim. Drawn gestures of three fingers in pointer.tests play the same game as one
+  finger that follows the oldest.
 
 **Each tap on a button acts exactly once.** This is only tested, with drawn gestures of three
 fingers in taps.tests, and with flicks in test/touch.mjs. The touches are emulated.

@@ -1,5 +1,6 @@
 // Turns held keys, the pointer and the thumb stick into orders for the dredger.
 import vectors { vec2 }
+import ./fingers { Fingers }
 import ./paint/camera { Camera }
 import ./rules/boat { Boat }
 import ./rules/dredger { Aim, Orders, helm_toward }
@@ -34,15 +35,12 @@ pub table control_for(code: Str) -> Control? {
 // What's holding a control down. Two things can hold the same one, and let go at different times.
 pub type Holder = keyboard(code: Text) | pointer(id: Int)
 
-// A finger that began on the stick. It has no tilt from `release_all` until it next moves.
-data Finger { id: Int, tilt: Point? = none }
-
-// `pointer` is in pixels, since the sea can scroll under a mouse that's standing still. `fingers`
-// are in the order that they came down.
+// `pointer` is in pixels, since the sea can scroll under a mouse that's standing still.
 pub type Controls {
   held: Map<Holder, Control> = Map(),
   pointer: Point? = none,
-  fingers: List<Finger> = [],
+  on_stick: Fingers = Fingers(),
+  on_sea: Fingers = Fingers(),
   pub readonly is_pumping: Bool = true,
   pub readonly is_dumping: Bool = false,
 }
@@ -52,31 +50,48 @@ pub type Controls {
   claim every pub method except [reset, toggle_pump, toggle_doors, shut_doors_if_empty] {
     @is_pumping == old @is_pumping and @is_dumping == old @is_dumping
   }
+  // Only the mouse and the keys can take the aim from the oldest finger on the sea.
+  claim every pub method except [point_at, hold] {
+    if old @follows_oldest_finger() { @follows_oldest_finger() }
+  }
+
+spec fn Controls.follows_oldest_finger(self) -> Bool {
+  @on_sea.oldest_place() is none or identical(@pointer, @on_sea.oldest_place())
+}
 
 pub fn Controls.new() -> Controls { Controls {} }
 
 pub fn Controls.hold(edit self, take holder: Holder, control: Control) {
+  // A finger that lands on the sea holds the spray, and that mustn't move the aim.
+  claim if control == :spray and old @follows_oldest_finger() { @follows_oldest_finger() }
+
   @held[holder] = control
   if control is :swing_left | :swing_right | :farther | :nearer { @pointer = none }
 }
 
 pub fn Controls.release(edit self, holder: Holder) {
+  claim if holder is :pointer(lifted) { not @on_sea.has(lifted) and not @on_stick.has(lifted) }
+
   _ = @held.swap_remove(holder)
-  @fingers.retain(finger => holder != :pointer(finger.id))
+  :pointer(id) = holder else return
+  @on_stick.lift(id)
+  if @on_sea.has(id) {
+    @on_sea.lift(id)
+    @aim_by_finger()
+  }
 }
 
-// A finger keeps its turn at the stick, in case it's still down. One that lifted without the page
-// hearing of it never moves again, so it neither steers nor keeps the stick from the others.
 pub fn Controls.release_all(edit self) {
   @held = Map()
-  for edit finger in @fingers { finger.tilt = none }
+  @on_stick.let_go()
+  @on_sea.let_go()
 }
 
-// A thumb may stay on the stick while the job is started over.
+// Fingers may stay down while the job is started over.
 pub fn Controls.reset(edit self) {
   claim @is_pumping and not @is_dumping
 
-  self = Controls { fingers: @fingers }
+  self = Controls { on_stick: @on_stick, on_sea: @on_sea }
   @release_all()
 }
 
@@ -105,21 +120,34 @@ pub fn Controls.shut_doors_if_empty(edit self, aboard: Load) {
 
 pub fn Controls.point_at(edit self, pixel: Point) { @pointer = pixel }
 
-// A browser may give a new finger the id of one that has gone.
+// A browser may give a new finger the id of one that has gone, here or on the stick.
+pub fn Controls.touch_sea(edit self, id: Int) {
+  @release(:pointer(id))
+  @on_sea.land(id)
+}
+
+pub fn Controls.slide_on_sea(edit self, id: Int, pixel: Point) {
+  claim @follows_oldest_finger()
+
+  @on_sea.slide(id, pixel)
+  @aim_by_finger()
+}
+
+// With no finger left, the nozzle stays on the last one's place.
+fn Controls.aim_by_finger(edit self) {
+  if @on_sea.oldest_place() is some(pixel) { @pointer = pixel }
+}
+
 pub fn Controls.touch_stick(edit self, id: Int) {
   @release(:pointer(id))
-  @fingers.push(Finger { id })
+  @on_stick.land(id)
 }
 
 pub fn Controls.tilt_stick(edit self, id: Int, tilt: Point) {
-  at = @fingers.find_where(finger => finger.id == id) else return
-  @fingers[at].tilt = tilt / max(tilt.length(), 1.0)
+  @on_stick.slide(id, tilt / max(tilt.length(), 1.0))
 }
 
-// The stick follows the finger that has been on it longest.
-pub fn Controls.stick(self) -> Point {
-  @fingers.filter_map(finger => finger.tilt).first() else vec2(0.0, 0.0)
-}
+pub fn Controls.stick(self) -> Point { @on_stick.oldest_place() else vec2(0.0, 0.0) }
 
 // A thumb that's only resting on the stick is never quite in its middle.
 fn Controls.is_stick_tilted(self) -> Bool { @stick().length() > 0.25 }

@@ -47,6 +47,37 @@ test "a finger whose lift was never heard doesn't steer, or keep the stick from 
   expect controls.stick() == vec2(0.0, 1.0)
 }
 
+fn land_on_sea(edit controls: Controls, id: Int, x: F64) {
+  controls.touch_sea(id)
+  controls.slide_on_sea(id, vec2(x, 50.0))
+}
+
+fn aim_of(controls: Controls) -> Aim { controls.orders(scrolled, eastbound).aim }
+
+test "the mouse and the keys take the nozzle from a finger, until a finger on the sea moves" {
+  var controls = Controls()
+  land_on_sea(edit controls, 1, 100.0)
+  controls.point_at(vec2(300.0, 50.0))
+  controls.touch_stick(2)
+  controls.release(:pointer(2))
+  expect aim_of(controls) == :at(vec2(50.0, 5.0))
+  controls.hold(:keyboard("KeyL"), :swing_right)
+  expect aim_of(controls) == :nudge(1.0, 0.0)
+  controls.slide_on_sea(1, vec2(110.0, 50.0))
+  controls.release(:pointer(1))
+  expect aim_of(controls) == :at(vec2(31.0, 5.0))
+}
+
+test "after a pause, a finger on the sea has no say until it moves, and then has its old turn" {
+  var controls = Controls()
+  land_on_sea(edit controls, 1, 100.0)
+  if each(false, true) { controls.reset() } else { controls.release_all() }
+  land_on_sea(edit controls, 2, 200.0)
+  expect aim_of(controls) == :at(vec2(40.0, 5.0))
+  controls.slide_on_sea(1, vec2(110.0, 50.0))
+  expect aim_of(controls) == :at(vec2(31.0, 5.0))
+}
+
 fn run(edit controls: Controls, edit voyage: Voyage, ticks: Int) {
   for _ in 0..ticks {
     voyage.advance(controls.orders(scrolled, voyage.dredger.boat))

@@ -91,6 +91,8 @@ pub fn hold(take holder: Holder, control: Control) {
 pub fn release(holder: Holder) { @controls.release(holder) }
 pub fn release_all() { @controls.release_all() }
 pub fn point_at(pixel: Point) { @controls.point_at(pixel) }
+pub fn touch_sea(id: Int) { @controls.touch_sea(id) }
+pub fn slide_on_sea(id: Int, pixel: Point) { @controls.slide_on_sea(id, pixel) }
 pub fn touch_stick(id: Int) { @controls.touch_stick(id) }
 pub fn tilt_stick(id: Int, tilt: Point) { @controls.tilt_stick(id, tilt) }
 pub fn toggle_pump() { @controls.toggle_pump() }

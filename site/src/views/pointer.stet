@@ -11,6 +11,11 @@ const left_button = 1
 
 pub fn is_left_down(event: browser.PointerEvent) -> Bool { (event.buttons & left_button) != 0 }
 
+// A pen is a finger while it's touching, and a mouse while it hovers.
+fn is_finger(event: browser.PointerEvent) -> Bool {
+  event.pointer_type != "mouse" and is_left_down(event)
+}
+
 // Handlers in the markup would have the element keep the mouse until all its buttons were up, so a
 // press elsewhere could seem to be on it. These keep the mouse only while the left one is down.
 pub fn listen(element: Element, surface: Surface) {
@@ -27,22 +32,28 @@ fn follow(event: browser.PointerEvent, element: Element, surface: Surface) {
   if not is_left_down(event) {
     let_go(id, element)
   } else if event.button == 0 {
-    take_hold(id, element, surface)
+    take_hold(event, element, surface)
   }
 
   box = element.get_bounding_client_rect()
   pixel = vec2(event.client_x - box.x, event.client_y - box.y)
   match surface {
+    :sea if is_finger(event) => game.slide_on_sea(id, pixel)
     :sea => game.point_at(pixel)
     :stick => game.tilt_stick(id, pixel.over(vec2(box.width, box.height)) * 2.0 - vec2(1.0, 1.0))
   }
 }
 
-fn take_hold(id: Int, element: Element, surface: Surface) {
+fn take_hold(event: browser.PointerEvent, element: Element, surface: Surface) {
+  id = event.pointer_id
+
   // This fails for a pointer that has already gone, whose last event is still to come.
   element.set_pointer_capture(id) catch _ {}
   match surface {
-    :sea => game.hold(:pointer(id), :spray)
+    :sea => {
+      if is_finger(event) { game.touch_sea(id) }
+      game.hold(:pointer(id), :spray)
+    }
     :stick => game.touch_stick(id)
   }
 }
