@@ -126,6 +126,7 @@ pub fn build_tern_cay(tab: BrowserTab) -> Int {
     [east, south, degrees] = numbers_in(tab.name_of(css(".sea"))) else panic("no position")
     here = vec2(F64(east), F64(south)) / 10.0
     filled = numbers_in(gauge(tab, "island")[0].replace("%", ""))[0]
+    expect tab.texts(css(".goal")).map(star => star == "★") == [filled >= 60, filled >= 90]
     if not is_done and filled >= 65 {
       is_done = true
       tab.press("e")

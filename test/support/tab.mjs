@@ -139,12 +139,26 @@ class Tab {
     }, label)
   }
 
-  // The pixel in the middle of an element.
-  middleOf(selector) {
-    return this.until(selector => {
-      const box = document.querySelector(selector)?.getBoundingClientRect()
-      return box && [box.x + box.width / 2, box.y + box.height / 2]
-    }, selector)
+  boxOf(selector) {
+    return this.until(it => document.querySelector(it)?.getBoundingClientRect().toJSON(), selector)
+  }
+
+  async middleOf(selector) {
+    const { x, y, width, height } = await this.boxOf(selector)
+    return [x + width / 2, y + height / 2]
+  }
+
+  // What the window shows where an element is, as rows of colors such as "255,255,255,255".
+  async pixelsOf(selector) {
+    const box = await this.boxOf(selector)
+    const { data } = await this.send("Page.captureScreenshot")
+    return this.run(async (data, { x, y, width, height }) => {
+      const pen = new OffscreenCanvas(innerWidth, innerHeight).getContext("2d")
+      pen.drawImage(await createImageBitmap(new Blob([Uint8Array.fromBase64(data)])), 0, 0)
+      const colorAt = (across, down) => pen.getImageData(x + across, y + down, 1, 1).data.join()
+      return Array.from({ length: height }, (_, down) =>
+        Array.from({ length: width }, (_, across) => colorAt(across, down)))
+    }, data, box)
   }
 
   // Lands fingers, moves them, or with no pixels lifts them all.

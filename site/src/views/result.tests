@@ -30,6 +30,7 @@ test "a whole job ends with a star, a chart of the island and books that balance
   wait(1s)
   expect tab.texts(css("h1")) == ["An island, of a sort"]
   expect tab.texts(css(".met")) == ["★ Fill 60% and get home"]
+  expect tab.texts(css(".goals span")) == ["★", "☆", "☆"]
   expect total(tab, "Sand dug") == total(tab, "Laid down") + total(tab, "Still aboard") > 30_000
 
   expect total(tab, "Spilled outside") == 0 and total(tab, "Outline filled") == filled >= 60
