@@ -62,7 +62,8 @@ and takes in the strip of water between that ring and the mole.
 
 Getting home with 60% of the outline filled earns a star, and 90% earns two. For the third, the land
 that you spill more than 10 m outside the outline also has to be at most 5% of its area. Heaps are
-counted and charted as they stand when the job ends, even if they're still slumping.
+counted and charted as they stand when the job ends, even if they're still slumping. A star that's
+earned is solid, and one that's missed is hollow.
 
 The browser keeps each job's best stars and fill, and no chart or unfinished job. The page doesn't
 ask before it drops those. A job under way is lost on Start over, All jobs or a reload. A chart that
@@ -268,7 +269,8 @@ listened to it.
   editor.stet has the board's, shelf.stet has the kept jobs, question.stet asks before one is
   replaced, and sharing.stet opens links.
 - test/ has scripts that drive Chromium themselves, since a page test can't hold the right button,
-  flick, or read the words on a canvas. They run `chromium`, or what CHROME or CHROME_PATH names.
+  flick, force colors, or read the words on a canvas. They run `chromium`, or what CHROME or
+  CHROME_PATH names.
 
 The page uses Stet's look, icons, dialog, toasts, shortcuts, undo and zoomable. Keys that are held
 have their own handler, since shortcuts only hears presses. For the same reason the help is written

@@ -31,6 +31,12 @@ small { color: var(--mist); font-size: 0.75rem; line-height: 1.2; }
 }
 .goal.met { color: var(--gold); }
 
+/* Forced colors drop every background that isn't one of the system's. */
+@media (forced-colors: active) {
+  .bar { outline: 1px solid CanvasText; }
+  .gauge .level { background: Highlight; }
+}
+
 .keel { grid-template-columns: auto 1fr; column-gap: 0.7rem; }
 .keel p, .keel small { grid-column: 2; align-self: center; }
 .side-view { grid-area: 1 / 1 / 3; height: 3.2rem; border-radius: 6px; }

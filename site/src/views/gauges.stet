@@ -23,7 +23,10 @@ view Island() {
     <p><span class="name">{game.voyage.job.title()}</span><b>"{@filled}%"</b></p>
     <Bar percent={@filled}>
       for goal in [passing_fill, fine_fill] {
-        <span class="goal" class.met={@filled >= goal} style.left="{goal}%">"★"</span>
+        is_met = @filled >= goal
+        <span class="goal" class.met={is_met} style.left="{goal}%">
+          if is_met { "★" } else { "☆" }
+        </span>
       }
     </Bar>
     <small class.alarm={@spilled > tidy_spill}>"{@spilled}% spilled outside"</small>

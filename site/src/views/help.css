@@ -27,7 +27,8 @@ footer { display: grid; grid-template-columns: repeat(4, 1fr); gap: 0.5rem; touc
 
 .legend { display: grid; gap: 0.4rem; margin: 1.2rem 0; padding: 0; list-style: none; }
 .legend li { display: flex; align-items: center; gap: 0.7rem; margin: 0; }
-.legend i { flex: none; width: 1.8rem; height: 1.2rem; border-radius: 0.3rem; }
+/* These match the canvas, which keeps its colors in high contrast. */
+.legend i { flex: none; width: 1.8rem; height: 1.2rem; border-radius: 0.3rem; forced-color-adjust: none; }
 .dry { background: #f7e3ae; }
 .wet { background: #bf9c68; }
 .rock { background: #206280; }

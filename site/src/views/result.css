@@ -23,7 +23,7 @@ h1 { color: var(--sand); font-size: 2rem; line-height: 1.1; outline: none; }
 
 .goals { display: grid; padding: 0; color: var(--mist); list-style: none; }
 .goals li { display: flex; align-items: center; gap: 0.6rem; margin: 0; }
-.goals span { color: var(--navy-hover); font-size: 1.7rem; line-height: 1.15; }
+.goals span { font-size: 1.7rem; line-height: 1.15; }
 .met { color: var(--foam); }
 .met span { color: var(--gold); }
 

@@ -78,7 +78,7 @@ view Goals(is_home: Bool) {
       is_met = game.voyage.stars() > i
       <li class.met={is_met}>
         <span role="img" aria-label={if is_met { "Earned" } else { "Missed" }}>
-          "★"
+          if is_met { "★" } else { "☆" }
         </span>
         {goal}
       </li>
