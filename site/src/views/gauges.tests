@@ -1,5 +1,5 @@
 import test_tabs { BoundingBox, BrowserTab, css, open_blank_tab, wait }
-import /site/src/player { gauge, start_job }
+import /site/src/player { gauge, numbers_in, start_job, start_on_phone }
 
 with test_tabs
 
@@ -42,5 +42,35 @@ test "at any width, a label and its figure stand apart, and keep inside their ga
     }
 
     expect not tab.overflows_horizontally(css(".gauge, .gauge p, .dashboard"))
+  }
+}
+
+const phones = [(320, 568), (360, 740), (390, 800), (641, 360), (667, 375)]
+
+fn seas_on_phones(tab: BrowserTab) -> List<BoundingBox> {
+  phones.map(((width, height)) => {
+    tab.resize(width, height)
+    tab.bounding_box(css(".sea"))
+  })
+}
+
+test "on a phone, six digits of sand keep inside their gauge, and don't move the sea" {
+  set_time_limit(5m)
+  tab = start_on_phone()
+  at_first = seas_on_phones(tab)
+  tab.key_down("w")
+  tab.key_down("space")
+  wait(80s)
+  expect numbers_in(gauge(tab, "hopper")[1]).map(sand => sand >= 100_000) == [true, true]
+  expect seas_on_phones(tab) == at_first
+
+  for (width, height) in phones {
+    tab.resize(width, height)
+    expect not tab.overflows_horizontally(css(".gauge, .gauge p, .gauge small, .dashboard"))
+    boxes = tab.bounding_boxes(css(".gauge, .switches"))
+    for box in boxes {
+      with_margin = BoundingBox { ..box, x: box.x - 8.0, width: box.width + 16.0 }
+      expect boxes.count(other => other.overlaps(with_margin)) == 1
+    }
   }
 }
