@@ -29,9 +29,7 @@ export async function onTitle(play, { hasTouchScreen = false } = {}) {
   const closed = once(browser, "close")
   try {
     const tab = new Tab(await openPage(connectTo(browser)))
-    await tab.send("Emulation.setDeviceMetricsOverride", {
-      width: 1024, height: 648, deviceScaleFactor: 1, mobile: false,
-    })
+    await tab.resize(1024, 648)
     await tab.send("Emulation.setTouchEmulationEnabled", { enabled: hasTouchScreen })
     await tab.send("Page.enable")
     await tab.send("Page.addScriptToEvaluateOnNewDocument", { source: `(${holdFrames})()` })
@@ -118,6 +116,11 @@ class Tab {
     }
 
     throw new Error(`no answer came from ${inPage} for ${values}`)
+  }
+
+  resize(width, height) {
+    const screen = { width, height, deviceScaleFactor: 1, mobile: false }
+    return this.send("Emulation.setDeviceMetricsOverride", screen)
   }
 
   frameAfter(milliseconds) { return this.run(it => runFrame(it), milliseconds) }
