@@ -256,6 +256,10 @@ drawn gestures of three fingers in stick.tests, and of three mouse buttons in te
 **Each tap on a button acts exactly once.** This is only tested, with drawn gestures of three
 fingers in taps.tests, and with flicks in test/touch.mjs. The touches are emulated.
 
+**In any window that's 320 or more wide, the gauges stand 8 pixels apart and show their figures
+whole, and the sea doesn't jump as a figure grows.** This is only tested, with the widest figures at
+each width up to 1,300. The bars and stars in high contrast are tested too, in emulated colors.
+
 The rest is tested and not proved: the recoil and handling, the search for a way home, the advice,
 and the gauges, picture and chart, which page tests read back in Chromium. Page tests play two whole
 jobs, one of them drawn, with the keys and the pointer. The sound runs in the tests, but nobody has
@@ -269,8 +273,8 @@ listened to it.
   editor.stet has the board's, shelf.stet has the kept jobs, question.stet asks before one is
   replaced, and sharing.stet opens links.
 - test/ has scripts that drive Chromium themselves, since a page test can't hold the right button,
-  flick, force colors, or read the words on a canvas. They run `chromium`, or what CHROME or
-  CHROME_PATH names.
+  flick, force colors, measure text, or read the words on a canvas. They run `chromium`, or what
+  CHROME or CHROME_PATH names.
 
 The page uses Stet's look, icons, dialog, toasts, shortcuts, undo and zoomable. Keys that are held
 have their own handler, since shortcuts only hears presses. For the same reason the help is written

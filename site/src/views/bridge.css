@@ -41,6 +41,7 @@
 }
 
 @media (max-width: 640px) {
+  .dashboard { padding-block: 0.45rem; }
   .switches { display: grid; grid-template-columns: auto auto; }
 }
 

@@ -2,16 +2,19 @@
   display: grid;
   flex: 1;
   grid-template-columns: 1fr 1fr 1fr minmax(13.5rem, 1.1fr);
-  gap: 0.4rem clamp(0.9rem, 2.6vw, 2.4rem);
+  gap: 0.5rem clamp(0.65rem, 2.6vw, 2.4rem);
   max-width: 72rem;
+  /* With this, digits are as wide in any device's font as in Arial. */
+  font-size-adjust: ch-width 0.556;
   font-variant-numeric: tabular-nums;
   white-space: nowrap;
 }
 
 .gauge { display: grid; gap: 3px; min-width: 0; container-type: inline-size; }
-p { display: flex; justify-content: space-between; align-items: baseline; column-gap: 0.4rem; min-width: 0; margin: 0; font-size: 0.85rem; line-height: 1.2; }
+p { display: flex; justify-content: space-between; align-items: baseline; column-gap: 0.4rem; min-width: 0; margin: 0; font-size: 0.85rem; line-height: 1.2; white-space: nowrap; }
 b { font-size: 1.2rem; }
-small { color: var(--mist); font-size: 0.75rem; line-height: 1.2; }
+/* The longest, "540,000 dug, 540,000 laid", is 11.6 em wide, so at 8.4cqi it fills 97% of a gauge. */
+small { color: var(--mist); font-size: min(0.75rem, 8.4cqi); line-height: 0.9rem; }
 .name { max-width: 100%; overflow: hidden; text-overflow: ellipsis; white-space: nowrap; }
 .alarm { color: var(--coral); }
 
@@ -53,7 +56,7 @@ small { color: var(--mist); font-size: 0.75rem; line-height: 1.2; }
   .side-view { display: none; }
   p { font-size: 0.75rem; }
   b { font-size: 0.95rem; }
-  small { font-size: 0.68rem; }
+  small { font-size: min(0.68rem, 8.4cqi); line-height: 0.8rem; }
 }
 
 @media (max-width: 640px) {
@@ -61,6 +64,7 @@ small { color: var(--mist); font-size: 0.75rem; line-height: 1.2; }
 }
 
 /* This goes by the gauge's width and not its text, so that the sea doesn't jump as a figure grows. */
-@container (max-width: 7rem) {
+@container (max-width: 7.3rem) {
   p { flex-direction: column; }
+  small { height: 2lh; font-size: 0.68rem; white-space: normal; text-wrap: balance; }
 }
