@@ -27,7 +27,8 @@ It's written in Stet, whose pages are experimental. It has only been tried in Ch
 | Sound | M | The sound button |
 
 The keys are named for an American keyboard, and are in the same places on any other. E, Q, P and M
-also answer to their own letters, wherever those aren't on a key that drives.
+also answer to their own letters, and a key's letter wins over its place unless that key drives. So
+on Bépo the key in M's place dumps the load, since it types Q.
 
 The mouse sprays from a press of its left button on the sea until that button is let go, whatever
 the others do. Where the stick shows, the left button works that in the same way.
@@ -42,8 +43,9 @@ A button acts once for each tap, as the finger lifts, whatever other fingers are
 that slides away, or that scrolls or zooms the page, hasn't tapped.
 
 Only sand above high water counts as island, and it's drawn pale. Red hatching marks the water
-that's too shallow at your present load. If you wall yourself in you can dig out through sand, but
-not through rock.
+that's too shallow at your present load. "Walled in" means that there's no way home afloat, even
+with an empty hopper. You can dig out through sand, but not through rock, and you may still scrape
+over a low bar.
 
 Dump drops the load through doors in the bottom, with no recoil. Opening them stops the pump, which
 stays off until you start it. With an empty hopper, Dump does nothing. Up to 75 m³ runs out in a
@@ -67,7 +69,8 @@ earned is solid, and one that's missed is hollow.
 
 The browser keeps each job's best stars and fill, and no chart or unfinished job. The page doesn't
 ask before it drops those. A job under way is lost on Start over, All jobs or a reload. A chart that
-you haven't saved is lost, with its name, when you leave the results or reload.
+you haven't saved is lost, with its name, when you leave the results or reload. Opening any link,
+even a bad one, drops a job under way or an unsaved drawing.
 
 ## Drawing a job
 
