@@ -222,12 +222,12 @@ as it stands.
 
 **A kept outline is never replaced or deleted unless the player has said yes.**
 
-- Proved: the page gives a job that it has read from storage another outline only after the answer
-  Replace, to a question about that job exactly as it was read. It deletes a job only after a yes.
-- Only tested: that each button gives its own answer, what Keep both does, and that a save or a
-  deletion goes to the right stored job. So are the order of the list, saves from two tabs, and a
-  browser that won't store. If two tabs change the same job within a few milliseconds, one change
-  may be lost.
+- Proved: the page changes a kept job's outline only after the answer Replace, to a question about
+  that job exactly as it stands. It deletes a job only after a yes.
+- Only tested: that each button gives its own answer, and what Keep both does. So is that a save
+  starts from the right stored job, and never writes a fresh one over it. So are the order of the
+  list, saves from two tabs, and a browser that won't store. If two tabs change the same job within
+  a few milliseconds, one change may be lost.
 
 **A best result belongs only to the job and the very outline that earned it.**
 
