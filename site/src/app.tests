@@ -1,6 +1,7 @@
 import test_tabs { BrowserTab, becomes_true, css, open_tab, role, wait }
 import ./figures { clock }
-import ./player { color_of, gauge, numbers_in, start_job }
+import ./helpers/readings { boat, color_of, gauge, is_paused, sand }
+import ./player { start_job }
 import ./rules/jobs { Job }
 
 with test_tabs
@@ -44,7 +45,7 @@ test "the game keeps real time on a screen of any rate" {
   tab.key_down("a")
   wait(2500ms)
   expect gauge(tab, "tide")[0] == "2:28"
-  expect (numbers_in(gauge(tab, "hopper")[0])[0] - 4500).abs() <= 90
+  expect (sand(tab).aboard - 4500).abs() <= 90
 }
 
 test "a full hopper sits the boat deeper, and spraying lays exactly what was dug" {
@@ -62,8 +63,8 @@ test "a full hopper sits the boat deeper, and spraying lays exactly what was dug
   tab.point_at(css(".sea"), 250.0, 20.0)
   tab.pointer_down()
   wait(1s)
-  aboard = numbers_in(gauge(tab, "hopper")[0])[0]
-  expect 5000 < aboard < 7000 and numbers_in(gauge(tab, "hopper")[1]) == [9000, 9000 - aboard]
+  books = sand(tab)
+  expect 5000 < books.aboard < 7000 and books.dug == 9000 and books.laid == 9000 - books.aboard
   wait(3s)
   expect gauge(tab, "hopper") == ["0 m³", "9,000 dug, 9,000 laid"]
   expect gauge(tab, "keel")[1] == "Draft 0.80 m"
@@ -76,8 +77,8 @@ test "every job is still running after ten seconds of spray, and its books balan
   tab.key_down("space")
   wait(10400ms)
   expect tab.is_visible("Pump") and gauge(tab, "tide")[0] == clock(job.plan().tide.seconds - 10)
-  [dug, laid] = numbers_in(gauge(tab, "hopper")[1]) else panic("no books")
-  expect dug == numbers_in(gauge(tab, "hopper")[0])[0] + laid and laid > 0
+  books = sand(tab)
+  expect books.dug == books.aboard + books.laid and books.laid > 0
 }
 
 // The harbor's dashed ring reaches 190 m east.
@@ -89,12 +90,12 @@ test "the mate sends a boat back out of the harbor, and stops once it has left" 
   tab.key_down("s")
   wait(3s)
   expect not tab.is_visible(warning)
-  expect becomes_true(3s, () => numbers_in(tab.name_of(css(".sea")))[0] < 190)
+  expect becomes_true(3s, () => boat(tab).east < 190)
   tab.key_up("s")
   expect becomes_true(1s, () => tab.is_visible(warning))
 
   tab.key_down("w")
-  expect becomes_true(9s, () => numbers_in(tab.name_of(css(".sea")))[0] > 190)
+  expect becomes_true(9s, () => boat(tab).east > 190)
   expect becomes_true(1s, () => tab.is_visible("The hopper is empty. Start the pump to dig more."))
 }
 
@@ -116,9 +117,9 @@ test "the pilot's stars aren't the player's, and it goes on to its next job" {
   tab.resize(400, 300)
   tab.set_frame_rate(5)
   wait(20s)
-  expect becomes_true(2m, () => numbers_in(tab.name_of(css(".sea")))[0] < 240)
+  expect becomes_true(2m, () => boat(tab).east < 240)
   tab.set_frame_rate(120)
-  expect becomes_true(10s, () => numbers_in(tab.name_of(css(".sea")))[0] > 300)
+  expect becomes_true(10s, () => boat(tab).east > 300)
   tab.set_frame_rate(5)
   wait(2s)
   expect tab.count(css(".job")) == 5 and tab.stored(:local, "logbook") is none
@@ -129,15 +130,14 @@ test "pausing stops the tide, and lets go of the spray" {
   tab.key_down("space")
   wait(2400ms)
   tab.press(each("p", "escape"))
-  before = (gauge(tab, "tide"), gauge(tab, "hopper"))
+  (tide, books) = (gauge(tab, "tide"), sand(tab))
   wait(3s)
-  expect tab.is_visible(role(:dialog, "Paused"))
-    and (gauge(tab, "tide"), gauge(tab, "hopper")) == before
+  expect is_paused(tab) and gauge(tab, "tide") == tide and sand(tab) == books
 
   tab.click("Resume")
   wait(2s)
   expect gauge(tab, "tide")[0] == "2:26"
-  expect numbers_in(gauge(tab, "hopper")[1])[1] == numbers_in(before.1[1])[1] > 0
+  expect sand(tab).laid == books.laid > 0
 }
 
 test "the help says when the harbor ends a job" {
@@ -156,7 +156,7 @@ test "leaving the tab pauses the job" {
   tab.hide()
   wait(20s)
   tab.show()
-  expect tab.is_visible(role(:dialog, "Paused")) and gauge(tab, "tide")[0] >= "2:29"
+  expect is_paused(tab) and gauge(tab, "tide")[0] >= "2:29"
 }
 
 test "starting over gives a fresh sea, with the pump running again" {
@@ -180,7 +180,7 @@ test "Space sprays, and doesn't press the button that was last clicked" {
   wait(1s)
   tab.key_up("space")
   expect tab.attribute("Pump", "aria-pressed") == "true"
-  expect numbers_in(gauge(tab, "hopper")[1])[1] > 0
+  expect sand(tab).laid > 0
 }
 
 test "P pauses and resumes, and the keys still work afterward" {
@@ -198,9 +198,9 @@ test "pressing Command lets go of the spray" {
   tab.key_down("space")
   wait(1s)
   tab.press("meta+k")
-  laid = numbers_in(gauge(tab, "hopper")[1])[1]
+  laid = sand(tab).laid
   wait(1s)
-  expect numbers_in(gauge(tab, "hopper")[1])[1] == laid > 0
+  expect sand(tab).laid == laid > 0
 }
 
 test "random clicks and keys break nothing" {

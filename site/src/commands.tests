@@ -1,9 +1,8 @@
-import test_tabs { BrowserTab, css, role, wait }
+import test_tabs { css, wait }
+import ./helpers/readings { is_paused }
 import ./player { start_job }
 
 with test_tabs
-
-fn is_paused(tab: BrowserTab) -> Bool { tab.is_visible(role(:dialog, "Paused")) }
 
 test "a job that's paused in the middle of a spray stays paused when Space is let go" {
   tab = start_job()

@@ -1,5 +1,6 @@
 import test_tabs { BrowserTab, css, role, wait }
-import ./player { answer, color_of, draw_long_bar, gauge, give_up, open_board, shows, stroke }
+import ./helpers/readings { color_of, gauge, shows }
+import ./player { answer, draw_long_bar, give_up, open_board, stroke }
 import ./rules/drawing { long_bar }
 
 with test_tabs

@@ -1,7 +1,7 @@
 // What the page tests share, including a player who can see only what the page shows.
-import test_tabs { BrowserTab, TestColor, css, open_blank_tab, open_tab, wait }
+import test_tabs { BrowserTab, css, open_blank_tab, open_tab, wait }
 import vectors { vec2 }
-import ./rules/drawing { Drawing }
+import ./helpers/readings { boat, fill_percent, gauge }
 import ./rules/grid { Point, angle_of, cell_at, cells_around, center_of, turn_between, unit_toward }
 
 // This window shows exactly the whole sea. A low frame rate makes the tests quick, and doesn't
@@ -63,9 +63,6 @@ pub fn draw_long_bar(name: Str = "Long Bar") -> BrowserTab {
   tab
 }
 
-// The names of the drawn jobs that the title lists.
-pub fn listed(tab: BrowserTab) -> List<Text> { tab.texts(css(".kept b")) }
-
 pub fn answer(tab: BrowserTab, button: Str) { tab.click(css("dialog button", text: button)) }
 
 pub fn give_up(tab: BrowserTab) {
@@ -74,38 +71,6 @@ pub fn give_up(tab: BrowserTab) {
   tab.key_up("w")
   tab.click("Pause")
   tab.click("Give up")
-}
-
-// The board's area and tide.
-pub fn measures(tab: BrowserTab) -> List<Text> { tab.texts(css(".measures dd")) }
-
-// The cells that a picture shows as sand, read back from its rectangles.
-fn cells_shown(tab: BrowserTab, picture: Str) -> List<Int> {
-  path = tab.attribute(css("{picture} .sand"), "d") else ""
-  var cells = List<Int>()
-  for rectangle in path.split('M').list()[1..] {
-    [end, row, run] =
-      numbers_in(rectangle.replace("v1h-", " ").replace("v-1z", "")) else panic("not a rectangle")
-    for column in end - run..end { cells.push(row * 128 + column) }
-  }
-
-  cells
-}
-
-pub fn shows(tab: BrowserTab, drawing: Drawing, picture: Str = ".map") -> Bool {
-  cells_shown(tab, picture) == drawing.cells().map(cell => Int(cell))
-}
-
-pub fn gauge(tab: BrowserTab, name: Str) -> List<Text> { tab.texts(css(".{name} :is(b, small)")) }
-
-// The whole numbers in a text, such as 1200 and 0 in "1,200 dug, 0 laid".
-pub fn numbers_in(text: Str) -> List<Int> {
-  text.replace(",", "").words().list().filter_map(word => word.to_int())
-}
-
-// The color at a place on the sea, given in cells.
-pub fn color_of(tab: BrowserTab, x: F64, y: F64) -> TestColor {
-  tab.color_at(css(".sea"), x * 8.0, y * 8.0)
 }
 
 // This is about the same shape as Tern Cay, so `build_tern_cay` can play it.
@@ -123,9 +88,9 @@ pub fn build_tern_cay(tab: BrowserTab) -> Int {
   var held = Set<Text>(), bursts = 0, filled = 0, is_done = false
   tab.key_down("w")
   while tab.is_visible("Pump") {
-    [east, south, degrees] = numbers_in(tab.name_of(css(".sea"))) else panic("no position")
-    here = vec2(F64(east), F64(south)) / 10.0
-    filled = numbers_in(gauge(tab, "island")[0].replace("%", ""))[0]
+    seen = boat(tab)
+    here = vec2(F64(seen.east), F64(seen.south)) / 10.0
+    filled = fill_percent(tab)
     expect tab.texts(css(".goal")).map(star => star == "★") == [filled >= 60, filled >= 90]
     if not is_done and filled >= 65 {
       is_done = true
@@ -134,7 +99,7 @@ pub fn build_tern_cay(tab: BrowserTab) -> Int {
 
     around = middle + unit_toward(angle_of(here - middle) + 0.3) * 18.0
     goal = if is_done and here.x < 58.0 { vec2(12.0, 40.0) } else { around }
-    turn = turn_between(F64(degrees - 90).to_radians(), angle_of(goal - here))
+    turn = turn_between(F64(seen.heading - 90).to_radians(), angle_of(goal - here))
     spot = center_of(spots[bursts / 3 % spots.size])
     is_in_range = (spot - here).length() < 27.0
 

@@ -1,5 +1,6 @@
 import test_tabs { BrowserTab, css, open_tab }
-import ./player { draw_long_bar, listed, measures, open_board, shows, stroke }
+import ./helpers/readings { is_asking, listed, measures, shows }
+import ./player { draw_long_bar, open_board, stroke }
 import ./rules/design { named }
 import ./rules/drawing { atoll, long_bar }
 import ./shelf { award_star }
@@ -88,7 +89,7 @@ test "a link that's pasted while a question is open answers it with no" {
   tab.click("Play")
   expect tab.count(css("dialog")) == 1
   tab.visit("/#{link_text(named("Atoll", atoll()))}")
-  expect tab.count(css("dialog")) == 0 and shows(tab, atoll())
+  expect not is_asking(tab) and shows(tab, atoll())
   tab.click("Back")
   expect shows(tab, long_bar(), picture: ".kept") and tab.count(css(".best")) == 1
 }

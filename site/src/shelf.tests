@@ -1,8 +1,8 @@
 import json
 import test_tabs { BrowserTab, css, open_tab, wait }
+import ./helpers/readings { cards, gauge, is_asking, listed, measures, shows }
 import ./player {
-  answer, build_tern_cay, draw_long_bar, draw_tern_cay, gauge, give_up, listed, measures,
-  open_board, shows, stroke, tap_with_second_finger,
+  answer, build_tern_cay, draw_long_bar, draw_tern_cay, give_up, stroke, tap_with_second_finger,
 }
 import ./rules/drawing { long_bar, stroked }
 
@@ -134,7 +134,7 @@ test "a new name keeps a job's star, and a new outline clears it once the player
   stroke(tab, [(800, 360)])
   tab.click("Undo")
   tab.click("Save")
-  expect tab.count(css("dialog")) == 0 and title.texts(css(".kept .best")) == ["64% ★☆☆"]
+  expect not is_asking(tab) and title.texts(css(".kept .best")) == ["64% ★☆☆"]
 
   stroke(tab, [(800, 360)])
   for button in ["Save", "Play"] {
@@ -148,13 +148,6 @@ test "a new name keeps a job's star, and a new outline clears it once the player
   expect shows(title, stroked(long_bar(), :erase, [(800, 360)]), picture: ".kept")
   expect title.texts(css(".best")) == ["97% ★★★"]
 }
-
-// The title's kept jobs, each as its name, any result, its area and its tide.
-fn cards(tab: BrowserTab) -> List<Text> {
-  tab.texts(css(".kept")).map(card => card.replace(" Start Edit Delete", ""))
-}
-
-fn is_asking(tab: BrowserTab) -> Bool { tab.count(css("dialog")) > 0 }
 
 // Long Bar is kept, and the page has been asked to save North Bar from the same board.
 fn saving_second_island() -> BrowserTab {

@@ -1,5 +1,6 @@
 import test_tabs { BrowserTab, css, open_blank_tab, open_tab }
-import /site/src/player { measures, open_board, shows, stroke }
+import /site/src/helpers/readings { measures, shows }
+import /site/src/player { open_board, stroke }
 import /site/src/rules/drawing { Drawing, atoll, long_bar, stroked }
 
 with test_tabs

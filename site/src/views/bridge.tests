@@ -1,12 +1,11 @@
-import test_tabs { BrowserTab, css, role, wait }
-import /site/src/player { draw_long_bar, fill_hopper, gauge, numbers_in, start_job, start_on_phone }
+import test_tabs { BrowserTab, css, wait }
+import /site/src/helpers/readings { gauge, is_paused, sand }
+import /site/src/player { draw_long_bar, fill_hopper, start_job, start_on_phone }
 
 with test_tabs
 
 // The names of those that show as on, of Pump and Dump.
 fn switched_on(tab: BrowserTab) -> List<Text> { tab.texts(css(".machine[aria-pressed=true]")) }
-
-fn aboard(tab: BrowserTab) -> Int { numbers_in(gauge(tab, "hopper")[0])[0] }
 
 fn expect_load_runs_out(tab: BrowserTab) {
   expect switched_on(tab) == ["Dump"]
@@ -38,7 +37,7 @@ test "Dump answers a second finger, while the first goes on steering" {
     tab.finger_down("Dump", 20.0, 20.0, finger: 2)
     tab.finger_up(finger: 2)
     wait(400ms)
-    expect switched_on(tab).has("Dump") == is_open and aboard(tab) == 9000 - 24 * 75
+    expect switched_on(tab).has("Dump") == is_open and sand(tab).aboard == 9000 - 24 * 75
   }
 
   expect tab.bounding_box(css(".knob")).y < tab.bounding_box(css(".stick")).y
@@ -67,7 +66,7 @@ fn one_second_into_dump() -> BrowserTab {
   fill_hopper(tab)
   tab.press("q")
   wait(1s)
-  expect aboard(tab) == 4500
+  expect sand(tab).aboard == 4500
   tab
 }
 
@@ -75,12 +74,12 @@ test "a second Q keeps the rest aboard, and E then digs" {
   tab = one_second_into_dump()
   tab.press("q")
   wait(1s)
-  expect aboard(tab) == 4500 and switched_on(tab) == []
+  expect sand(tab).aboard == 4500 and switched_on(tab) == []
 
   tab.press("q")
   tab.press("e")
   wait(1s)
-  expect aboard(tab) == 4500 + 1800 and switched_on(tab) == ["Pump"]
+  expect sand(tab).aboard == 4500 + 1800 and switched_on(tab) == ["Pump"]
 }
 
 test "a pause leaves the doors open, and the rest runs out after it" {
@@ -89,7 +88,7 @@ test "a pause leaves the doors open, and the rest runs out after it" {
   wait(1s)
   tab.press("q")
   wait(1s)
-  expect tab.is_visible(role(:dialog, "Paused")) and aboard(tab) == 4500
+  expect is_paused(tab) and sand(tab).aboard == 4500
   tab.click("Resume")
   expect_load_runs_out(tab)
 }

@@ -1,5 +1,6 @@
 import test_tabs { BoundingBox, BrowserTab, css, open_blank_tab, wait }
-import /site/src/player { gauge, numbers_in, start_job, start_on_phone }
+import /site/src/helpers/readings { gauge, sand }
+import /site/src/player { start_job, start_on_phone }
 
 with test_tabs
 
@@ -61,7 +62,7 @@ test "on a phone, six digits of sand keep inside their gauge, and don't move the
   tab.key_down("w")
   tab.key_down("space")
   wait(80s)
-  expect numbers_in(gauge(tab, "hopper")[1]).map(sand => sand >= 100_000) == [true, true]
+  expect sand(tab).dug >= 100_000 and sand(tab).laid >= 100_000
   expect seas_on_phones(tab) == at_first
 
   for (width, height) in phones {

@@ -1,6 +1,7 @@
 import random
-import test_tabs { BrowserTab, css, wait }
-import /site/src/player { gauge, numbers_in, start_on_phone }
+import test_tabs { css, wait }
+import /site/src/helpers/readings { Sand, Whereabouts, boat, sand }
+import /site/src/player { start_on_phone }
 
 with test_tabs
 
@@ -15,10 +16,10 @@ table Spot  | x: F64 | y: F64 {
 type Step = land(finger: Int, Spot) | slide(finger: Int, Spot) | lift(finger: Int) | hold(Duration)
 
 // Gives the boat's place and the sand after each hold. The recoil shows where the nozzle aimed.
-fn outcome_of(steps: [Step]) -> List<Text> {
+fn outcome_of(steps: [Step]) -> List<(Whereabouts, Sand)> {
   tab = start_on_phone(height: 800)
   wait(400ms)
-  var seen = List<Text>()
+  var seen = List<(Whereabouts, Sand)>()
   for step in steps {
     match step {
       :land(finger, spot) => tab.finger_down(css(".game"), spot.x, spot.y, finger: finger)
@@ -26,7 +27,7 @@ fn outcome_of(steps: [Step]) -> List<Text> {
       :lift(finger) => tab.finger_up(finger: finger)
       :hold(time) => {
         wait(time)
-        seen.push("{tab.name_of(css(".sea"))} {gauge(tab, "hopper")[1]}")
+        seen.push((boat(tab), sand(tab)))
       }
     }
   }
@@ -70,7 +71,7 @@ test "the nozzle swings to a still finger once the first lifts, and stops when b
     :hold(1s),
   ])
 
-  [first, second, third] = handed_over.map(it => numbers_in(it)[4]) else panic("three holds")
+  [first, second, third] = handed_over.map(((_, books)) => books.laid) else panic("three holds")
   expect 0 < first < second == third
 }
 

@@ -1,12 +1,8 @@
 import test_tabs { BrowserTab, TestColor, becomes_true, css, role, wait }
-import /site/src/player { build_tern_cay, color_of, gauge, numbers_in, start_job }
+import /site/src/helpers/readings { Sand, color_of, gauge, total }
+import /site/src/player { build_tern_cay, start_job }
 
 with test_tabs
-
-fn total(tab: BrowserTab, label: Str) -> Int {
-  row = tab.texts(css(".totals dt")).find(label) else panic("there's no total for {label}")
-  numbers_in(tab.texts(css(".totals dd"))[row].replace("%", "").replace(".", ""))[0]
-}
 
 // The color at a place on the chart, given in cells.
 fn chart_color(tab: BrowserTab, x: F64, y: F64) -> TestColor {

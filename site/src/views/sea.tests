@@ -1,5 +1,6 @@
 import test_tabs { BrowserTab, TestColor, becomes_true, css, role, wait }
-import /site/src/player { color_of, fill_hopper, gauge, numbers_in, start_job }
+import /site/src/helpers/readings { boat, color_of, gauge }
+import /site/src/player { fill_hopper, start_job }
 import /site/src/rules/voyage { Voyage }
 
 with test_tabs
@@ -29,15 +30,15 @@ test "sand comes down under the pointer, and the recoil drives the boat the othe
   tab.key_up("w")
   tab.point_at(css(".sea"), 66.0 * 8.0, 34.0 * 8.0)
   wait(1s)
-  before = numbers_in(tab.name_of(css(".sea")))
+  before = boat(tab)
   expect not is_pale_sand(color_of(tab, 66.0, 34.0))
 
   tab.pointer_down()
   wait(1600ms)
   tab.pointer_up()
   wait(2s)
-  after = numbers_in(tab.name_of(css(".sea")))
-  expect after[0] < before[0] - 30 and after[1] > before[1]
+  after = boat(tab)
+  expect after.east < before.east - 30 and after.south > before.south
   expect is_pale_sand(color_of(tab, 66.0, 34.0)) and not is_pale_sand(color_of(tab, 73.0, 34.0))
   expect gauge(tab, "island")[0] != "0%" and gauge(tab, "island")[1] == "0% spilled outside"
 }

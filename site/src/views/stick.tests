@@ -1,18 +1,17 @@
 import random
 import test_tabs { BrowserTab, css, wait }
-import /site/src/player { gauge, numbers_in, start_on_phone }
+import /site/src/helpers/readings { boat, sand }
+import /site/src/player { start_on_phone }
 
 with test_tabs
-
-fn sand_laid(tab: BrowserTab) -> Int { numbers_in(gauge(tab, "hopper")[1])[1] }
 
 test "the boat turns to follow the stick" {
   tab = start_on_phone()
   tab.finger_down(css(".stick"), 64.0, 2.0)
   wait(5s)
-  [_, south, heading] = numbers_in(tab.name_of(css(".sea"))) else panic("no position")
-  expect south < 320 and (heading < 10 or heading > 350)
-  expect sand_laid(tab) == 0 and not tab.overflows_horizontally(css(".dashboard"))
+  after = boat(tab)
+  expect after.south < 320 and (after.heading < 10 or after.heading > 350)
+  expect sand(tab).laid == 0 and not tab.overflows_horizontally(css(".dashboard"))
 }
 
 test "one finger sprays while another steers, and an interrupted touch lets go of both" {
@@ -20,13 +19,13 @@ test "one finger sprays while another steers, and an interrupted touch lets go o
   tab.finger_down(css(".stick"), 126.0, 64.0)
   tab.finger_down(css(".sea"), 300.0, 250.0, finger: 2)
   wait(1s)
-  expect sand_laid(tab) > 0 and tab.bounding_box(css(".knob")).x > 80.0
+  expect sand(tab).laid > 0 and tab.bounding_box(css(".knob")).x > 80.0
 
   tab.cancel_touch()
   wait(200ms)
-  laid = sand_laid(tab)
+  laid = sand(tab).laid
   wait(1s)
-  expect sand_laid(tab) == laid and tab.bounding_box(css(".knob")).x < 55.0
+  expect sand(tab).laid == laid and tab.bounding_box(css(".knob")).x < 55.0
 }
 
 // How far east and south of its middle the knob is, in tenths of the farthest that it can go.
@@ -53,11 +52,11 @@ test "a second finger that brushes the stick doesn't take it from the first" {
   tab.finger_up(finger: 2)
   expect knob(tab) == (10, 0)
   wait(3s)
-  [east, south, heading] = numbers_in(tab.name_of(css(".sea"))) else panic("no position")
-  expect east > 400 and (south, heading) == (400, 90)
+  after = boat(tab)
+  expect after.east > 400 and after.south == 400 and after.heading == 90
 
   tab.finger_move(css(".stick"), 64.0, 126.0)
-  expect knob(tab) == (0, 10) and sand_laid(tab) == 0
+  expect knob(tab) == (0, 10) and sand(tab).laid == 0
 }
 
 test "the second finger has the stick once the first lifts, and the motor stops when both have" {
@@ -69,9 +68,9 @@ test "the second finger has the stick once the first lifts, and the motor stops 
   expect knob(tab) == (0, 0)
 
   wait(10s)
-  at_rest = tab.name_of(css(".sea"))
+  at_rest = boat(tab)
   wait(1s)
-  expect tab.name_of(css(".sea")) == at_rest
+  expect boat(tab) == at_rest
 }
 
 test "a thumb that stays on the stick through a pause steers again once it moves" {
@@ -143,10 +142,10 @@ fn expect_fingers_obeyed(gestures: [Gesture]) {
   var contacts = List<Contact>()
   for gesture in gestures {
     perform(tab, gesture, edit contacts)
-    laid = sand_laid(tab)
+    laid = sand(tab).laid
     wait(200ms)
     expect knob(tab) == (contacts.first_where(it => it.began != :sea)?.spot.knob else (0, 0))
-    expect (sand_laid(tab) > laid) == contacts.any(it => it.began == :sea)
+    expect (sand(tab).laid > laid) == contacts.any(it => it.began == :sea)
   }
 }
 

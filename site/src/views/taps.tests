@@ -1,13 +1,9 @@
 import random
-import test_tabs { BrowserTab, css, role, wait }
-import /site/src/player {
-  fill_hopper, gauge, listed, measures, start_on_phone, stroke, tap_with_second_finger,
-}
+import test_tabs { BrowserTab, css, wait }
+import /site/src/helpers/readings { gauge, is_on, is_paused, listed, measures }
+import /site/src/player { fill_hopper, start_on_phone, stroke, tap_with_second_finger }
 
 with test_tabs
-
-fn is_on(tab: BrowserTab, button: Str) -> Bool { tab.attribute(button, "aria-pressed") == "true" }
-fn is_paused(tab: BrowserTab) -> Bool { tab.is_visible(role(:dialog, "Paused")) }
 
 fn is_clock_running(tab: BrowserTab) -> Bool {
   before = gauge(tab, "tide")[0]
