@@ -1,7 +1,7 @@
-import test_tabs { BrowserTab, becomes_true, css, open_tab, role, wait }
+import test_tabs { BrowserTab, becomes_true, css, role, wait }
 import ./figures { clock }
 import ./helpers/readings { boat, color_of, gauge, is_paused, sand }
-import ./player { start_job }
+import ./helpers/tabs { open_page, start_job }
 import ./rules/jobs { Job }
 
 with test_tabs
@@ -100,8 +100,7 @@ test "the mate sends a boat back out of the harbor, and stops once it has left" 
 }
 
 test "the pilot builds behind the title, and leaves nothing in the player's job" {
-  tab = open_tab("/")
-  tab.set_frame_rate(5)
+  tab = open_page()
   wait(1s)
   expect tab.count(css(".job")) == 5 and not tab.is_visible("Pump")
   tab.click("Start The Sickle")
@@ -113,9 +112,8 @@ test "the pilot builds behind the title, and leaves nothing in the player's job"
 // The pilot's ending lasts for one tick, so the page needs a frame for each if it's to see it.
 test "the pilot's stars aren't the player's, and it goes on to its next job" {
   set_time_limit(5m)
-  tab = open_tab("/")
+  tab = open_page()
   tab.resize(400, 300)
-  tab.set_frame_rate(5)
   wait(20s)
   expect becomes_true(2m, () => boat(tab).east < 240)
   tab.set_frame_rate(120)

@@ -1,6 +1,6 @@
 import test_tabs { css, wait }
 import ./helpers/readings { is_paused }
-import ./player { start_job }
+import ./helpers/tabs { start_job }
 
 with test_tabs
 

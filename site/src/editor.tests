@@ -1,6 +1,7 @@
 import test_tabs { BrowserTab, css, role, wait }
 import ./helpers/readings { color_of, gauge, shows }
-import ./player { answer, draw_long_bar, give_up, open_board, stroke }
+import ./helpers/steps { answer, move_and_give_up, stroke }
+import ./helpers/tabs { draw_long_bar, open_board }
 import ./rules/drawing { long_bar }
 
 with test_tabs
@@ -12,7 +13,7 @@ test "a drawn job plays under its own name and tide, and its results offer Edit"
   expect gauge(tab, "tide") == ["2:30", "Tide 1.20 m"] and tab.has_text(css(".keel"), "Under keel")
   expect tab.name_of(css(".sea")).contains("330 m east and 400 m south")
 
-  give_up(tab)
+  move_and_give_up(tab)
   expect tab.is_visible(role(:img, "A chart of Long Bar"))
   expect tab.texts(css(".report button")) == ["Try again", "Edit", "All jobs", "Save chart"]
   tab.click("Edit")
@@ -44,7 +45,7 @@ test "the floats and the chart mark every shore, and those of the outline that's
   wait(1s)
   shores = [(78.0, 23.0), (78.0, 29.0), (78.0, 43.0), (78.0, 49.0), (105.0, 53.0), (105.0, 59.0)]
   expect shores.all(((x, y)) => has_floats(tab, x, y)) and not has_floats(tab, 78.0, 36.0)
-  give_up(tab)
+  move_and_give_up(tab)
   wait(1s)
   expect shores.all(((x, y)) => has_dots(tab, x, y)) and not has_dots(tab, 78.0, 26.0)
 

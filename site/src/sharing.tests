@@ -1,9 +1,9 @@
-import test_tabs { BrowserTab, css, open_tab }
+import test_tabs { BrowserTab, css }
 import ./helpers/readings { is_asking, listed, measures, shows }
-import ./player { draw_long_bar, open_board, stroke }
+import ./helpers/steps { award_star, stroke }
+import ./helpers/tabs { draw_long_bar, open_board, open_page }
 import ./rules/design { named }
 import ./rules/drawing { atoll, long_bar }
-import ./shelf { award_star }
 
 with test_tabs
 
@@ -17,12 +17,6 @@ fn copy_link(tab: BrowserTab) -> Text {
   "/{place.cut('/').1 else ""}"
 }
 
-fn open_quietly(address: Str, browser: Str) -> BrowserTab {
-  tab = open_tab(address, browser: browser)
-  tab.set_frame_rate(5)
-  tab
-}
-
 test "a link shows its job in a fresh browser, which keeps it once, and only when it's saved" {
   set_time_limit(3m)
   sender = open_board()
@@ -31,7 +25,7 @@ test "a link shows its job in a fresh browser, which keeps it once, and only whe
   link = copy_link(sender)
   expect sender.has_text(css(".toasts"), "Link copied") and sender.stored_keys(:local) == []
 
-  tab = open_quietly(link, "friend")
+  tab = open_page(address: link, browser: "friend")
   expect shows(tab, atoll()) and measures(tab) == ["4.76 ha", "3:30"]
   expect tab.value("Name") == odd_name
   tab.click("Back")
@@ -63,7 +57,7 @@ test "a link to the same outline under another name is another job" {
 
 test "a link that can't be read shows the title, and stores nothing" {
   set_time_limit(3m)
-  tab = open_quietly(each("/#j", "/#job1-", "/#job1-%E0%zz.0"), "tab")
+  tab = open_page(address: each("/#j", "/#job1-", "/#job1-%E0%zz.0"))
   expect tab.is_visible(refusal) and tab.count(css(".job")) == 5 and tab.stored_keys(:local) == []
 }
 

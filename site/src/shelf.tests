@@ -1,31 +1,18 @@
-import json
-import test_tabs { BrowserTab, css, open_tab, wait }
+import test_tabs { BrowserTab, css, wait }
+import ./helpers/player { build_tern_cay, draw_tern_cay }
 import ./helpers/readings { cards, gauge, is_asking, listed, measures, shows }
-import ./player {
-  answer, build_tern_cay, draw_long_bar, draw_tern_cay, give_up, stroke, tap_with_second_finger,
+import ./helpers/steps {
+  answer, award_star, move_and_give_up, save_new, stroke, tap_with_second_finger,
 }
+import ./helpers/tabs { draw_long_bar, open_page }
 import ./rules/drawing { long_bar, stroked }
 
 with test_tabs
 
-fn save_new(tab: BrowserTab, name: Str) {
-  tab.click("Draw a job")
-  stroke(tab, [(600, 360), (1000, 360)])
-  tab.type("Name", name)
-  tab.click("Save")
-  tab.click("Back")
-}
-
-fn open_title() -> BrowserTab {
-  tab = open_tab("/")
-  tab.set_frame_rate(5)
-  tab
-}
-
 test "Play keeps the job, and after a reload it has the same cells and no result" {
   tab = draw_long_bar()
   tab.click("Play")
-  give_up(tab)
+  move_and_give_up(tab)
   tab.reload()
   expect listed(tab) == ["Long Bar"] and tab.texts(css(".kept small")) == ["2.72 ha in 2:30"]
   expect tab.count(css(".best")) == 0 and shows(tab, long_bar(), picture: ".thumbnail")
@@ -61,7 +48,7 @@ test "Back drops what hasn't been saved, and an edit changes a job in its place"
 
 test "jobs that are saved in two tabs are all kept, and Delete asks first" {
   set_time_limit(3m)
-  (north, south) = (open_title(), open_title())
+  (north, south) = (open_page(), open_page())
   save_new(north, "North")
   save_new(south, "South")
   expect listed(north) == ["South", "North"]
@@ -84,7 +71,7 @@ test "jobs that are saved in two tabs are all kept, and Delete asks first" {
 }
 
 test "a save loses no job that this tab hasn't heard of, or can't read" {
-  tab = open_title()
+  tab = open_page()
   save_new(tab, "Unheard")
   key = tab.stored_keys(:local)[0]
   unheard = tab.stored(:local, key)
@@ -104,24 +91,16 @@ test "a job that the browser won't store can still be played and edited, and the
   expect tab.has_text(css(".toasts"), "This browser wouldn't store the job.")
   expect not tab.has_text(css(".toasts"), "Saved")
   if tab.is_visible("Play") { tab.click("Play") }
-  give_up(tab)
+  move_and_give_up(tab)
   tab.click("Edit")
   expect shows(tab, long_bar())
   tab.click("Back")
   expect listed(tab) == []
 }
 
-// Gives the only kept job a star, as another tab would.
-pub fn award_star(tab: BrowserTab, is_heard: Bool = true) {
-  key = tab.stored_keys(:local).first_where(it => it.starts_with("job/")) else panic("no job")
-  var kept = json.decode<KeptJob>(tab.stored(:local, key) else "")
-  kept.record(copy kept.job, Entry { stars: 1, fill_percent: 64 })
-  tab.store(:local, key, json.encode(kept), is_heard: is_heard)
-}
-
 test "a new name keeps a job's star, and a new outline clears it once the player says yes" {
   set_time_limit(3m)
-  (tab, title) = (open_title(), open_title())
+  (tab, title) = (open_page(), open_page())
   save_new(tab, "Long Bar")
   award_star(tab)
   tab.store(:local, "logbook", `{"entries":{"tern_cay":{"stars":3,"fill_percent":97}}}`)
@@ -191,7 +170,7 @@ test "Replace leaves only the second island" {
 
 test "Keep both leaves a star with its outline, and plays the new one" {
   set_time_limit(3m)
-  tab = open_title()
+  tab = open_page()
   save_new(tab, "Long Bar")
   award_star(tab)
   tab.click("Edit Long Bar")
@@ -201,7 +180,7 @@ test "Keep both leaves a star with its outline, and plays the new one" {
   expect tab.has_text(css("dialog"), "Replacing it would clear its best result.")
   answer(tab, "Keep both")
   expect gauge(tab, "tide")[0] == "2:20"
-  give_up(tab)
+  move_and_give_up(tab)
   tab.click("Edit")
   expect measures(tab)[0] == "2.40 ha"
   tab.click("Back")
@@ -222,7 +201,7 @@ test "a new name is asked about, if it would undo the outline that another tab h
   set_time_limit(3m)
   stale = draw_long_bar()
   stale.click("Save")
-  other = open_title()
+  other = open_page()
   other.click("Edit Long Bar")
   stroke(other, [(800, 200)])
   other.click("Save")
@@ -243,7 +222,7 @@ test "a yes doesn't cover an outline or a star that came while the question was 
   if is_star {
     award_star(tab, is_heard: false)
   } else {
-    other = open_title()
+    other = open_page()
     other.click("Edit Long Bar")
     stroke(other, [(800, 200)])
     other.click("Save")
@@ -310,25 +289,25 @@ test "Edit on the results opens the job as it's now kept, unless the browser ref
   set_time_limit(3m)
   tab = draw_long_bar()
   tab.click("Play")
-  other = open_title()
+  other = open_page()
   other.click("Edit Long Bar")
   other.type("Name", "Renamed")
   other.click("Save")
-  give_up(tab)
+  move_and_give_up(tab)
   tab.click("Edit")
   expect tab.value("Name") == "Renamed"
 
   tab.set_storage_full(true)
   tab.type("Name", "Renamed once more")
   tab.click("Play")
-  give_up(tab)
+  move_and_give_up(tab)
   tab.click("Edit")
   expect tab.value("Name") == "Renamed once more"
 }
 
 test "a drawn job's star goes to that job, and not to its twin or to one of the five" {
   set_time_limit(10m)
-  tab = open_title()
+  tab = open_page()
   tab.resize(1024, 648)
   for button in ["Save", "Play"] {
     tab.click("Draw a job")

@@ -1,5 +1,5 @@
 import test_tabs { wait }
-import ./player { start_job }
+import ./helpers/tabs { start_job }
 
 with test_tabs
 

@@ -1,6 +1,7 @@
-import test_tabs { BrowserTab, css, open_blank_tab, open_tab }
+import test_tabs { BrowserTab, css }
 import /site/src/helpers/readings { measures, shows }
-import /site/src/player { open_board, stroke }
+import /site/src/helpers/steps { stroke }
+import /site/src/helpers/tabs { open_board, open_page }
 import /site/src/rules/drawing { Drawing, atoll, long_bar, stroked }
 
 with test_tabs
@@ -58,8 +59,7 @@ fn press_times(tab: BrowserTab, key: Str, times: Int) {
 }
 
 test "keys alone can draw, erase and undo" {
-  tab = open_tab("/")
-  tab.set_frame_rate(5)
+  tab = open_page()
   tab.press_in("Draw a job", "enter")
   press_times(tab, "shift+left", 4)
   expect tab.name_of(css(".map")) == "The field. The brush is 600 m east and 360 m south."
@@ -93,18 +93,8 @@ test "the keys' brush stops at the field's edge, and lifts when the focus leaves
   expect shows(tab, stroked(Drawing(), :draw, [(800, 120)]))
 }
 
-fn open_on_phone() -> BrowserTab {
-  tab = open_blank_tab()
-  tab.add_touch_screen()
-  tab.resize(390, 800)
-  tab.visit("/")
-  tab.set_frame_rate(5)
-  tab.tap("Draw a job")
-  tab
-}
-
 test "a finger draws as the mouse does, and a second one that brushes the board doesn't" {
-  tab = open_on_phone()
+  tab = open_board(is_phone: true)
   tab.finger_down(css(".map svg"), 60.0, 36.0)
   tab.finger_down(css(".map svg"), 70.0, 15.0, finger: 2)
   tab.finger_move(css(".map svg"), 100.0, 36.0)
@@ -122,7 +112,7 @@ test "a finger draws as the mouse does, and a second one that brushes the board 
 
 test "in a window of any size, the whole field shows and nothing covers it" {
   set_time_limit(3m)
-  tab = open_on_phone()
+  tab = open_board(is_phone: true)
   for (width, height) in [
     (320, 568), (390, 800), (667, 375), (844, 390), (768, 1024), (1280, 720),
   ] {

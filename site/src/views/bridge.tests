@@ -1,6 +1,7 @@
 import test_tabs { BrowserTab, css, wait }
 import /site/src/helpers/readings { gauge, is_paused, sand }
-import /site/src/player { draw_long_bar, fill_hopper, start_job, start_on_phone }
+import /site/src/helpers/steps { fill_hopper }
+import /site/src/helpers/tabs { draw_long_bar, start_job, start_on_phone }
 
 with test_tabs
 
@@ -22,7 +23,7 @@ test "Q stops the pump and dumps the load, and then the doors shut" {
 }
 
 test "so does a tap on Dump, on a phone" {
-  tab = start_on_phone(height: 800)
+  tab = start_on_phone()
   expect tab.has_text(css(".briefing"), "Tap Dump to drop your load.")
   fill_hopper(tab)
   tab.tap("Dump")
@@ -102,7 +103,7 @@ test "starting over shuts the doors, and starts the pump" {
 
 // Before there was a Dump button, the gauges had 259 pixels here, and the dashboard was 113 high.
 test "on a phone Dump is beside Pump, big enough for a thumb, and takes no room from the gauges" {
-  tab = start_on_phone(height: 800)
+  tab = start_on_phone()
   fill_hopper(tab)
   (pump, dump) = (tab.bounding_box("Pump"), tab.bounding_box("Dump"))
   expect dump.y == pump.y and pump.x + pump.width < dump.x and dump.x + dump.width < 390.0

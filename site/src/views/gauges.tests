@@ -1,6 +1,6 @@
-import test_tabs { BoundingBox, BrowserTab, css, open_blank_tab, wait }
+import test_tabs { BoundingBox, BrowserTab, css, wait }
 import /site/src/helpers/readings { gauge, sand }
-import /site/src/player { start_job, start_on_phone }
+import /site/src/helpers/tabs { open_page, start_job, start_on_phone }
 
 with test_tabs
 
@@ -26,10 +26,7 @@ test "each gauge has a gap between its label and its figure" {
 // A touch screen's larger buttons leave less room, and a full hopper has the longest figure.
 test "at any width, a label and its figure stand apart, and keep inside their gauge" {
   set_time_limit(5m)
-  tab = open_blank_tab()
-  if each(false, true) { tab.add_touch_screen() }
-  tab.visit("/")
-  tab.set_frame_rate(5)
+  tab = open_page(is_phone: each(false, true))
   tab.click("Start The Sickle")
   tab.key_down("a")
   wait(6s)

@@ -1,7 +1,7 @@
 import random
 import test_tabs { css, wait }
 import /site/src/helpers/readings { Sand, Whereabouts, boat, sand }
-import /site/src/player { start_on_phone }
+import /site/src/helpers/tabs { start_on_phone }
 
 with test_tabs
 
@@ -17,7 +17,7 @@ type Step = land(finger: Int, Spot) | slide(finger: Int, Spot) | lift(finger: In
 
 // Gives the boat's place and the sand after each hold. The recoil shows where the nozzle aimed.
 fn outcome_of(steps: [Step]) -> List<(Whereabouts, Sand)> {
-  tab = start_on_phone(height: 800)
+  tab = start_on_phone()
   wait(400ms)
   var seen = List<(Whereabouts, Sand)>()
   for step in steps {

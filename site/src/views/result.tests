@@ -1,6 +1,8 @@
 import test_tabs { BrowserTab, TestColor, becomes_true, css, role, wait }
+import /site/src/helpers/player { build_tern_cay }
 import /site/src/helpers/readings { Sand, color_of, gauge, total }
-import /site/src/player { build_tern_cay, start_job }
+import /site/src/helpers/steps { give_up, move_and_give_up }
+import /site/src/helpers/tabs { start_job }
 
 with test_tabs
 
@@ -103,8 +105,7 @@ test "giving up ends the job, and its chart can be named and saved" {
   tab = start_job()
   tab.key_down("w")
   wait(1s)
-  tab.click("Pause")
-  tab.click("Give up")
+  give_up(tab)
   expect tab.is_visible("Towed home") and total(tab, "Still aboard") == total(tab, "Sand dug") > 0
   expect total(tab, "Laid down") == 0
 
@@ -138,8 +139,7 @@ test "land outside the outline shows as spill, on the gauge and in the totals" {
   set_time_limit(3m)
   tab = spray_one_load(63.0, 45.0)
   shown = gauge(tab, "island")
-  tab.click("Pause")
-  tab.click("Give up")
+  give_up(tab)
 
   // Each of the outline's 294 cells is a hundredth of a hectare, and spill is rounded up.
   spill = (100 * total(tab, "New land")).ceil_div(294)
@@ -151,24 +151,15 @@ test "land outside the outline shows as spill, on the gauge and in the totals" {
 test "the totals count land that's neither fill nor spill as new land" {
   set_time_limit(3m)
   tab = spray_one_load(60.0, 33.0)
-  tab.click("Pause")
-  tab.click("Give up")
+  give_up(tab)
   expect tab.texts(css(".totals dd"))[..3] == ["4%", "0%", "0.16 ha"]
-}
-
-fn show_result() -> BrowserTab {
-  tab = start_job()
-  tab.key_down("w")
-  wait(400ms)
-  tab.click("Pause")
-  tab.click("Give up")
-  wait(1s)
-  tab
 }
 
 test "the zoom buttons keep off the chart and its scale bar, and still work" {
   set_time_limit(3m)
-  tab = show_result()
+  tab = start_job()
+  move_and_give_up(tab)
+  wait(1s)
   for (width, height) in [(390, 800), (1024, 648), (1280, 720)] {
     tab.resize(width, height)
     wait(1s)
@@ -185,7 +176,9 @@ test "the zoom buttons keep off the chart and its scale bar, and still work" {
 
 test "in a window of any size, the whole chart shows and nothing covers it" {
   set_time_limit(5m)
-  tab = show_result()
+  tab = start_job()
+  move_and_give_up(tab)
+  wait(1s)
   for width in [320, 390, 600, 760, 761, 844, 1024, 1280, 1920] {
     for height in [360, 648, 720, 1080] {
       tab.resize(width, height)

@@ -1,6 +1,7 @@
 import test_tabs { BrowserTab, TestColor, becomes_true, css, role, wait }
 import /site/src/helpers/readings { boat, color_of, gauge }
-import /site/src/player { fill_hopper, start_job }
+import /site/src/helpers/steps { fill_hopper }
+import /site/src/helpers/tabs { start_job }
 import /site/src/rules/voyage { Voyage }
 
 with test_tabs

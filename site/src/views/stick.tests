@@ -1,7 +1,7 @@
 import random
 import test_tabs { BrowserTab, css, wait }
 import /site/src/helpers/readings { boat, sand }
-import /site/src/player { start_on_phone }
+import /site/src/helpers/tabs { start_on_phone }
 
 with test_tabs
 

@@ -1,7 +1,8 @@
 import random
 import test_tabs { BrowserTab, css, wait }
 import /site/src/helpers/readings { gauge, is_on, is_paused, listed, measures }
-import /site/src/player { fill_hopper, start_on_phone, stroke, tap_with_second_finger }
+import /site/src/helpers/steps { fill_hopper, stroke, tap_with_second_finger }
+import /site/src/helpers/tabs { start_on_phone }
 
 with test_tabs
 
@@ -12,7 +13,7 @@ fn is_clock_running(tab: BrowserTab) -> Bool {
 }
 
 fn with_full_hopper() -> BrowserTab {
-  tab = start_on_phone(height: 800)
+  tab = start_on_phone()
   fill_hopper(tab)
   tab
 }
@@ -54,7 +55,7 @@ test "Dump keeps a tap in the middle of which another finger lands" {
 
 test "a thumb that never lifts keeps no screen's buttons from answering" {
   set_time_limit(3m)
-  tab = start_on_phone(height: 800)
+  tab = start_on_phone()
   tab.finger_down(css(".stick"), 64.0, 2.0)
   for button in ["Start over", "Give up"] {
     tab.finger_move(css(".stick"), 2.0, if button == "Give up" { 60.0 } else { 64.0 })

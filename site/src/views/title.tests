@@ -1,11 +1,12 @@
-import test_tabs { BrowserTab, css, open_blank_tab }
+import test_tabs { BrowserTab, css }
+import /site/src/helpers/tabs { open_page }
 
 with test_tabs
 
 fn open_with_logbook(saved: Str) -> BrowserTab {
-  tab = open_blank_tab()
+  tab = open_page()
   tab.store(:local, "logbook", saved)
-  tab.visit("/")
+  tab.reload()
   tab
 }
 

@@ -1,77 +1,11 @@
-// What the page tests share, including a player who can see only what the page shows.
-import test_tabs { BrowserTab, css, open_blank_tab, open_tab, wait }
+// A computer player for page tests, which can see only what the page shows.
+import test_tabs { BrowserTab, css, wait }
 import vectors { vec2 }
-import ./helpers/readings { boat, fill_percent, gauge }
-import ./rules/grid { Point, angle_of, cell_at, cells_around, center_of, turn_between, unit_toward }
-
-// This window shows exactly the whole sea. A low frame rate makes the tests quick, and doesn't
-// change what happens.
-pub fn start_job(title: Str = "Tern Cay") -> BrowserTab {
-  tab = open_tab("/")
-  tab.resize(1024, 648)
-  tab.set_frame_rate(5)
-  tab.click("Start {title}")
-  tab
+import /site/src/rules/grid {
+  Point, angle_of, cell_at, cells_around, center_of, turn_between, unit_toward,
 }
-
-pub fn start_on_phone(height: Int = 760) -> BrowserTab {
-  tab = open_blank_tab()
-  tab.add_touch_screen()
-  tab.resize(390, height)
-  tab.visit("/")
-  tab.set_frame_rate(5)
-  tab.tap("Start Tern Cay")
-  tab
-}
-
-// Unlike `tab.tap`, this leaves the first finger where it is.
-pub fn tap_with_second_finger(tab: BrowserTab, button: Str) {
-  tab.finger_down(button, 20.0, 20.0, finger: 2)
-  tab.finger_up(finger: 2)
-}
-
-// Makes the first move, and waits while the pump fills the hopper.
-pub fn fill_hopper(tab: BrowserTab) {
-  tab.key_down("w")
-  wait(200ms)
-  tab.key_up("w")
-  wait(7s)
-  expect gauge(tab, "hopper")[0] == "9,000 m³"
-}
-
-pub fn open_board(browser: Str = "tab") -> BrowserTab {
-  tab = open_tab("/", browser: browser)
-  tab.set_frame_rate(5)
-  tab.click("Draw a job")
-  tab
-}
-
-// One stroke of the mouse, through places that are given in meters east and south.
-pub fn stroke(tab: BrowserTab, places: [(Int, Int)]) {
-  for i, (east, south) in places {
-    tab.point_at(css(".map svg"), F64(east) / 10.0, F64(south) / 10.0)
-    if i == 0 { tab.pointer_down() }
-  }
-
-  tab.pointer_up()
-}
-
-pub fn draw_long_bar(name: Str = "Long Bar") -> BrowserTab {
-  tab = open_board()
-  stroke(tab, [(600, 360), (1000, 360)])
-  tab.type("Name", name)
-  tab
-}
-
-pub fn answer(tab: BrowserTab, button: Str) { tab.click(css("dialog button", text: button)) }
-
-pub fn give_up(tab: BrowserTab) {
-  tab.key_down("w")
-  wait(400ms)
-  tab.key_up("w")
-  tab.click("Pause")
-  tab.click("Give up")
-}
+import ./readings { boat, fill_percent }
+import ./steps { stroke }
 
 // This is about the same shape as Tern Cay, so `build_tern_cay` can play it.
 pub fn draw_tern_cay(tab: BrowserTab) {
