@@ -1,5 +1,5 @@
-import random
 import test_tabs { BrowserTab, css, wait }
+import /site/src/helpers/gestures { Contact, Gesture, Habits, Spot, perform, track }
 import /site/src/helpers/readings { boat, sand }
 import /site/src/helpers/tabs { start_on_phone }
 
@@ -97,43 +97,15 @@ test "a thumb that lifts during a pause leaves the motor off, and the stick free
   expect knob(tab) == (0, -10)
 }
 
-// In pixels from the stick's corner, with where the knob goes for a finger that's there.
-table Spot | x: F64 | y: F64 | knob: (Int, Int) {
-  east     | 126.0  | 64.0   | (10, 0)
-  south    | 64.0   | 126.0  | (0, 10)
-  west     | 32.0   | 64.0   | (-5, 0)
-  north    | 64.0   | 2.0    | (0, -10)
-  sea      | 264.0  | -136.0 | (7, -7)
-}
-
-type Finger = Int where 1 <= it <= 3
-
-// A touch puts a finger down, or slides it there if it's down already.
-type Gesture = touch(Finger, Spot) | lift(Finger) | interruption
-
-data Contact { finger: Finger, began: Spot, spot: Spot }
-
-// `contacts` is the fingers that are down, in the order that they came.
-fn perform(tab: BrowserTab, gesture: Gesture, edit contacts: List<Contact>) {
-  match gesture {
-    :touch(finger, spot) => {
-      if contacts.find_where(it => it.finger == finger) is some(at) {
-        tab.finger_move(css(".stick"), spot.x, spot.y, finger: finger)
-        contacts[at].spot = spot
-      } else {
-        stick = tab.bounding_box(css(".stick"))
-        tab.finger_down(css(".game"), stick.x + spot.x, stick.y + spot.y, finger: finger)
-        contacts.push(Contact { finger, began: spot, spot })
-      }
-    }
-    :lift(finger) => {
-      if contacts.any(it => it.finger == finger) { tab.finger_up(finger: finger) }
-      contacts.retain(it => it.finger != finger)
-    }
-    :interruption => {
-      if not contacts.is_empty() { tab.cancel_touch() }
-      contacts.clear()
-    }
+// Where the knob goes for a finger that began on the stick, and is now at this spot.
+fn knob_for(spot: Spot) -> (Int, Int) {
+  match spot {
+    :stick_east => (10, 0)
+    :stick_south => (0, 10)
+    :stick_west => (-5, 0)
+    :stick_north => (0, -10)
+    :sea_south => (7, -7)
+    else => panic("no test slides a finger from the stick to there")
   }
 }
 
@@ -141,32 +113,26 @@ fn expect_fingers_obeyed(gestures: [Gesture]) {
   tab = start_on_phone()
   var contacts = List<Contact>()
   for gesture in gestures {
-    perform(tab, gesture, edit contacts)
+    perform(tab, gesture)
+    track(edit contacts, gesture)
     laid = sand(tab).laid
     wait(200ms)
-    expect knob(tab) == (contacts.first_where(it => it.began != :sea)?.spot.knob else (0, 0))
-    expect (sand(tab).laid > laid) == contacts.any(it => it.began == :sea)
+    steering = contacts.first_where(it => it.began != :sea_south)
+    expect knob(tab) == (steering.map(it => knob_for(it.spot)) else (0, 0))
+    expect (sand(tab).laid > laid) == contacts.any(it => it.began == :sea_south)
   }
 }
 
-// Opening the page is slow, so this is one long session and not many short ones.
 test "the stick follows its oldest finger, and only a finger that began on the sea sprays" {
   set_time_limit(5m)
-  var rng = random.new(1)
-  expect_fingers_obeyed(List.filled_by(150, _ => {
-    finger = 1 + rng.below(3)
-    match rng.below(20) {
-      0 => Gesture.interruption
-      1..=7 => Gesture.lift(finger)
-      else => Gesture.touch(finger, Spot.all[rng.below(Spot.all.size)])
-    }
-  }))
+  spots: List<Spot> = [:stick_east, :stick_south, :stick_west, :stick_north, :sea_south]
+  expect_fingers_obeyed(Habits { landings: spots, slides: spots, slide_percent: 60 }.session(150))
 }
 
 test "three fingers have the stick in turn, each from where it has slid to" {
   set_time_limit(3m)
   expect_fingers_obeyed([
-    :touch(3, :east), :touch(1, :north), :touch(2, :south), :touch(1, :sea), :lift(3),
-    :touch(3, :west), :lift(1), :lift(2), :lift(3),
+    :land(3, :stick_east), :land(1, :stick_north), :land(2, :stick_south), :slide(1, :sea_south),
+    :lift(3), :land(3, :stick_west), :lift(1), :lift(2), :lift(3),
   ])
 }

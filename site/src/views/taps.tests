@@ -1,5 +1,6 @@
 import random
 import test_tabs { BrowserTab, css, wait }
+import /site/src/helpers/gestures { Contact, Habits, Spot, perform, track }
 import /site/src/helpers/readings { gauge, is_on, is_paused, listed, measures }
 import /site/src/helpers/steps { fill_hopper, stroke, tap_with_second_finger }
 import /site/src/helpers/tabs { start_on_phone }
@@ -79,18 +80,6 @@ test "a thumb that never lifts keeps no screen's buttons from answering" {
   expect listed(tab) == ["My island"]
 }
 
-table Spot | target: Str       | is_in_pause: Bool {
-  pump     | "[title$='(E)']"  | false
-  dump     | "[title$='(Q)']"  | false
-  sound    | "[title$='(M)']"  | false
-  pause    | "[title$='(P)']"  | false
-  stick    | ".stick"          | false
-  sea      | ".sea"            | false
-  gauge    | ".tide"           | false
-  resume   | ".pause .primary" | true
-  help     | ".pause h2"       | true
-}
-
 data Switches { is_pumping: Bool, is_dumping: Bool, is_audible: Bool, is_paused: Bool }
 
 fn switches_shown(tab: BrowserTab) -> Switches {
@@ -107,38 +96,36 @@ fn Switches.after_tap(self, spot: Spot) -> Switches {
     :sound => Switches { ..self, is_audible: not @is_audible }
     :pause => Switches { ..self, is_paused: true }
     :resume => Switches { ..self, is_paused: false }
-    :stick | :sea | :gauge | :help => self
+    else => self
   }
 }
 
-// `tapping` is none once the finger has slid away, or what it began on has gone.
-data Contact { finger: Int, tapping: Spot? }
+const under_way = Habits {
+  landings: [:pump, :dump, :sound, :pause, :stick_north, :sea_northwest, :gauge],
+  slides: [:sea_north],
+  slide_percent: 17,
+}
+
+const in_pause = Habits { ..under_way, landings: [:resume, :pause_heading], slides: [:pause_text] }
 
 test "whatever three fingers do, each tap on a button acts once, and nothing else does" {
   set_time_limit(5m)
   tab = with_full_hopper()
   var rng = random.new(1), contacts = List<Contact>(), expected = switches_shown(tab)
   for step in 0..300 {
-    finger = 1 + rng.below(3)
-    if contacts.find_where(it => it.finger == finger) is not some(at) {
-      spots = Spot.all.filter(it => it.is_in_pause == expected.is_paused)
-      spot = spots[rng.below(spots.size)]
-      tab.finger_down(css(spot.target), F64(12 + 4 * finger), 20.0, finger: finger)
-      contacts.push(Contact { finger, tapping: spot })
-    } else if rng.below(20) == 0 {
-      tab.cancel_touch()
-      contacts.clear()
-    } else if rng.below(6) == 0 {
-      backdrop = if expected.is_paused { ".pause" } else { ".sea" }
-      tab.finger_move(css(backdrop), 200.0, 200.0, finger: finger)
-      contacts[at].tapping = none
-    } else {
-      tab.finger_up(finger: finger)
-      if contacts.remove(at).tapping is some(spot) { expected = expected.after_tap(spot) }
+    habits = if expected.is_paused { in_pause } else { under_way }
+    gesture = habits.next_gesture(contacts, edit rng)
+    perform(tab, gesture)
+    if contacts.first_where(it => gesture == :lift(it.finger) and it.spot == it.began)
+        is some(tap) {
+      expected = expected.after_tap(tap.spot)
     }
 
+    track(edit contacts, gesture)
+
+    // Resume goes with the pause, which leaves a finger that was on it over the sea.
     for edit contact in contacts {
-      if contact.tapping == :resume and not expected.is_paused { contact.tapping = none }
+      if contact.spot == :resume and not expected.is_paused { contact.spot = :sea_south }
     }
 
     expect (step, switches_shown(tab)) == (step, expected)
