@@ -1,5 +1,5 @@
 import test_tabs { css, wait }
-import ./helpers/readings { is_paused }
+import ./helpers/readings { gauge, is_paused, sand }
 import ./helpers/tabs { start_job }
 
 with test_tabs
@@ -102,4 +102,35 @@ test "the help has a key for every shortcut" {
   tab.click("Pause")
   shown = tab.texts(css("dialog kbd kbd")).map(cap => cap.lower_ascii())
   expect Shortcut.all.filter(id => not commands.any(it => it.id == id and shown.has(it.keys))) == []
+}
+
+test "Space sprays, and doesn't press the button that was last clicked" {
+  tab = start_job()
+  tab.click("Pump")
+  tab.click("Pump")
+  tab.key_down("space")
+  wait(1s)
+  tab.key_up("space")
+  expect tab.attribute("Pump", "aria-pressed") == "true"
+  expect sand(tab).laid > 0
+}
+
+test "P pauses and resumes, and the keys still work afterward" {
+  tab = start_job()
+  tab.press("p")
+  tab.press("p")
+  expect not tab.is_visible("Paused")
+  tab.key_down("up")
+  wait(1400ms)
+  expect gauge(tab, "tide")[0] == "2:29"
+}
+
+test "pressing Command lets go of the spray" {
+  tab = start_job()
+  tab.key_down("space")
+  wait(1s)
+  tab.press("meta+k")
+  laid = sand(tab).laid
+  wait(1s)
+  expect sand(tab).laid == laid > 0
 }

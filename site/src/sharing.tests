@@ -74,7 +74,7 @@ test "a link holds no result, and opens its kept job with the star that it has" 
   expect listed(tab) == ["Long Bar"] and tab.texts(css(".best")) == ["64% ★☆☆"]
 }
 
-test "a link that's pasted while a question is open answers it with no" {
+test "a link that's pasted while the question is open cancels it, and nothing is saved or played" {
   set_time_limit(3m)
   tab = draw_long_bar()
   tab.click("Save")

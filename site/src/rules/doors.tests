@@ -1,15 +1,8 @@
 import vectors { vec2 }
 import ./grid { cell_count }
-import ./seabed { Seabed }
+import ./sandworks { sea_with_load }
 
 const middle = vec2(40.0, 36.0)
-
-// The load comes from the far corner, where no test goes.
-fn sea_with_load(load: Size, bottom: fn(Cell) -> Int) -> Sandworks {
-  var works = Sandworks(Seabed(bottom, _ => -20_000))
-  _ = works.dig(cell_count - 1, load)
-  works
-}
 
 // Whether a cell's center is within 36 m of a place, which is given in meters.
 pub fn is_under(cell: Cell, east: Int, south: Int) -> Bool {
@@ -40,7 +33,7 @@ test "over a shoal the sand stops 30 cm below the keel, and the rest stays aboar
   var works = sea_with_load(9000, _ => -130)
   for _ in 0..300 { _ = dump(edit works, middle, 120) }
   expect works.aboard == 9000 - 44 * 49 and draft(works.aboard) == 171
-  for cell in 0..cell_count - 1 {
+  for cell in 0..cell_count {
     expect works.seabed.heights[cell] == if is_under(cell, 400, 360) { -81 } else { -130 }
   }
 }
@@ -51,7 +44,7 @@ test "a boat that's aground on a bank can dump into a hole beside it" {
   expect dump(edit works, middle, 120) == 40 and works.seabed.heights[hole] == -110
 }
 
-// The rule in the ticket's words, on a plain list of heights.
+// README.md's rule for a tick of open doors, on a plain list of heights.
 fn slow_dump(take heights: List<Int>, load: Int, east: Int, south: Int, tide: Int) -> List<Int> {
   under = List.filled_by(cell_count, cell => cell).filter(cell => is_under(cell, east, south))
   keel = tide - 80 - load / 75

@@ -45,8 +45,8 @@ fn end_of(job: Job) -> (Int, Int, Int, Int) {
   (voyage.tick, voyage.works.dug, voyage.works.laid, placed)
 }
 
-// These were recorded before the boat had doors, which the pilot never opens.
-test "the pilot's five games end just as they always have" {
+// The pilot never opens the doors, so these pin down how a job plays while they stay shut.
+test "the pilot's five games end in the recorded tick, with the recorded sand" {
   set_time_limit(5m)
   expect Job.all.map(end_of) == [
     (4198, 79_640, 79_640, -6_071_184_546),

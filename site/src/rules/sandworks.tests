@@ -1,5 +1,14 @@
 fn sand_of_depth(depth: Int) -> Sandworks { Sandworks(Seabed(_ => 0, _ => -depth)) }
 
+// The load is dug from a heap that's put there for it, which leaves the seabed as `bottom` gives
+// it.
+pub fn sea_with_load(load: Size, bottom: fn(Cell) -> Int) -> Sandworks {
+  var works =
+    Sandworks(Seabed(cell => bottom(cell) + if cell == 0 { load } else { 0 }, _ => -20_000))
+  _ = works.dig(0, load)
+  works
+}
+
 test "digging stops at the rock" {
   var works = sand_of_depth(200)
   expect works.dig(5, 150) == 150

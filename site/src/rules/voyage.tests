@@ -2,6 +2,7 @@ import vectors { vec2 }
 import ./doors { is_under }
 import ./dredger { helm_toward }
 import ./grid { cell_count }
+import ./sandworks { sea_with_load }
 import ./seabed { Seabed }
 
 fn sail(edit voyage: Voyage, orders: Orders, seconds: Int) {
@@ -242,12 +243,11 @@ test "the falling tide grounds a boat that hasn't moved" {
   expect late.dredger.boat.velocity.x < 0.7 * early.dredger.boat.velocity.x
 }
 
-// At rest 400 m east and 360 m south, at high water. The load is dug from a heap in the far corner,
-// which leaves the seabed just as `bottom` gives it.
+// At rest 400 m east and 360 m south, at high water.
 pub fn loaded_over(load: Size, bottom: fn(Cell) -> Int) -> Voyage {
-  heaped = Seabed(cell => bottom(cell) + if cell == 0 { load } else { 0 }, _ => -900)
-  var voyage = with_seabed(Voyage(:tern_cay), heaped, load)
+  var voyage = Voyage { ..Voyage(:tern_cay), works: sea_with_load(load, bottom) }
   voyage.dredger.boat.pose.position = vec2(40.0, 36.0)
+  voyage.take_fix()
   voyage
 }
 

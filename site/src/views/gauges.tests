@@ -1,4 +1,4 @@
-import test_tabs { BoundingBox, BrowserTab, css, wait }
+import test_tabs { BoundingBox, BrowserTab, css, role, wait }
 import /site/src/helpers/readings { gauge, sand }
 import /site/src/helpers/tabs { open_page, start_job, start_on_phone }
 
@@ -71,4 +71,32 @@ test "on a phone, six digits of sand keep inside their gauge, and don't move the
       expect boxes.count(other => other.overlaps(with_margin)) == 1
     }
   }
+}
+
+// How full a gauge's bar is drawn, in percent.
+fn bar(tab: BrowserTab, name: Str) -> F64 {
+  whole = tab.bounding_box(css(".{name} .bar")).width
+  (100.0 * tab.bounding_box(css(".{name} .level")).width / whole).round()
+}
+
+test "a full hopper sits the boat deeper, and spraying lays exactly what was dug" {
+  tab = start_job()
+  tab.key_down("w")
+  wait(200ms)
+  tab.key_up("w")
+  wait(7s)
+  expect gauge(tab, "hopper") == ["9,000 m³", "9,000 dug, 0 laid"]
+  expect gauge(tab, "keel")[1] == "Draft 2.00 m"
+  expect tab.has_text(role(:status), "The hopper is full")
+  expect (bar(tab, "island"), bar(tab, "tide"), bar(tab, "hopper")) == (0.0, 95.0, 100.0)
+
+  tab.click("Pump")
+  tab.point_at(css(".sea"), 250.0, 20.0)
+  tab.pointer_down()
+  wait(1s)
+  books = sand(tab)
+  expect 5000 < books.aboard < 7000 and books.dug == 9000 and books.laid == 9000 - books.aboard
+  wait(3s)
+  expect gauge(tab, "hopper") == ["0 m³", "9,000 dug, 9,000 laid"]
+  expect gauge(tab, "keel")[1] == "Draft 0.80 m"
 }

@@ -82,3 +82,12 @@ test "the keel gauge is the water over the highest ground under the boat, less t
   expect gauge(tab, "keel") == ["{(F64(depth - 80) / 100.0).to_fixed(2)} m", "Draft 0.80 m"]
   expect tab.attribute(css(".side-view .bottom"), "y") == "{F64(depth) / 10.0}"
 }
+
+test "the mainland is green, the open sea is blue, and the wheelhouse is white" {
+  tab = start_job()
+  wait(1s)
+  land = color_of(tab, 1.0, 10.0)
+  water = color_of(tab, 100.0, 60.0)
+  expect land.g > land.b + 20 and water.b > water.r + 80
+  expect color_of(tab, 30.3, 40.6).r > 240
+}

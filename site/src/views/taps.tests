@@ -1,7 +1,7 @@
 import random
 import test_tabs { BrowserTab, css, wait }
 import /site/src/helpers/gestures { Contact, Habits, Spot, perform, track }
-import /site/src/helpers/readings { gauge, is_on, is_paused, listed, measures }
+import /site/src/helpers/readings { gauge, is_on, is_paused, listed, measures, sand }
 import /site/src/helpers/steps { fill_hopper, stroke, tap_with_second_finger }
 import /site/src/helpers/tabs { start_on_phone }
 
@@ -30,6 +30,18 @@ test "with a thumb on the stick, Pump stops a dump halfway" {
   expect gauge(tab, "hopper") == ["9,000 m³", "13,500 dug, 4,500 laid"]
 }
 
+test "a thumb goes on steering while another finger opens the doors and shuts them" {
+  tab = with_full_hopper()
+  tab.finger_down(css(".stick"), 64.0, 2.0)
+  for is_open in [true, false] {
+    tap_with_second_finger(tab, "Dump")
+    wait(400ms)
+    expect is_on(tab, "Dump") == is_open and sand(tab).aboard == 9000 - 24 * 75
+  }
+
+  expect tab.bounding_box(css(".knob")).y < tab.bounding_box(css(".stick")).y
+}
+
 test "each button acts once, with a finger on the stick, one on the sea, or no other" {
   set_time_limit(3m)
   tab = with_full_hopper()
@@ -46,7 +58,7 @@ test "each button acts once, with a finger on the stick, one on the sea, or no o
   expect is_clock_running(tab) and not is_paused(tab)
 }
 
-test "Dump keeps a tap in the middle of which another finger lands" {
+test "a tap counts, though another finger lands in the middle of it" {
   tab = with_full_hopper()
   tab.finger_down("Dump", 20.0, 20.0)
   tab.finger_down(css(".stick"), 64.0, 2.0, finger: 2)
