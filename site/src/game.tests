@@ -57,6 +57,23 @@ test "leaving the tab pauses the job" {
   expect is_paused(tab) and gauge(tab, "tide")[0] >= "2:29"
 }
 
+test "until the first move, leaving the tab doesn't pause, and there's nothing to give up" {
+  tab = start_job()
+  tab.hide()
+  wait(5s)
+  tab.show()
+  expect not is_paused(tab) and gauge(tab, "tide")[0] == "2:30"
+  tab.click("Pause")
+  expect tab.is_disabled("Give up")
+
+  tab.click("Resume")
+  tab.key_down("w")
+  wait(400ms)
+  tab.key_up("w")
+  tab.click("Pause")
+  expect tab.is_enabled("Give up")
+}
+
 test "starting over gives a fresh sea, with the pump running again" {
   tab = start_job()
   tab.key_down("w")

@@ -1,7 +1,7 @@
 import test_tabs { BrowserTab, css }
 import ./helpers/readings { is_asking, listed, measures, shows }
-import ./helpers/steps { award_star, stroke }
-import ./helpers/tabs { draw_long_bar, open_board, open_page }
+import ./helpers/steps { award_star, fill_hopper, save_new, stroke }
+import ./helpers/tabs { draw_long_bar, open_board, open_page, start_job }
 import ./rules/design { named }
 import ./rules/drawing { atoll, long_bar }
 
@@ -9,6 +9,8 @@ with test_tabs
 
 const odd_name = "Île & <b>Co</b> #1"
 const refusal = "That link doesn't hold a job"
+
+fn long_bar_link() -> Text { "/#{link_text(named("Long Bar", long_bar()))}" }
 
 // The copied link, without its site.
 fn copy_link(tab: BrowserTab) -> Text {
@@ -59,6 +61,34 @@ test "a link that can't be read shows the title, and stores nothing" {
   set_time_limit(3m)
   tab = open_page(address: each("/#j", "/#job1-", "/#job1-%E0%zz.0"))
   expect tab.is_visible(refusal) and tab.count(css(".job")) == 5 and tab.stored_keys(:local) == []
+}
+
+test "any link drops a job under way without asking, and stores nothing" {
+  set_time_limit(3m)
+  tab = start_job()
+  fill_hopper(tab)
+  if each(false, true) {
+    tab.visit(long_bar_link())
+    expect measures(tab) == ["2.72 ha", "2:30"]
+  } else {
+    tab.visit("/#j")
+    expect tab.texts(css(".title [role=alert]")) == [refusal]
+  }
+
+  expect not is_asking(tab) and not tab.is_visible("Pump") and tab.stored_keys(:local) == []
+}
+
+test "a link opens the newest of the kept jobs that it matches" {
+  set_time_limit(3m)
+  tab = open_page()
+  for _ in 0..2 { save_new(tab, "Long Bar") }
+
+  tab.visit(long_bar_link())
+  tab.type("Name", "Newer")
+  tab.click("Save")
+  expect not is_asking(tab)
+  tab.click("Back")
+  expect listed(tab) == ["Newer", "Long Bar"]
 }
 
 test "a link holds no result, and opens its kept job with the star that it has" {

@@ -4,7 +4,7 @@ import ./helpers/readings { cards, gauge, is_asking, listed, measures, shows }
 import ./helpers/steps {
   answer, award_star, move_and_give_up, save_new, stroke, tap_with_second_finger,
 }
-import ./helpers/tabs { draw_long_bar, open_page }
+import ./helpers/tabs { draw_long_bar, open_board, open_page }
 import ./rules/drawing { long_bar, stroked }
 
 with test_tabs
@@ -236,6 +236,23 @@ test "a yes doesn't cover an outline or a star that came while the question was 
   expect cards(tab) == ["North Bar 2.12 ha in 2:10"]
 }
 
+test "Replace asks nothing more about a job that was deleted while the question was open" {
+  set_time_limit(3m)
+  tab = draw_long_bar()
+  tab.click("Save")
+  stroke(tab, [(800, 200)])
+  tab.click("Save")
+  other = open_page()
+  other.click("Delete Long Bar")
+  answer(other, "Delete")
+  expect listed(other) == []
+
+  answer(tab, "Replace")
+  expect not is_asking(tab)
+  tab.click("Back")
+  expect cards(tab) == ["Long Bar 3.04 ha in 2:40"]
+}
+
 test "Keep both leaves the kept job alone, even if the browser won't store the new one" {
   tab = saving_second_island()
   tab.set_storage_full(true)
@@ -324,4 +341,22 @@ test "a drawn job's star goes to that job, and not to its twin or to one of the 
   tab.reload()
   expect tab.texts(css(".best")) == ["{filled}% ★☆☆"] and tab.count(css(".kept")) == 2
   expect tab.count(css(".kept:first-child .best")) == 1
+}
+
+test "a job that's deleted while it's being played still earns its star, and stays deleted" {
+  set_time_limit(10m)
+  tab = open_board()
+  tab.resize(1024, 648)
+  draw_tern_cay(tab)
+  tab.click("Play")
+  other = open_page()
+  other.click("Delete My island")
+  answer(other, "Delete")
+  other.close()
+
+  expect 60 <= build_tern_cay(tab) <= 89
+  wait(1s)
+  expect tab.texts(css("h1")) == ["An island, of a sort"]
+  tab.click("All jobs")
+  expect listed(tab) == [] and tab.count(css(".best")) == 0 and tab.stored_keys(:local) == []
 }

@@ -1,5 +1,5 @@
 import ./design { named }
-import ./drawing { atoll, long_bar, stroked }
+import ./drawing { atoll, block, long_bar, stroked }
 
 const one_star = Entry { stars: 1, fill_percent: 64 }
 
@@ -42,4 +42,15 @@ test "a kept job reads back as it was, unless it's outside the limits" {
   expect json.try_decode<KeptJob>(saved.replace("AAAA", "////")) is none
   expect json.try_decode<KeptJob>(saved.replace("AAAA", "")) is none
   expect json.try_decode<KeptJob>(saved.replace("Long Bar", "W".repeat(31))) is none
+}
+
+// This stands for the jobs that are already in players' browsers.
+test "a job is kept in the layout that browsers hold" {
+  bits = "{"/".repeat(26)}8{"A".repeat(607)}=="
+  saved = `{"job":{"id":"n","design":{"name":"North","drawing":{"bits":"`
+    + bits
+    + `"}}},"rank":7,"best":{"stars":1,"fill_percent":64}}`
+  design = named("North", block(160, west: 45, north: 10, width: 73))
+  kept = KeptJob { job: DrawnJob { id: "n", design }, rank: 7, best: one_star }
+  expect json.try_decode<KeptJob>(saved) == kept and json.encode(kept) == saved
 }

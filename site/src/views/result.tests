@@ -1,4 +1,4 @@
-import test_tabs { BrowserTab, TestColor, becomes_true, css, role, wait }
+import test_tabs { BrowserTab, TestColor, TestFile, becomes_true, css, role, wait }
 import /site/src/helpers/player { build_tern_cay }
 import /site/src/helpers/readings { Sand, color_of, gauge, total }
 import /site/src/helpers/steps { give_up, move_and_give_up }
@@ -101,6 +101,15 @@ test "a boat that sits out the tide is warned, and then caught by it" {
   expect tab.is_visible("Caught by the tide") and not tab.is_visible("Time to spare")
 }
 
+fn save_chart(tab: BrowserTab) -> TestFile {
+  tab.click("Save chart")
+
+  // The browser encodes the picture in real time, which a wait would skip over and a step doesn't.
+  while tab.downloads().is_empty() { tab.hover("Save chart") }
+
+  tab.downloads()[0]
+}
+
 test "giving up ends the job, and its chart can be named and saved" {
   tab = start_job()
   tab.key_down("w")
@@ -112,12 +121,15 @@ test "giving up ends the job, and its chart can be named and saved" {
   // These letters drive the boat during a job, but here they're only letters.
   tab.type("Name your island", " Wasp Isle ")
   expect tab.is_visible(role(:img, "A chart of Wasp Isle"))
-  tab.click("Save chart")
+  picture = save_chart(tab)
+  expect picture.name == "Wasp Isle.png" and picture.body[1..4] == "PNG"
+}
 
-  // The browser encodes the picture in real time, which a wait would skip over and a step doesn't.
-  while tab.downloads().is_empty() { tab.hover("Save chart") }
-
-  expect tab.downloads()[0].name == "Wasp Isle.png" and tab.downloads()[0].body[1..4] == "PNG"
+test "a chart whose name is blank is saved under its job's" {
+  tab = start_job()
+  move_and_give_up(tab)
+  tab.type("Name your island", "   ")
+  expect save_chart(tab).name == "Tern Cay.png"
 }
 
 // Motors out with the pump running, and sprays the load at a place that's given in cells.

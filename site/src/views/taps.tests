@@ -66,6 +66,17 @@ test "a tap counts, though another finger lands in the middle of it" {
   expect is_on(tab, "Dump") and not is_on(tab, "Pump")
 }
 
+test "a second finger that slips 15 pixels has tapped, and one that slips 30 on the button hasn't" {
+  tab = start_on_phone()
+  slip = each(15.0, 30.0)
+  expect tab.bounding_box("Sound").width > 5.0 + slip
+  tab.finger_down(css(".stick"), 64.0, 2.0)
+  tab.finger_down("Sound", 5.0, 20.0, finger: 2)
+  tab.finger_move("Sound", 5.0 + slip, 20.0, finger: 2)
+  tab.finger_up(finger: 2)
+  expect is_on(tab, "Sound") == (slip == 30.0)
+}
+
 test "a thumb that never lifts keeps no screen's buttons from answering" {
   set_time_limit(3m)
   tab = start_on_phone()

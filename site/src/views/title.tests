@@ -21,6 +21,20 @@ test "each job shows its best result, and the first that isn't passed is suggest
   expect tab.texts(css(".suggested b")) == ["The Sickle"]
 }
 
+test "once all are passed, the first job with the fewest stars is suggested, whatever its fill" {
+  entries = [
+    `"tern_cay":{"stars":3,"fill_percent":97}`,
+    `"sickle":{"stars":2,"fill_percent":92}`,
+    `"sisters":{"stars":1,"fill_percent":80}`,
+    `"starfish":{"stars":1,"fill_percent":61}`,
+    `"noose":{"stars":2,"fill_percent":90}`,
+  ]
+
+  tab = open_with_logbook(`{"entries":{` + entries.join(",") + `}}`)
+  expect tab.texts(css(".best")) == ["97% ★★★", "92% ★★☆", "80% ★☆☆", "61% ★☆☆", "90% ★★☆"]
+  expect tab.texts(css(".suggested b")) == ["The Sisters"] and tab.is_focused("Start The Sisters")
+}
+
 test "a damaged logbook counts as an empty one" {
   tab = open_with_logbook(`{"entries":{"tern_cay":{"stars":7,"fill_percent":97}}}`)
   expect tab.count(css(".best")) == 0 and tab.texts(css(".suggested b")) == ["Tern Cay"]
