@@ -25,6 +25,24 @@ test("a stroke keeps the corners that it turns between two frames", () => onTitl
   assert.equal(await area(tab), "4.76 ha")
 }))
 
+// The mouse is pressed at Long Bar's western end, and this is the next that the page hears of it.
+for (const [title, type, button, expected] of [
+  ["a stroke runs on to where the button comes up", "pointerup", 0, "2.72 ha"],
+  ["a button that came up unheard has ended its stroke", "pointermove", -1, "0.32 ha"],
+]) {
+  test(title, () => onTitle(async tab => {
+    await tab.click("Draw a job")
+    await tab.pointOnBoard(600, 360)
+    await tab.press("left")
+    await tab.run((type, button, [clientX, clientY]) => {
+      const event = new PointerEvent(type, { pointerId: 1, button, buttons: 0, clientX, clientY })
+      document.querySelector(".map").dispatchEvent(event)
+    }, type, button, await tab.pixelOnBoard(1000, 360))
+    await tab.pointOnBoard(1000, 500)
+    assert.equal(await area(tab), expected)
+  }))
+}
+
 test("the brush goes by the left button, while the right is down too", () => onTitle(async tab => {
   await tab.click("Draw a job")
   await tab.pointOnBoard(600, 200)

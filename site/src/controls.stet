@@ -1,6 +1,7 @@
 // Turns held keys, the pointer and the thumb stick into orders for the dredger.
 import vectors { vec2 }
 import ./fingers { Fingers }
+import ./holder { Holder }
 import ./paint/camera { Camera }
 import ./rules/boat { Boat }
 import ./rules/dredger { Aim, Orders, helm_toward }
@@ -32,10 +33,8 @@ pub table control_for(code: Str) -> Control? {
   else                   => none
 }
 
-// What's holding a control down. Two things can hold the same one, and let go at different times.
-pub type Holder = keyboard(code: Text) | pointer(id: Int)
-
-// `pointer` is in pixels, since the sea can scroll under a mouse that's standing still.
+// Two holders can have the same control, and let go at different times. `pointer` is in pixels,
+// since the sea can scroll under a mouse that's standing still.
 pub type Controls {
   held: Map<Holder, Control> = Map(),
   pointer: Point? = none,
@@ -120,10 +119,16 @@ pub fn Controls.shut_doors_if_empty(edit self, aboard: Load) {
 
 pub fn Controls.point_at(edit self, pixel: Point) { @pointer = pixel }
 
-// A browser may give a new finger the id of one that has gone, here or on the stick.
-pub fn Controls.touch_sea(edit self, id: Int) {
+pub fn Controls.touch_sea(edit self, id: Int, pixel: Point, may_spray: Bool = true) {
+  claim @follows_oldest_finger()
+  claim (@held.get(:pointer(id)) == :spray) == may_spray
+
+  // A browser may give a new finger the id of one that has gone, here or on the stick. This lets go
+  // of all that the old one held, so it has to come before the new one holds anything.
   @release(:pointer(id))
   @on_sea.land(id)
+  @slide_on_sea(id, pixel)
+  if may_spray { @hold(:pointer(id), :spray) }
 }
 
 pub fn Controls.slide_on_sea(edit self, id: Int, pixel: Point) {
@@ -138,9 +143,10 @@ fn Controls.aim_by_finger(edit self) {
   if @on_sea.oldest_place() is some(pixel) { @pointer = pixel }
 }
 
-pub fn Controls.touch_stick(edit self, id: Int) {
+pub fn Controls.touch_stick(edit self, id: Int, tilt: Point) {
   @release(:pointer(id))
   @on_stick.land(id)
+  @tilt_stick(id, tilt)
 }
 
 pub fn Controls.tilt_stick(edit self, id: Int, tilt: Point) {

@@ -32,33 +32,25 @@ test "whichever of the pointer and the keys was used last has the nozzle" {
 
 test "a finger whose lift was never heard doesn't steer, or keep the stick from the next" {
   var controls = Controls()
-  controls.touch_stick(1)
-  controls.tilt_stick(1, vec2(1.0, 0.0))
+  controls.touch_stick(1, vec2(1.0, 0.0))
   controls.release_all()
   expect not controls.is_driving()
 
-  controls.touch_stick(2)
-  controls.tilt_stick(2, vec2(0.0, 1.0))
+  controls.touch_stick(2, vec2(0.0, 1.0))
   expect controls.stick() == vec2(0.0, 1.0)
 
   // A new finger that's given the lost one's id is still the newest.
-  controls.touch_stick(1)
-  controls.tilt_stick(1, vec2(-1.0, 0.0))
+  controls.touch_stick(1, vec2(-1.0, 0.0))
   expect controls.stick() == vec2(0.0, 1.0)
-}
-
-fn land_on_sea(edit controls: Controls, id: Int, x: F64) {
-  controls.touch_sea(id)
-  controls.slide_on_sea(id, vec2(x, 50.0))
 }
 
 fn aim_of(controls: Controls) -> Aim { controls.orders(scrolled, eastbound).aim }
 
 test "the mouse and the keys take the nozzle from a finger, until a finger on the sea moves" {
   var controls = Controls()
-  land_on_sea(edit controls, 1, 100.0)
+  controls.touch_sea(1, vec2(100.0, 50.0))
   controls.point_at(vec2(300.0, 50.0))
-  controls.touch_stick(2)
+  controls.touch_stick(2, vec2(0.0, 0.0))
   controls.release(:pointer(2))
   expect aim_of(controls) == :at(vec2(50.0, 5.0))
   controls.hold(:keyboard("KeyL"), :swing_right)
@@ -70,9 +62,9 @@ test "the mouse and the keys take the nozzle from a finger, until a finger on th
 
 test "after a pause, a finger on the sea has no say until it moves, and then has its old turn" {
   var controls = Controls()
-  land_on_sea(edit controls, 1, 100.0)
+  controls.touch_sea(1, vec2(100.0, 50.0))
   if each(false, true) { controls.reset() } else { controls.release_all() }
-  land_on_sea(edit controls, 2, 200.0)
+  controls.touch_sea(2, vec2(200.0, 50.0))
   expect aim_of(controls) == :at(vec2(40.0, 5.0))
   controls.slide_on_sea(1, vec2(110.0, 50.0))
   expect aim_of(controls) == :at(vec2(31.0, 5.0))

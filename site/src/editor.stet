@@ -2,12 +2,13 @@
 import page
 import widgets/toasts
 import ./game
+import ./holder { Holder }
 import ./question
 import ./rules/design { Design, DrawnJob, design_of, longest_name, name_from }
 import ./rules/drawing { Drawing, Tool }
 import ./rules/grid { Point }
 import ./shelf
-import ./sketch { Hand, Sketch }
+import ./sketch { Sketch }
 
 pub var sketch = Sketch(Drawing())
 pub var name = ""
@@ -76,9 +77,9 @@ fn keep_job() -> DrawnJob? {
 pub fn rename(typed: Str) { @name = typed.first_chars(longest_name) }
 
 pub fn choose(tool: Tool) { @sketch.tool = tool }
-pub fn press(hand: Hand, place: Point) { @sketch.press(hand, place) }
-pub fn move_to(hand: Hand, place: Point) { @sketch.move_to(hand, place) }
+pub fn press(holder: Holder, place: Point) { @sketch.press(holder, place) }
+pub fn move_to(holder: Holder, place: Point) { @sketch.move_to(holder, place) }
 pub fn nudge(step: Point) { @sketch.nudge(step) }
-pub fn lift(hand: Hand) { @sketch.lift(hand) }
+pub fn lift(holder: Holder) { @sketch.lift(holder) }
 pub fn clear() { @sketch.clear() }
 pub fn undo() { @sketch.undo() }

@@ -1,6 +1,7 @@
 // The state of the page, and everything that changes it.
 import storage
-import ./controls { Control, Controls, Holder }
+import ./controls { Control, Controls }
+import ./holder { Holder }
 import ./paint/camera { Camera }
 import ./paint/effects { Effects }
 import ./rules/advice { Advice, advice_for }
@@ -88,12 +89,15 @@ pub fn hold(take holder: Holder, control: Control) {
   if @screen == :job { @controls.hold(holder, control) }
 }
 
+pub fn touch_sea(id: Int, pixel: Point) {
+  @controls.touch_sea(id, pixel, may_spray: @screen == :job)
+}
+
 pub fn release(holder: Holder) { @controls.release(holder) }
 pub fn release_all() { @controls.release_all() }
 pub fn point_at(pixel: Point) { @controls.point_at(pixel) }
-pub fn touch_sea(id: Int) { @controls.touch_sea(id) }
 pub fn slide_on_sea(id: Int, pixel: Point) { @controls.slide_on_sea(id, pixel) }
-pub fn touch_stick(id: Int) { @controls.touch_stick(id) }
+pub fn touch_stick(id: Int, tilt: Point) { @controls.touch_stick(id, tilt) }
 pub fn tilt_stick(id: Int, tilt: Point) { @controls.tilt_stick(id, tilt) }
 pub fn toggle_pump() { @controls.toggle_pump() }
 pub fn toggle_doors() { @controls.toggle_doors(@voyage.works.aboard) }

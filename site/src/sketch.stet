@@ -1,13 +1,15 @@
 // A drawing in progress: where the brush is, the stroke that it's making, and what can be undone.
 import vectors { vec2 }
 import extra/undo { History }
+import ./holder { Holder }
 import ./rules/drawing { Drawing, Tool, field_east, field_north, field_south, field_west }
 import ./rules/grid { Point }
 
-pub type Hand = pointer(id: Int) | keys
+// Space holds the brush down, and its stroke is the one that the arrows move.
+pub const space_bar = Holder.keyboard("Space")
 
-// A stroke belongs to the hand that began it, or a second finger would draw a line to the first.
-data Stroke { hand: Hand, tool: Tool, before: Drawing }
+// A stroke belongs to whatever began it, or a second finger would draw a line to the first.
+data Stroke { holder: Holder, tool: Tool, before: Drawing }
 
 pub type Sketch {
   pub readonly drawing: Drawing,
@@ -21,17 +23,17 @@ pub fn Sketch.new(take drawing: Drawing) -> Sketch {
   Sketch { drawing, history: History<Drawing>.new(max_steps: Size.max_items()) }
 }
 
-pub fn Sketch.press(edit self, hand: Hand, place: Point) {
-  @lift(hand)
+pub fn Sketch.press(edit self, holder: Holder, place: Point) {
+  @lift(holder)
   if @stroke is not none { return }
-  @stroke = Stroke { hand, tool: @tool, before: @drawing }
+  @stroke = Stroke { holder, tool: @tool, before: @drawing }
   @brush = place
   @drawing.sweep(place, place, @tool)
 }
 
-pub fn Sketch.move_to(edit self, hand: Hand, place: Point) {
+pub fn Sketch.move_to(edit self, holder: Holder, place: Point) {
   if @stroke is some(stroke) {
-    if stroke.hand != hand { return }
+    if stroke.holder != holder { return }
     @drawing.sweep(@brush, place, stroke.tool)
   }
 
@@ -45,11 +47,11 @@ pub fn Sketch.nudge(edit self, step: Point) {
     (@brush.y.round() + step.y).clamp(F64(field_north), F64(field_south)),
   )
 
-  @move_to(:keys, place)
+  @move_to(space_bar, place)
 }
 
-pub fn Sketch.lift(edit self, hand: Hand) {
-  if @stroke?.hand == hand { @end_stroke() }
+pub fn Sketch.lift(edit self, holder: Holder) {
+  if @stroke?.holder == holder { @end_stroke() }
 }
 
 // A stroke that changed nothing isn't a step, or Undo would seem not to work.

@@ -20,9 +20,9 @@ test "a second finger neither draws, nor ends the first one's stroke" {
 
 test "Undo in the middle of a stroke takes it back, and ends it" {
   var sketch = Sketch(long_bar())
-  sketch.press(:keys, vec2(60.0, 20.0))
+  sketch.press(space_bar, vec2(60.0, 20.0))
   sketch.undo()
-  sketch.move_to(:keys, vec2(70.0, 20.0))
+  sketch.move_to(space_bar, vec2(70.0, 20.0))
   expect sketch.drawing == long_bar() and not sketch.can_undo()
 }
 

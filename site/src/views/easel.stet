@@ -6,6 +6,7 @@ import /site/src/figures { place }
 import /site/src/paint/backdrop { paint_backdrop, pixels_per_cell }
 import /site/src/rules/drawing { brush_radius, field_east, field_north, field_south, field_west }
 import /site/src/rules/grid { Point, columns, rows }
+import /site/src/sketch { space_bar }
 import ./island { Island }
 import ./pointer { is_left_down }
 import ./taps { prevent_coasting }
@@ -23,8 +24,8 @@ pub view Easel() {
         on.mount={listen(element)}
         on.contextmenu={event.prevent_default()}
         on.keydown={key_down(event)}
-        on.keyup={if event.code == "Space" { editor.lift(:keys) }}
-        on.blur={editor.lift(:keys)}
+        on.keyup={if event.code == "Space" { editor.lift(space_bar) }}
+        on.blur={editor.lift(space_bar)}
       >
         <canvas
           width={columns * pixels_per_cell}
@@ -76,14 +77,14 @@ table step_for(key: Str) -> Point? {
 
 fn key_down(event: KeyEvent) {
   // A Mac doesn't report keys that come up while Command is down.
-  if event.meta { editor.lift(:keys) }
+  if event.meta { editor.lift(space_bar) }
   if event.ctrl or event.meta or event.alt { return }
   if step_for(event.key) is some(step) {
     event.prevent_default()
     editor.nudge(step * if event.shift { 5.0 } else { 1.0 })
   } else if event.code == "Space" {
     event.prevent_default()
-    if not event.repeat { editor.press(:keys, editor.sketch.brush) }
+    if not event.repeat { editor.press(space_bar, editor.sketch.brush) }
   }
 }
 
