@@ -8,8 +8,7 @@ import /site/src/rules/drawing { brush_radius, field_east, field_north, field_so
 import /site/src/rules/grid { Point, columns, rows }
 import /site/src/sketch { space_bar }
 import ./island { Island }
-import ./pointer { is_left_down }
-import ./taps { prevent_coasting }
+import ./pointer
 
 pub view Easel() {
   <div class="easel">
@@ -21,7 +20,7 @@ pub view Easel() {
         aria-describedby="board-keys"
         tabindex="0"
         autofocus
-        on.mount={listen(element)}
+        on.mount={pointer.listen(element, :board)}
         on.contextmenu={event.prevent_default()}
         on.keydown={key_down(event)}
         on.keyup={if event.code == "Space" { editor.lift(space_bar) }}
@@ -86,39 +85,4 @@ fn key_down(event: KeyEvent) {
     event.prevent_default()
     if not event.repeat { editor.press(space_bar, editor.sketch.brush) }
   }
-}
-
-// As on the sea, the mouse draws by its left button alone, whatever the others do.
-fn listen(map: Element) {
-  map.on_pointerdown(event => follow(event, map))
-  map.on_pointermove(event => follow(event, map))
-  map.on_pointerup(event => follow(event, map))
-  map.on_pointercancel(event => editor.lift(:pointer(event.pointer_id)))
-  prevent_coasting(map)
-}
-
-// The event's `button` is the one that has just gone down or come up, and 0 is the left.
-fn follow(event: browser.PointerEvent, map: Element) {
-  id = event.pointer_id
-  if event.button == 0 and is_left_down(event) {
-    // This fails for a pointer that has already gone, whose last event is still to come.
-    map.set_pointer_capture(id) catch _ {}
-    return editor.press(:pointer(id), place_of(event, map))
-  }
-
-  // The button may have come up where the page couldn't hear it.
-  if event.button != 0 and not is_left_down(event) { editor.lift(:pointer(id)) }
-
-  // A browser sends one move a frame, and a fast pointer may have turned corners since the last.
-  if event.supports("getCoalescedEvents") {
-    for step in event.get_coalesced_events() { editor.move_to(:pointer(id), place_of(step, map)) }
-  }
-
-  editor.move_to(:pointer(id), place_of(event, map))
-  if not is_left_down(event) { editor.lift(:pointer(id)) }
-}
-
-fn place_of(event: browser.PointerEvent, map: Element) -> Point {
-  box = map.get_bounding_client_rect()
-  vec2(event.client_x - box.x, event.client_y - box.y) * F64(columns) / box.width
 }

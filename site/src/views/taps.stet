@@ -22,9 +22,6 @@ pub fn listen(page: Element) {
   page.on_pointercancel(_ => @landings.clear())
 }
 
-// After a flick, Chromium coasts even where nothing scrolls, and takes the next tap as a brake.
-pub fn prevent_coasting(surface: Element) { surface.on_touchmove(event => event.prevent_default()) }
-
 fn land(event: TouchEvent) {
   @is_crowded = event.touches.size > 1
   for touch in event.changed_touches { @landings[touch.identifier] = place_of(touch) }
