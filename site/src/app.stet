@@ -4,7 +4,7 @@ import widgets/dialog
 import widgets/toasts
 import ./commands
 import ./game
-import ./question
+import ./replace_question
 import ./rules/kept { KeptJob }
 import ./rules/logbook { Logbook }
 import ./rules/voyage { Voyage }
@@ -36,7 +36,7 @@ claim before shelf.delete(_) { dialog.confirm returned true }
 
 // This is the only way to change a kept outline. The yes has to be to the job as it's then stored.
 claim before KeptJob.revise(kept, design) {
-  design.drawing == kept.job.design.drawing or question.ask(kept) returned :replace
+  design.drawing == kept.job.design.drawing or replace_question.ask(kept) returned :replace
 }
 
 view Page() {

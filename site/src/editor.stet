@@ -3,19 +3,18 @@ import page
 import widgets/toasts
 import ./game
 import ./holder { Holder }
-import ./question
+import ./replace_question
 import ./rules/design { Design, DrawnJob, design_of, longest_name, name_from }
 import ./rules/drawing { Drawing, Tool }
 import ./rules/grid { Point }
+import ./saving { Saved }
 import ./shelf
 import ./sketch { Sketch }
 
 pub var sketch = Sketch(Drawing())
 pub var name = ""
 var id = ""
-
-// The latest save, if the browser wouldn't store it.
-var refused: DrawnJob? = none
+var last_saved: Saved? = none
 
 pub live area = @sketch.drawing.area()
 
@@ -30,13 +29,16 @@ pub fn open_shared(design: Design) {
   open(shelf.find_design(design)?.job else DrawnJob { id: page.uuid(), design })
 }
 
-// Another tab may have changed the job since it was started.
+// Another tab may have changed the job since it was started, so the shelf has the newer one, unless
+// the browser wouldn't store what was played.
 pub fn open_played(job: DrawnJob) {
-  open(if @refused == job { job } else { shelf.find(job.id)?.job else job })
+  is_unstored = @last_saved == Saved { job, is_stored: false }
+  open(if is_unstored { job } else { shelf.find(job.id)?.job else job })
 }
 
 fn show(job_id: Str, job_name: Str, drawing: Drawing) {
-  question.answer(:cancel)
+  // A link can come while the question is open, and that is about the job that's leaving the board.
+  replace_question.withdraw()
   @id = job_id
   @name = job_name
   @sketch = Sketch(drawing)
@@ -44,33 +46,23 @@ fn show(job_id: Str, job_name: Str, drawing: Drawing) {
 }
 
 pub fn save() {
-  if await keep_job() is not none and @refused is none {
+  if await save_board() is some(saved) and saved.is_stored {
     toasts.show("Saved", kind: :success, duration: 2s)
   }
 }
 
 pub fn play() {
-  if await keep_job() is some(job) { game.start(:drawn(job)) }
+  if await save_board() is some(saved) { game.start(:drawn(saved.job)) }
 }
 
 // Returns none if the job isn't within the limits, or the player cancels.
-fn keep_job() -> DrawnJob? {
-  var drawn = try @job
-  var saving = shelf.keep(drawn, none)
-  while saving is :blocked(kept) {
-    match await question.ask(kept) {
-      :replace => saving = shelf.keep(drawn, kept)
-      :keep_both => {
-        @id = page.uuid()
-        drawn.id = @id
-        saving = shelf.keep(drawn, none)
-      }
-      :cancel => return none
-    }
-  }
+fn save_board() -> Saved? {
+  saved = try await saving.save(try @job)
+  @last_saved = saved
 
-  @refused = if saving == :refused { drawn } else { none }
-  drawn
+  // After Keep both, the board goes on with the new job.
+  @id = saved.job.id
+  saved
 }
 
 // A field's own `maxlength` would count an emoji as two characters.

@@ -30,17 +30,17 @@ pub fn find_design(design: Design) -> KeptJob? {
   read_all().first_where(kept => kept.job.design == design)
 }
 
-// It's `refused` if the browser wouldn't store it, and `blocked` if another outline is in its
-// place.
-pub type Saving = stored | refused | blocked(by: KeptJob)
+// These two return whether the browser stored the job.
+pub fn add(job: DrawnJob) -> Bool { store(KeptJob(job, next_rank())) }
 
-// `given_up` is what the player has agreed to replace. Another tab may have changed it since.
-pub fn keep(job: DrawnJob, given_up: KeptJob?) -> Saving {
-  var kept = find(job.id) else KeptJob(job, next_rank())
-  if kept.job.design.drawing != job.design.drawing and kept != given_up { return :blocked(kept) }
-  kept.revise(job.design)
-  is_stored = write(job.id, kept, "This browser wouldn't store the job. You can still play it.")
-  if is_stored { :stored } else { :refused }
+// `kept` has to come straight from `find`, with no wait between.
+pub fn revise(take kept: KeptJob, design: Design) -> Bool {
+  kept.revise(design)
+  store(kept)
+}
+
+fn store(kept: KeptJob) -> Bool {
+  write(kept.job.id, kept, "This browser wouldn't store the job. You can still play it.")
 }
 
 // The clock alone could be set back.
@@ -55,7 +55,7 @@ pub fn record(played: DrawnJob, entry: Entry) {
 
 pub fn delete(id: Str) { _ = write(id, none, "This browser wouldn't delete the job.") }
 
-fn write(id: Str, kept: KeptJob?, if_refused: Str) -> Bool {
+fn write(id: Str, kept: read KeptJob?, if_refused: Str) -> Bool {
   is_stored = Storage.set(:local, "{prefix}{id}", kept.map(it => json.encode(it)))
   if not is_stored { toasts.show(if_refused, kind: :error, duration: 10s) }
   @jobs = read_all()

@@ -12,7 +12,7 @@ import /site/src/rules/design {
 }
 import /site/src/sharing
 import ./easel { Easel }
-import ./replace { AskToReplace }
+import ./replace_question { ReplaceQuestion }
 
 pub view Board() {
   <div class="board">
@@ -32,7 +32,7 @@ pub view Board() {
       <HowToDraw/>
     </section>
   </div>
-  <AskToReplace/>
+  <ReplaceQuestion/>
 }
 
 view Tools() {

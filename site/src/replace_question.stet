@@ -1,4 +1,5 @@
-// The question that's asked before a kept outline is replaced. dialog.confirm has only two answers.
+// The question that's asked before a kept outline is replaced, which views/replace_question.stet
+// shows. It isn't a dialog.confirm, since that has only two answers.
 import ./game
 import ./rules/kept { KeptJob }
 
@@ -20,3 +21,6 @@ pub fn ask(kept: KeptJob) -> Answer {
 }
 
 pub fn answer(choice: Answer) { @reply = choice }
+
+// If the question is open, the save that asked it is canceled.
+pub fn withdraw() { answer(:cancel) }
