@@ -74,12 +74,14 @@ pub fn Dredger.has_sand_in_reach(self, works: Sandworks) -> Bool {
 
 // Runs the machinery for a tick, and returns how hard the boat struck a bank.
 pub fn Dredger.work(edit self, orders: Orders, edit works: Sandworks, water_level: Int) -> F64 {
-  spec midway = (old self).midway(orders, old works, water_level)
-  spec doorless = (old self).without_doors(orders, old works)
-  claim identical(works, midway.works)
-    and identical(self, Dredger { ..midway.dredger, boat: @boat })
+  spec after_spray = (old self).after_spray(orders, old works)
+  spec after_doors = (old self).after_doors(orders, old works, water_level)
+
+  // The boat moves last, by the load and the seabed that the doors leave.
+  claim identical(works, after_doors.works)
+    and identical(self, Dredger { ..after_doors.dredger, boat: @boat })
   claim floats_if_deep(
-    midway.dredger.driven(orders, works.aboard),
+    after_doors.dredger.driven(orders, works.aboard),
     @boat,
     result,
     works,
@@ -90,16 +92,16 @@ pub fn Dredger.work(edit self, orders: Orders, edit works: Sandworks, water_leve
 
   // Open doors dump what the spray has left aboard, and shut ones move no sand.
   claim if orders.is_dumping {
-    is_dump(doorless.works, works, old @boat.pose.position, water_level)
+    is_dump(after_spray.works, works, old @boat.pose.position, water_level)
   } else {
-    identical(works, doorless.works)
+    identical(works, after_spray.works)
   }
 
   // Either way they leave the pump and the nozzle alone, and add no push or turn.
-  claim identical(midway.dredger, Dredger { ..doorless.dredger, dumped: @dumped })
+  claim identical(after_doors.dredger, Dredger { ..after_spray.dredger, dumped: @dumped })
   claim identical(
-    midway.dredger.driven(orders, works.aboard),
-    doorless.dredger.driven(Orders { ..orders, is_dumping: false }, works.aboard),
+    after_doors.dredger.driven(orders, works.aboard),
+    after_spray.dredger.driven(Orders { ..orders, is_dumping: false }, works.aboard),
   )
 
   @move_sand(orders, edit works)
@@ -138,22 +140,22 @@ fn Dredger.work_doors(edit self, orders: Orders, edit works: Sandworks, water_le
   @dumped = if orders.is_dumping { dump(edit works, @boat.pose.position, water_level) } else { 0 }
 }
 
-// The dredger and the sand partway through a tick, when the pump, the nozzle and the doors have
-// run.
-pub spec data Midway { dredger: Dredger, works: Sandworks }
+// The dredger and the sand at some moment within a tick, before the boat has moved.
+pub spec data Stage { dredger: Dredger, works: Sandworks }
 
-pub spec fn Dredger.midway(self, orders: Orders, works: Sandworks, water_level: Int) -> Midway {
+// When the pump and the nozzle have run.
+pub spec fn Dredger.after_spray(self, orders: Orders, works: Sandworks) -> Stage {
+  var dredger = self, worked = works
+  dredger.move_sand(orders, edit worked)
+  Stage { dredger, works: worked }
+}
+
+// When the doors have run too.
+pub spec fn Dredger.after_doors(self, orders: Orders, works: Sandworks, water_level: Int) -> Stage {
   var dredger = self, worked = works
   dredger.move_sand(orders, edit worked)
   dredger.work_doors(orders, edit worked, water_level)
-  Midway { dredger, works: worked }
-}
-
-// The same, as the pump and the nozzle leave them.
-pub spec fn Dredger.without_doors(self, orders: Orders, works: Sandworks) -> Midway {
-  var dredger = self, worked = works
-  dredger.move_sand(orders, edit worked)
-  Midway { dredger, works: worked }
+  Stage { dredger, works: worked }
 }
 
 // The boat after a tick of recoil, propeller, rudder and drag. It's given neither the seabed nor

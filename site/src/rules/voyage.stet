@@ -135,14 +135,17 @@ spec fn Voyage.spilled(self) -> Int {
   @site.fairway.count(cell => @works.seabed.heights[cell] > @tide.high_water)
 }
 
+spec fn Voyage.has_filled(self, percent: Int) -> Bool {
+  100 * @filled() >= percent * @site.plot.size
+}
+
+spec fn Voyage.has_only_left(self, seconds: Int) -> Bool { @tick >= (@tide.seconds - seconds) * 60 }
+
 pub fn Voyage.stars(self) -> Stars {
-  // Stars go by the sand that's really there, and never by a survey that's out of date.
-  spec area = @site.plot.size
-  claim (result >= 1) == (@ending == :home and 100 * @filled() >= 60 * area)
-  claim (result >= 2) == (@ending == :home and 100 * @filled() >= 90 * area)
-  claim (result == 3) == (result >= 2 and 100 * @spilled() <= 5 * area)
-  claim (result > 0) == (@ending == :home and 100 * @survey.filled >= 60 * @survey.area)
-  claim result == 0 or result == @survey.stars()
+  // Stars go by the island as it lies when the job ends, and never by a survey that's out of date.
+  claim (result >= 1) == (@ending == :home and @has_filled(60))
+  claim (result >= 2) == (@ending == :home and @has_filled(90))
+  claim (result == 3) == (result >= 2 and 100 * @spilled() <= 5 * @site.plot.size)
 
   if @ending == :home { @survey.stars() } else { 0 }
 }
@@ -154,77 +157,70 @@ pub fn Voyage.new_land(self) -> Int {
   @site.sea.count(cell => @site.is_land(@works.seabed, cell))
 }
 
-// Moves everything on by one tick.
+// Moves everything on by one tick, unless the job has ended.
 pub fn Voyage.advance(edit self, orders: Orders) {
+  // A job that's under way gets just what `run_tick` does to it, so the rules there cover this too.
+  claim before Voyage.run_tick(voyage, given) {
+    identical(voyage, old self) and identical(given, orders)
+  }
+
+  claim if old @ending is none {
+    any Voyage.run_tick(ticked, _) returned _ { identical(self, ticked) }
+  } else {
+    identical(self, old self)
+  }
+
+  if @ending is none { @run_tick(orders) }
+}
+
+// Every claim here is a rule, under the heading that README.md gives it.
+fn Voyage.run_tick(edit self, orders: Orders) {
+  proved require @ending is none
   spec water_level = (old @tide).level(old @tick)
-  spec midway = (old @dredger).midway(orders, old @works, water_level)
-  spec doorless = (old @dredger).without_doors(orders, old @works)
+  spec after_spray = (old @dredger).after_spray(orders, old @works)
+  spec after_doors = (old @dredger).after_doors(orders, old @works, water_level)
+  spec driven = after_doors.dredger.driven(orders, after_doors.works.aboard)
 
-  claim if old @ending is not none { identical(self, old self) }
+  // Sand dug always equals sand aboard plus sand laid down. The books record what the machinery
+  // did.
+  claim @works.dug == @works.aboard + @works.laid and @works.aboard == after_doors.works.aboard
+  claim @works.dug == old @works.dug + @dredger.intake
+    and @works.laid == old @works.laid + @dredger.flow + @dredger.dumped
+    and identical(@dredger, Dredger { ..after_doors.dredger, boat: @dredger.boat })
 
-  // Sand dug equals sand aboard plus sand laid down, and the books record what the machinery did.
-  claim @works.dug == @works.aboard + @works.laid
-  claim if old @ending is none {
-    @works.dug == old @works.dug + midway.dredger.intake
-      and @works.laid == old @works.laid + midway.dredger.flow + midway.dredger.dumped
-      and identical(@dredger, Dredger { ..midway.dredger, boat: @dredger.boat })
-  }
+  // The boat grounds only where the water is shallower than its current draft.
+  claim floats_if_deep(driven, @dredger.boat, @knock, after_doors.works, water_level)
+  claim climbs_no_bank(old @dredger.boat.pose, @dredger.boat.pose, after_doors.works, water_level)
 
-  // The boat grounds only where this tick's water is shallower than the draft for its present load.
-  claim if old @ending is none {
-    driven = midway.dredger.driven(orders, @works.aboard)
-    midway.works.aboard == @works.aboard
-      and floats_if_deep(driven, @dredger.boat, @knock, midway.works, water_level)
-      and climbs_no_bank(old @dredger.boat.pose, @dredger.boat.pose, midway.works, water_level)
-  }
+  // The edge of the sea stops a boat.
+  claim is_free_to_leave_edge(@dredger.boat)
 
   // Dumping never lifts the bottom to within 30 cm of the keel, and so makes no land.
-  claim if old @ending is none {
-    every cell: Cell {
-      height = midway.works.seabed.heights[cell]
-      height == doorless.works.seabed.heights[cell]
-        or (water_level - @draft() - height >= 30 and height < @tide.high_water)
-    }
+  claim every cell: Cell {
+    height = after_doors.works.seabed.heights[cell]
+    height == after_spray.works.seabed.heights[cell]
+      or (water_level - @draft() - height >= 30 and height < @tide.high_water)
   }
 
-  // A boat at the edge of the sea has lost all its speed toward it.
-  claim if old @ending is none { is_free_to_leave_edge(@dredger.boat) }
-
-  // Every third tick, each heap has its turn to slump. Nothing else moves the seabed.
-  claim if old @ending is none {
-    if @tick % 3 == 0 {
-      is_pass(midway.works.seabed, @works.seabed)
-    } else {
-      identical(@works.seabed, midway.works.seabed)
-    }
+  // Heaps steeper than the limit slump toward their lowest neighbor. Nothing else moves the seabed.
+  claim if @tick % 3 == 0 {
+    is_pass(after_doors.works.seabed, @works.seabed)
+  } else {
+    identical(@works.seabed, after_doors.works.seabed)
   }
 
-  // The harbor ends the job just when the gauge shows 60% or more, or the clock 0:35 or less.
-  claim if old @ending is none {
-    (@ending == :home)
-      == (@is_in_harbor() and (@survey.fill_percent() >= 60 or @seconds_left() <= 35))
-  }
-
-  // The same, by the sand that's really there and the ticks that have really passed.
-  claim if old @ending is none {
-    has_island = 100 * @filled() >= 60 * @site.plot.size
-    is_late = @tick >= (@tide.seconds - 35) * 60
-    (@ending == :home) == (@is_in_harbor() and (has_island or is_late))
-  }
-
-  // The clock runs, and no job goes on past low water.
-  claim if old @ending is none { @tick == old @tick + 1 and @ending != :abandoned }
-  claim if @ending is none { @tick < @tide.seconds * 60 }
-
-  // The island gauge is never more than a fifth of a second behind.
+  // The harbor ends a job only with 60% filled, or 0:35 or less on the clock. That holds by the
+  // gauges, and by the sand and the ticks themselves. The island gauge is true five times a second.
+  claim (@ending == :home)
+    == (@is_in_harbor() and (@survey.fill_percent() >= 60 or @seconds_left() <= 35))
+  claim (@ending == :home) == (@is_in_harbor() and (@has_filled(60) or @has_only_left(35)))
   claim if @tick % 12 == 0 { @survey.is_true_of(@site, @works.seabed) }
 
-  // The tide only catches a boat that's outside the harbor at low water.
-  claim if old @ending is none {
-    (@ending == :stranded) == (not @is_in_harbor() and @seconds_left() == 0)
-  }
+  // No job goes on past low water. The tide catches only a boat that's outside the harbor then.
+  claim @tick == old @tick + 1 and @ending != :abandoned
+  claim if @ending is none { @tick < @tide.seconds * 60 }
+  claim (@ending == :stranded) == (not @is_in_harbor() and @seconds_left() == 0)
 
-  if @ending is not none { return }
   @knock = @dredger.work(orders, edit @works, @water_level())
   @tick += 1
   if @tick % ticks_between_slumps == 0 { @works.slump() }
@@ -234,11 +230,10 @@ pub fn Voyage.advance(edit self, orders: Orders) {
     // The island may have slumped since the last fix, and lost its star.
     @survey = @site.survey(@works.seabed)
 
-    // The survey is now of the real sand, so the claim on that follows from the one on the gauge.
+    // These aren't rules, but steps that show the prover that both gauges are now true.
     prove @survey.filled == @filled() and @survey.area == @site.plot.size
+    prove (@seconds_left() <= 35) == @has_only_left(35)
 
-    // The clock shows 0:35 from this tick on.
-    prove (@seconds_left() <= 35) == (@tick >= (@tide.seconds - 35) * 60)
     if @survey.stars() > 0 or @seconds_left() <= last_call_seconds { @end(:home) }
   } else if @tick >= @tide.ticks() {
     @end(:stranded)
@@ -262,6 +257,7 @@ fn Voyage.end(edit self, ending: Ending) {
 
 // Brings up to date whatever would be wasteful to work out at every tick.
 fn Voyage.take_fix(edit self) {
+  // These aren't rules. They're all that the prover has to know of a fix.
   claim @survey.is_true_of(@site, @works.seabed)
   claim identical(self, Voyage { ..old self, survey: @survey, passage: @passage, track: @track })
 
