@@ -19,15 +19,15 @@ import ./views/taps
 import ./views/title { Title }
 
 // The page only records stars that a voyage has earned, and under that voyage's job.
-claim before Logbook.record(_, job, entry) {
+claim before Logbook.record(_, stock, entry) {
   any Voyage.stars(voyage) returned stars {
-    entry.stars == stars and stars > 0 and voyage.job == :stock(job)
+    entry.stars == stars and stars > 0 and voyage.job == :stock(stock)
   }
 }
 
-claim before shelf.record(job, entry) {
+claim before shelf.record(drawn, entry) {
   any Voyage.stars(voyage) returned stars {
-    entry.stars == stars and stars > 0 and voyage.job == :drawn(job)
+    entry.stars == stars and stars > 0 and voyage.job == :drawn(drawn)
   }
 }
 
@@ -40,7 +40,7 @@ claim before KeptJob.revise(kept, design) {
 }
 
 view Page() {
-  live is_at_sea = game.screen is :job | :paused
+  live is_at_sea = game.screen is :playing | :paused
 
   <main
     class="game dark"

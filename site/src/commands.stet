@@ -39,7 +39,7 @@ fn meaning_of(event: KeyEvent) -> Meaning? {
 pub fn key_down(event: KeyEvent) {
   // A Mac doesn't report keys that come up while Command is down.
   if event.meta { game.release_all() }
-  if game.screen != :job { return }
+  if game.screen != :playing { return }
   meaning = meaning_of(event) else return
   event.prevent_default()
   match meaning {
@@ -59,6 +59,6 @@ pub fn key_down_in_pause(event: KeyEvent) {
 
 pub fn key_up(event: KeyEvent) {
   // Some browsers click the focused button when Space comes up.
-  if game.screen == :job and event.code == "Space" { event.prevent_default() }
+  if game.screen == :playing and event.code == "Space" { event.prevent_default() }
   game.release(:keyboard(event.code))
 }

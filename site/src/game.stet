@@ -5,9 +5,8 @@ import ./holder { Holder }
 import ./paint/camera { Camera }
 import ./paint/effects { Effects }
 import ./rules/advice { Advice, advice_for }
-import ./rules/assignment { Assignment }
 import ./rules/grid { Point }
-import ./rules/jobs { Job }
+import ./rules/job { Job }
 import ./rules/logbook { Entry, Logbook }
 import ./rules/pilot { Pilot }
 import ./rules/tide { tick_seconds, ticks_per_second }
@@ -23,14 +22,16 @@ const ticks_between_advice = 30
 // The pilot has this long at work before anyone sees it, so that there's an island to look at.
 const head_start_seconds = 14
 
-pub type Screen = title | board | job | paused | result
+const first_job = Job.stock(:tern_cay)
+
+pub type Screen = title | board | playing | paused | result
 
 pub var screen = Screen.title
-pub var voyage = Voyage(:tern_cay)
+pub var voyage = Voyage(first_job)
 pub var controls = Controls()
 pub var effects = Effects()
 pub var advice = Advice.cast_off
-var pilot = Pilot(:tern_cay)
+var pilot = Pilot(first_job)
 
 // The time that has passed, but doesn't yet make up a tick.
 var unspent_seconds = 0.0
@@ -38,18 +39,18 @@ var unspent_seconds = 0.0
 live saved = storage.slot("logbook", Logbook())
 pub live logbook = @saved.value
 
-pub live is_waiting = @screen == :job and @voyage.tick == 0
+pub live is_waiting = @screen == :playing and @voyage.tick == 0
 
-pub fn start(job: Assignment) {
-  @voyage = Voyage.on(job)
+pub fn start(job: Job) {
+  @voyage = Voyage(job)
   @controls.reset()
   @effects = Effects()
   @advice = :cast_off
-  @screen = :job
+  @screen = :playing
 }
 
 pub fn show_title() {
-  start_pilot(:tern_cay)
+  start_pilot(first_job)
   @screen = :title
 }
 
@@ -57,11 +58,11 @@ pub fn show_board() { @screen = :board }
 
 pub fn pause() {
   @controls.release_all()
-  if @screen == :job and @voyage.ending is none { @screen = :paused }
+  if @screen == :playing and @voyage.ending is none { @screen = :paused }
 }
 
 pub fn resume() {
-  if @screen == :paused { @screen = :job }
+  if @screen == :paused { @screen = :playing }
 }
 
 pub fn give_up() {
@@ -70,13 +71,13 @@ pub fn give_up() {
 }
 
 task finish_job {
-  run while @screen == :job and @voyage.ending is not none
+  run while @screen == :playing and @voyage.ending is not none
 
   entry = Entry { stars: @voyage.stars(), fill_percent: @voyage.survey.fill_percent() }
   if entry.stars > 0 {
     match @voyage.job {
-      :stock(job) => @saved.change(it => it.record(job, entry))
-      :drawn(job) => shelf.record(job, entry)
+      :stock(stock) => @saved.change(it => it.record(stock, entry))
+      :drawn(drawn) => shelf.record(drawn, entry)
     }
   }
 
@@ -86,11 +87,11 @@ task finish_job {
 }
 
 pub fn hold(take holder: Holder, control: Control) {
-  if @screen == :job { @controls.hold(holder, control) }
+  if @screen == :playing { @controls.hold(holder, control) }
 }
 
 pub fn touch_sea(id: Int, pixel: Point) {
-  @controls.touch_sea(id, pixel, may_spray: @screen == :job)
+  @controls.touch_sea(id, pixel, may_spray: @screen == :playing)
 }
 
 pub fn release(holder: Holder) { @controls.release(holder) }
@@ -108,7 +109,7 @@ pub fn pass_time(seconds: F64, camera: Camera) {
     @unspent_seconds -= tick_seconds
     match @screen {
       :title => tick_pilot()
-      :job => tick_player(camera)
+      :playing => tick_player(camera)
       :board | :paused | :result => {}
     }
   }
@@ -130,7 +131,7 @@ fn tick_player(camera: Camera) {
 }
 
 fn tick_pilot() {
-  if @voyage.ending is not none { start_pilot(@voyage.job.next() else :tern_cay) }
+  if @voyage.ending is not none { start_pilot(@voyage.job.next() else first_job) }
   while @voyage.tick < head_start_seconds * ticks_per_second and @voyage.ending is none {
     @voyage.advance(@pilot.orders(@voyage))
   }

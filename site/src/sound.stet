@@ -7,7 +7,7 @@ live muting = storage.slot("is_muted", false)
 pub live is_muted = @muting.value
 
 // The pilot behind the title is silent.
-live is_audible = game.screen == :job and not game.is_waiting and not @is_muted
+live is_audible = game.screen == :playing and not game.is_waiting and not @is_muted
 
 var speaker: Speaker? = none
 
@@ -17,7 +17,7 @@ task follow_the_boat {
   restart on game.screen, @is_audible, game.voyage.ending
 
   // This runs straight after the click that starts a job, which is when a browser allows sound.
-  if game.screen == :job and @speaker is none { @speaker = open_speaker() }
+  if game.screen == :playing and @speaker is none { @speaker = open_speaker() }
   output = @speaker else return
   output.hush()
   while @is_audible and game.voyage.ending is none {
@@ -27,7 +27,7 @@ task follow_the_boat {
 }
 
 task call_the_boat_home {
-  run while game.screen is :job | :paused and game.voyage.is_time_to_run()
+  run while game.screen is :playing | :paused and game.voyage.is_time_to_run()
 
   if @is_audible { @speaker?.sound_horn() }
 }

@@ -1,10 +1,10 @@
 // Paints the sea that a job is drawn on, as it is before there's an outline.
 import browser
-import /site/src/rules/assignment { plan_for }
 import /site/src/rules/drawing { Drawing }
 import /site/src/rules/dredger { Dredger }
 import /site/src/rules/grid { columns, rows }
 import /site/src/rules/harbor { Harbor }
+import /site/src/rules/job { plan_for }
 import /site/src/rules/terrain { first_seabed }
 import ./pen { Pen }
 import ./port { paint_harbor }

@@ -2,7 +2,7 @@ import /site/src/rules/dredger { Orders }
 import /site/src/rules/voyage { loaded_over }
 
 test "the arc ends where the sand is laid, and is gone soon after the spray stops" {
-  var voyage = Voyage(:tern_cay), effects = Effects()
+  var voyage = Voyage(:stock(:tern_cay)), effects = Effects()
   voyage.advance(Orders { is_pumping: true, is_spraying: true })
   effects.advance(voyage)
   expect effects.grains.size == 8

@@ -7,7 +7,7 @@ import ./voyage { at_second, in_harbor, with_seabed }
 // at 112 cm after 10 seconds, and at 24 cm after 120.
 fn advice_at(second: Size, floor: Int, rock: Int, bar: Int, load: Size) -> Advice {
   seabed = Seabed(cell => if cell % columns == 26 { bar } else { floor }, _ => rock)
-  advice_for(with_seabed(at_second(Voyage(:tern_cay), second), seabed, load), true)
+  advice_for(with_seabed(at_second(Voyage(:stock(:tern_cay)), second), seabed, load), true)
 }
 
 test advice_at {
@@ -30,7 +30,7 @@ test "a boat that's too deep to get home is told of its doors" {
 }
 
 fn advice_in_harbor(floor: Int, rock: Int, load: Size, is_pumping: Bool) -> Advice {
-  voyage = in_harbor(at_second(Voyage(:tern_cay), 10))
+  voyage = in_harbor(at_second(Voyage(:stock(:tern_cay)), 10))
   advice_for(with_seabed(voyage, Seabed(_ => floor, _ => rock), load), is_pumping)
 }
 
@@ -46,22 +46,22 @@ test advice_in_harbor {
 
 test "a boat that has just come in isn't told that it's walled in" {
   bar = Seabed(cell => if cell % columns == 26 { 50 } else { -300 }, _ => -900)
-  voyage = in_harbor(with_seabed(at_second(Voyage(:tern_cay), 10), bar))
+  voyage = in_harbor(with_seabed(at_second(Voyage(:stock(:tern_cay)), 10), bar))
   expect voyage.passage == :walled_in and advice_for(voyage, true) == :head_back_out
 }
 
 test "a stopped pump is pointed out once the hopper is empty" {
-  expect advice_for(at_second(Voyage(:tern_cay), 10), false) == :pump_stopped
+  expect advice_for(at_second(Voyage(:stock(:tern_cay)), 10), false) == :pump_stopped
 }
 
 test "a fine island is the signal to run" {
-  start = at_second(Voyage(:tern_cay), 10)
+  start = at_second(Voyage(:stock(:tern_cay)), 10)
   seabed = Seabed(cell => if start.site.plot.has(cell) { 200 } else { -300 }, _ => -900)
   expect advice_for(with_seabed(start, seabed), true) == :island_done
 }
 
 test "digging inside the outline gets a warning" {
-  var voyage = Voyage(:tern_cay)
+  var voyage = Voyage(:stock(:tern_cay))
   while voyage.position().x < 64.0 { voyage.advance(Orders { throttle: 1.0, rudder: -0.008 }) }
 
   voyage.advance(Orders { is_pumping: true })

@@ -1,13 +1,13 @@
 import ./boat { Boat }
 import ./grid { Cell, cell_at, cell_count, center_of, unit_toward }
-import ./jobs { Job }
 import ./route { find_route }
 import ./sandworks { Sandworks }
+import ./stock_jobs { StockJob }
 import ./terrain { first_seabed }
 
 // The search stays west of the mouth, so only the mole stops it.
 test "all the water behind the mole is in the harbor" {
-  plan = each(Job.all).plan()
+  plan = each(StockJob.all).plan()
   (harbor, heights) = (Harbor(plan.harbor_row), first_seabed(plan).heights)
   way_out = find_route(
     cell_at(harbor.center),
@@ -19,7 +19,7 @@ test "all the water behind the mole is in the harbor" {
 }
 
 test "from the sea, the harbor begins at its dashed ring" {
-  plan = each(Job.all).plan()
+  plan = each(StockJob.all).plan()
   (harbor, heights) = (Harbor(plan.harbor_row), first_seabed(plan).heights)
   for cell in 0..cell_count {
     offset = center_of(cell) - harbor.center
@@ -51,7 +51,7 @@ fn ram_mole(harbor: Harbor, works: Sandworks, level: Int, course: F64, heading: 
 // The claims only look at where the keel is at the end of each tick, so they would let a fast boat
 // skip through a thin wall. The mole is the thinnest that a job begins with.
 test "no boat gets through the mole, on any course or heading" {
-  plan = each(Job.all).plan()
+  plan = each(StockJob.all).plan()
   (harbor, works) = (Harbor(plan.harbor_row), Sandworks(first_seabed(plan)))
   for course in 45..=315 by 3 {
     for heading in 0..180 by 10 {

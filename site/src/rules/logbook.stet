@@ -1,6 +1,6 @@
 // The best that the player has done at each job.
 import json { Json }
-import ./jobs { Job }
+import ./stock_jobs { StockJob }
 import ./survey { Stars }
 
 pub data Entry { stars: Stars, fill_percent: Int }
@@ -18,25 +18,27 @@ pub Logbook is Json
 
 pub fn Logbook.new() -> Logbook { Logbook {} }
 
-pub fn Logbook.best(self, job: Job) -> Entry? { @entries.get(job.name) }
-pub fn Logbook.stars(self, job: Job) -> Int { @best(job)?.stars else 0 }
+pub fn Logbook.best(self, stock: StockJob) -> Entry? { @entries.get(stock.name) }
+pub fn Logbook.stars(self, stock: StockJob) -> Int { @best(stock)?.stars else 0 }
 
-pub fn Logbook.record(edit self, job: Job, entry: Entry) {
-  claim @stars(job) == max(old @stars(job), entry.stars)
-  claim @best(job) == entry or @best(job) == old @best(job)
-  claim @best(job) is some(best)
+pub fn Logbook.record(edit self, stock: StockJob, entry: Entry) {
+  claim @stars(stock) == max(old @stars(stock), entry.stars)
+  claim @best(stock) == entry or @best(stock) == old @best(stock)
+  claim @best(stock) is some(best)
     and (best.stars > entry.stars or best.fill_percent >= entry.fill_percent)
-  claim if old @best(job) is some(was) {
-    @best(job) is some(best) and (best.stars > was.stars or best.fill_percent >= was.fill_percent)
+  claim if old @best(stock) is some(was) {
+    @best(stock) is some(best) and (best.stars > was.stars or best.fill_percent >= was.fill_percent)
   }
 
-  claim every other: Job { other == job or @best(other) == old @best(other) }
+  claim every other: StockJob { other == stock or @best(other) == old @best(other) }
 
-  if entry.beats(@best(job)) { @entries[job.name] = entry }
+  if entry.beats(@best(stock)) { @entries[stock.name] = entry }
 }
 
 // The first job that hasn't been passed, or else the one with the most left to win.
-pub fn Logbook.suggestion(self) -> Job { Job.all.min_by(job => @stars(job)) else :tern_cay }
+pub fn Logbook.suggestion(self) -> StockJob {
+  StockJob.all.min_by(stock => @stars(stock)) else :tern_cay
+}
 
 test "only a better result replaces an entry" {
   var book = Logbook()

@@ -2,7 +2,7 @@
 // to show that each job can be done. It gives the same orders that a player can, and no others.
 import ./dredger { Orders, helm_toward, longest_throw, shortest_throw }
 import ./grid { Cell, Point, cell_at, cell_count, center_of }
-import ./jobs { Job }
+import ./job { Job }
 import ./route { find_route, straighten }
 import ./voyage { Voyage }
 

@@ -1,17 +1,9 @@
-import ./assignment { Assignment }
 import ./grid { cells_around }
-
-fn piloted(job: Job) -> Voyage { play(Voyage(job), Pilot(job)) }
-
-// The title's pilot keeps to the five jobs, but it can stand in for a player at a drawn one.
-pub fn piloted_on(job: Assignment) -> Voyage {
-  outline = job.plan().outline
-  may_dig = List.filled_by(cell_count, cell => outline.distance(cell) > berm)
-  play(Voyage.on(job), Pilot { may_dig })
-}
+import ./stock_jobs { StockJob }
 
 // Plays a whole job, at the end of which all the sand has to be somewhere.
-fn play(take voyage: Voyage, take pilot: Pilot) -> Voyage {
+pub fn piloted(job: Job) -> Voyage {
+  var voyage = Voyage(job), pilot = Pilot(job)
   volume = voyage.works.seabed.heights.sum()
   while voyage.ending is none { voyage.advance(pilot.orders(voyage)) }
 
@@ -21,24 +13,24 @@ fn play(take voyage: Voyage, take pilot: Pilot) -> Voyage {
 
 test "the first job can be done perfectly, with a minute to spare" {
   set_time_limit(120s)
-  voyage = piloted(:tern_cay)
+  voyage = piloted(:stock(:tern_cay))
   expect voyage.stars() == 3 and voyage.seconds_left() >= 60
 }
 
 test "the pilot earns three stars at The Sickle and The Sisters" {
   set_time_limit(240s)
-  expect piloted(each(Job.sickle, :sisters)).stars() == 3
+  expect piloted(:stock(each(StockJob.sickle, :sisters))).stars() == 3
 }
 
 test "the pilot passes Starfish and The Noose" {
   set_time_limit(240s)
-  expect piloted(each(Job.starfish, :noose)).stars() >= 1
+  expect piloted(:stock(each(StockJob.starfish, :noose))).stars() >= 1
 }
 
 // The tick at which the pilot's game ends, the sand that it has dug and laid, and a sum that
 // changes if any of that lies in another cell.
-fn end_of(job: Job) -> (Int, Int, Int, Int) {
-  voyage = piloted(job)
+fn end_of(stock: StockJob) -> (Int, Int, Int, Int) {
+  voyage = piloted(:stock(stock))
   var placed = 0
   for cell, height in voyage.works.seabed.heights { placed += cell * height }
 
@@ -48,7 +40,7 @@ fn end_of(job: Job) -> (Int, Int, Int, Int) {
 // The pilot never opens the doors, so these pin down how a job plays while they stay shut.
 test "the pilot's five games end in the recorded tick, with the recorded sand" {
   set_time_limit(5m)
-  expect Job.all.map(end_of) == [
+  expect StockJob.all.map(end_of) == [
     (4198, 79_640, 79_640, -6_071_184_546),
     (8199, 140_040, 140_040, -4_634_423_633),
     (7685, 126_168, 126_168, -5_649_374_263),
@@ -61,7 +53,7 @@ test "the pilot's five games end in the recorded tick, with the recorded sand" {
 // of those, and has a few tries, as a player would.
 test "Starfish and The Noose can earn three stars" {
   set_time_limit(10m)
-  job = each(Job.starfish, :noose)
+  job = Job.stock(each(StockJob.starfish, :noose))
   expect List.filled_by(8, delay => delay).any(delay => played_by_expert(job, delay).stars() == 3)
 }
 

@@ -2,7 +2,7 @@
 import extra/perlin { Noise }
 import ./grid { Cell, Point, center_of }
 import ./harbor { Harbor, mole_radius }
-import ./jobs { Plan }
+import ./plan { Plan }
 import ./seabed { Seabed }
 
 // In centimeters above low water.

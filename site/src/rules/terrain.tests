@@ -1,10 +1,10 @@
 import ./grid { cell_at, cell_count }
-import ./jobs { Job }
+import ./stock_jobs { StockJob }
 import ./voyage { Voyage }
 
 test "every job starts with its sand at rest, and its outline under water" {
-  for job in Job.all {
-    plan = job.plan()
+  for stock in StockJob.all {
+    plan = stock.plan()
     var seabed = first_seabed(plan)
     expect not seabed.slump()
     for cell in 0..cell_count {
@@ -14,16 +14,16 @@ test "every job starts with its sand at rest, and its outline under water" {
 }
 
 test "the harbor floats a full boat at low water" {
-  for job in Job.all {
-    plan = job.plan()
+  for stock in StockJob.all {
+    plan = stock.plan()
     expect first_seabed(plan).heights[cell_at(Harbor(plan.harbor_row).center)] <= -200
   }
 }
 
 // Players' results were earned on these seas. The sums are of the sand's heights, the rock's, and
 // the numbers of the cells that count as fill and as spill.
-fn sums_of(job: Job) -> (Int, Int, Int, Int) {
-  voyage = Voyage(job)
+fn sums_of(stock: StockJob) -> (Int, Int, Int, Int) {
+  voyage = Voyage(:stock(stock))
   seabed = voyage.works.seabed
   (seabed.heights.sum(), seabed.rock.sum(), voyage.site.plot.sum(), voyage.site.fairway.sum())
 }

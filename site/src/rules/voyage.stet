@@ -1,11 +1,10 @@
 // One attempt at a job, from high water until the boat is home or the tide is out.
-import ./assignment { Assignment }
 import ./boat { climbs_no_bank, floats_if_deep, is_free_to_leave_edge }
 import ./design { tide_seconds }
 import ./dredger { Dredger, Orders }
 import ./grid { Cell, Point }
 import ./harbor { Harbor }
-import ./jobs { Job }
+import ./job { Job }
 import ./keel { Sounding, draft, sound }
 import ./route { Passage, passage_home }
 import ./sandworks { Sandworks }
@@ -23,7 +22,7 @@ pub type Ending = home | stranded | abandoned
 
 // `track` is where the boat has been, and `knock` is how hard it struck a bank in the latest tick.
 pub type Voyage {
-  pub readonly job: Assignment,
+  pub readonly job: Job,
   pub readonly tide: Tide,
   pub readonly harbor: Harbor,
   pub readonly site: Site,
@@ -67,15 +66,9 @@ pub type Voyage {
   }
 
 pub fn Voyage.new(job: Job) -> Voyage {
-  claim result.job == :stock(job) and result.tick == 0 and result.ending is none
-  claim result.works.seabed == first_seabed(job.plan()) and result.works.dug == 0
-
-  Voyage.on(:stock(job))
-}
-
-pub fn Voyage.on(job: Assignment) -> Voyage {
   claim result.job == job and result.tick == 0 and result.ending is none
   claim result.works.seabed == first_seabed(job.plan()) and result.works.dug == 0
+  claim if job is :stock(stock) { result.works.seabed == first_seabed(stock.plan()) }
 
   // A drawn job's outline is just the cells that were drawn, and land that touches one isn't spill.
   claim if job is :drawn(drawn) {

@@ -4,21 +4,22 @@ import ./dredger { helm_toward }
 import ./grid { cell_count }
 import ./sandworks { sea_with_load }
 import ./seabed { Seabed }
+import ./stock_jobs { StockJob }
 
 fn sail(edit voyage: Voyage, orders: Orders, seconds: Int) {
   for _ in 0..seconds * 60 { voyage.advance(orders) }
 }
 
 test "every job starts afloat, outside the harbor, with nothing built" {
-  for job in Job.all {
-    voyage = Voyage(job)
+  for stock in StockJob.all {
+    voyage = Voyage(:stock(stock))
     expect not voyage.sounding().is_aground() and not voyage.harbor.shelters(voyage.position())
     expect voyage.survey.filled == 0 and voyage.survey.spilled == 0 and voyage.passage is :open(_)
   }
 }
 
 test "a boat that lies in the harbor is home at 0:35, and nothing moves after that" {
-  var voyage = Voyage(:tern_cay)
+  var voyage = Voyage(:stock(:tern_cay))
   sail(edit voyage, Orders { throttle: -1.0 }, 5)
   sail(edit voyage, Orders {}, 109)
   expect voyage.is_in_harbor() and voyage.seconds_left() == 36 and voyage.ending is none
@@ -31,13 +32,13 @@ test "a boat that lies in the harbor is home at 0:35, and nothing moves after th
 }
 
 test "a boat that keeps backing slides along the mole, and is still home at 0:35" {
-  var voyage = Voyage(:tern_cay)
+  var voyage = Voyage(:stock(:tern_cay))
   sail(edit voyage, Orders { throttle: -1.0 }, 150)
   expect voyage.ending == :home and voyage.seconds_left() == 35
 }
 
 test "a boat that has backed against the mole can motor out again" {
-  var voyage = Voyage(:tern_cay)
+  var voyage = Voyage(:stock(:tern_cay))
   sail(edit voyage, Orders { throttle: -1.0 }, each(8, 20, 40))
   sail(edit voyage, Orders { throttle: 1.0 }, 2)
   expect voyage.is_in_harbor()
@@ -51,7 +52,7 @@ test "a boat that has backed against the mole can motor out again" {
 // Tern Cay, with this many of its 294 cells a centimeter above high water. They're bare rock, so
 // that they can't slump.
 fn with_island(filled: Size, seconds_left: Size) -> Voyage {
-  voyage = at_second(Voyage(:tern_cay), 150 - seconds_left)
+  voyage = at_second(Voyage(:stock(:tern_cay)), 150 - seconds_left)
   land = Set.of(voyage.site.plot[..filled])
   with_seabed(voyage, Seabed(_ => -300, cell => if land.has(cell) { 121 } else { -900 }))
 }
@@ -73,7 +74,7 @@ test arrival {
 }
 
 test "a boat that makes the harbor in the tide's last tick is home" {
-  var voyage = Voyage { ..in_harbor(Voyage(:tern_cay)), tick: 150 * 60 - 1 }
+  var voyage = Voyage { ..in_harbor(Voyage(:stock(:tern_cay))), tick: 150 * 60 - 1 }
   voyage.advance(Orders {})
   expect voyage.ending == :home and voyage.seconds_left() == 0
 }
@@ -96,7 +97,7 @@ test "an island that reaches 60% ends the job for a boat that's already in the h
 }
 
 test "until then the harbor is just water" {
-  var voyage = Voyage(:tern_cay)
+  var voyage = Voyage(:stock(:tern_cay))
   sail(edit voyage, Orders { is_pumping: true }, 2)
   voyage = in_harbor(voyage)
   sail(edit voyage, Orders { is_spraying: true }, 1)
@@ -130,7 +131,7 @@ test "a job that ends at sea is surveyed as it ends, even between two fixes" {
 
 // The second cell is just off the outline's western side, and the third is far out.
 test "land is new land whether it's inside the outline, just outside it or spilled" {
-  var voyage = Voyage(:tern_cay)
+  var voyage = Voyage(:stock(:tern_cay))
   for column in [60, 59, 40] {
     cell = 33 * 128 + column
     _ = voyage.works.dig(cell - 10 * 128, 200)
@@ -157,10 +158,10 @@ data Spell {
 type Spells = List<Spell> where it.size <= 8
 
 test "however it's handled, the boat stays on the sea and no sand is lost" (
-  job: Job,
+  stock: StockJob,
   spells: Spells,
 ) {
-  var voyage = Voyage(job)
+  var voyage = Voyage(:stock(stock))
   volume = voyage.works.seabed.heights.sum()
   for spell in spells {
     orders = Orders {
@@ -199,7 +200,7 @@ pub fn with_seabed(take voyage: Voyage, take seabed: Seabed, load: Size = 0) -> 
 // A wall of sand down column 24, between the boat and the harbor, with slopes that are at rest.
 fn walled_in() -> Voyage {
   wall = Seabed(cell => max(-200, 180 - 55 * (cell % 128 - 24).abs()), _ => -460)
-  with_seabed(Voyage(:tern_cay), wall)
+  with_seabed(Voyage(:stock(:tern_cay)), wall)
 }
 
 test "a walled-in boat can't ram its way home" {
@@ -220,7 +221,7 @@ test "a walled-in boat can dig its way home" {
 }
 
 test "a heap that's sprayed up slumps until it's at rest" {
-  var voyage = Voyage(:tern_cay)
+  var voyage = Voyage(:stock(:tern_cay))
   sail(edit voyage, Orders { is_pumping: true }, 5)
   sail(edit voyage, Orders { throttle: 1.0, is_spraying: true }, 1)
   var fresh = copy voyage.works.seabed
@@ -231,7 +232,7 @@ test "a heap that's sprayed up slumps until it's at rest" {
 }
 
 test "the falling tide grounds a boat that hasn't moved" {
-  shoal = with_seabed(Voyage(:tern_cay), Seabed(_ => -20, _ => -500))
+  shoal = with_seabed(Voyage(:stock(:tern_cay)), Seabed(_ => -20, _ => -500))
   expect not at_second(shoal, 75).sounding().is_aground()
   var late = at_second(shoal, 76)
   expect late.sounding().is_aground()
@@ -245,7 +246,7 @@ test "the falling tide grounds a boat that hasn't moved" {
 
 // At rest 400 m east and 360 m south, at high water.
 pub fn loaded_over(load: Size, bottom: fn(Cell) -> Int) -> Voyage {
-  var voyage = Voyage { ..Voyage(:tern_cay), works: sea_with_load(load, bottom) }
+  var voyage = Voyage { ..Voyage(:stock(:tern_cay)), works: sea_with_load(load, bottom) }
   voyage.dredger.boat.pose.position = vec2(40.0, 36.0)
   voyage.take_fix()
   voyage

@@ -110,7 +110,7 @@ view NextSteps() {
   next = if game.voyage.stars() > 0 { job.next() } else { none }
 
   if next is some(next_job) {
-    <button class="primary" on.click={game.start(:stock(next_job))}>"Next job"</button>
+    <button class="primary" on.click={game.start(next_job)}>"Next job"</button>
   }
   <button class.primary={next is none} on.click={game.start(job)}>"Try again"</button>
   if job is :drawn(drawn) {

@@ -76,7 +76,7 @@ test "the water clouds on both sides of the hull while sand falls, and then clea
 
 // The boat starts in row 40, over columns 30 to 35.
 test "the keel gauge is the water over the highest ground under the boat, less the draft" {
-  heights = Voyage(:tern_cay).works.seabed.heights
+  heights = Voyage(:stock(:tern_cay)).works.seabed.heights
   depth = 120 - (heights[40 * 128 + 30..40 * 128 + 36].max() else panic("there are six cells"))
   tab = start_job()
   expect gauge(tab, "keel") == ["{(F64(depth - 80) / 100.0).to_fixed(2)} m", "Draft 0.80 m"]

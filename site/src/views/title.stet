@@ -1,6 +1,6 @@
 // The first screen, where the player picks a job while the pilot works behind it.
 import /site/src/game
-import /site/src/rules/jobs { Job }
+import /site/src/rules/stock_jobs { StockJob }
 import /site/src/sharing
 import ./best { Best }
 import ./kept { KeptJobs }
@@ -16,25 +16,25 @@ pub view Title() {
       "engine, so mind where it sends you, and leave yourself a way home before the tide goes out."
     </p>
     <ol class="jobs">
-      for job in Job.all { <li><JobButton job={job}/></li> }
+      for stock in StockJob.all { <li><JobButton stock={stock}/></li> }
     </ol>
     <KeptJobs/>
   </section>
 }
 
-view JobButton(job: Job) {
-  is_suggested = job == game.logbook.suggestion()
+view JobButton(stock: StockJob) {
+  is_suggested = stock == game.logbook.suggestion()
 
   <button
     class="plain job"
     class.suggested={is_suggested}
-    aria-label="Start {job.title}"
+    aria-label="Start {stock.title}"
     autofocus={is_suggested}
-    on.click={game.start(:stock(job))}
+    on.click={game.start(:stock(stock))}
   >
-    <span class="number">{Int(job) + 1}</span>
-    <b>{job.title}</b>
-    if game.logbook.best(job) is some(best) { <Best entry={best}/> }
-    <small>{job.brief}</small>
+    <span class="number">{Int(stock) + 1}</span>
+    <b>{stock.title}</b>
+    if game.logbook.best(stock) is some(best) { <Best entry={best}/> }
+    <small>{stock.brief}</small>
   </button>
 }

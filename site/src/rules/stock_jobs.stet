@@ -1,34 +1,22 @@
-// The five jobs, each with an outline to fill and something in the way.
+// The five jobs that come with the game, each with an outline to fill and something in the way.
 import math { pi, tau }
 import vectors { vec2 }
 import ./grid { unit_toward }
-import ./outline { Outline }
+import ./plan { Plan }
 import ./shape { Shape }
 import ./tide { Tide }
 
-pub table Job | title: Str    | brief: Str {
-  tern_cay    | "Tern Cay"    | "Open water and plenty of sand. Find out what the spray does to the hull."
-  sickle      | "The Sickle"  | "A sandbar lies across the way home. Cut a channel while the tide is high."
-  sisters     | "The Sisters" | "The sand is beyond the reef, and the only gap runs between your two islands."
-  starfish    | "Starfish"    | "Five thin arms on a spring tide. It takes a steady hand on the nozzle."
-  noose       | "The Noose"   | "The deep sand is all in the lagoon. Leave yourself a way out of it."
+pub table StockJob | title: Str    | brief: Str {
+  tern_cay         | "Tern Cay"    | "Open water and plenty of sand. Find out what the spray does to the hull."
+  sickle           | "The Sickle"  | "A sandbar lies across the way home. Cut a channel while the tide is high."
+  sisters          | "The Sisters" | "The sand is beyond the reef, and the only gap runs between your two islands."
+  starfish         | "Starfish"    | "Five thin arms on a spring tide. It takes a steady hand on the nozzle."
+  noose            | "The Noose"   | "The deep sand is all in the lagoon. Leave yourself a way out of it."
 }
 
-pub fn Job.next(self) -> Job? { Job.all.get(Int(self) + 1) }
+pub fn StockJob.next(self) -> StockJob? { StockJob.all.get(Int(self) + 1) }
 
-// A crest is a height in centimeters above low water.
-pub type Feature = sandbar(Shape, crest: F64) | reef(Shape, crest: F64) | deep_sand(Shape)
-
-// `sand_depth` is how much sand covers the rock, away from any feature.
-pub data Plan {
-  tide: Tide,
-  harbor_row: F64,
-  outline: Outline,
-  features: List<Feature> = [],
-  sand_depth: F64 = 260.0,
-}
-
-pub fn Job.plan(self) -> Plan {
+pub fn StockJob.plan(self) -> Plan {
   match self {
     :tern_cay => tern_cay()
     :sickle => sickle()

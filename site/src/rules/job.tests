@@ -3,14 +3,12 @@ import ./design { named }
 import ./dredger { Orders }
 import ./drawing { atoll, block, drawing_of, long_bar }
 import ./grid { Cell, cell_count }
-import ./pilot { piloted_on }
+import ./pilot { piloted }
 import ./seabed { Seabed }
 import ./terrain { first_seabed }
 import ./voyage { Ending, Voyage, at_second, in_harbor, with_seabed }
 
-fn drawn(drawing: Drawing) -> Assignment {
-  :drawn(DrawnJob { id: "1", design: named("", drawing) })
-}
+fn drawn(drawing: Drawing) -> Job { :drawn(DrawnJob { id: "1", design: named("", drawing) }) }
 
 // The field's western edge is the nearest that an outline can come to the start and the harbor.
 fn western_wall() -> Drawing { block(15 * 52, west: 45, north: 10, width: 15) }
@@ -21,10 +19,10 @@ fn specks() -> Drawing {
 
 test "a drawn job starts as Tern Cay does, afloat, with a way home and nothing built" {
   drawing = each(long_bar(), atoll(), western_wall(), specks())
-  voyage = Voyage.on(drawn(drawing))
+  voyage = Voyage(drawn(drawing))
   expect voyage.site.plot == drawing.cells()
   expect voyage.position() == vec2(33.0, 40.0) and voyage.water_level() == 120
-  expect voyage.harbor == Voyage(:tern_cay).harbor
+  expect voyage.harbor == Voyage(:stock(:tern_cay)).harbor
   expect not voyage.sounding().is_aground() and voyage.passage is :open(_)
   expect voyage.survey.filled == 0 and voyage.survey.spilled == 0
   var seabed = copy voyage.works.seabed
@@ -46,8 +44,10 @@ test "even a shoal under the whole field would float an empty boat, all the way 
 }
 
 test "the sea is Tern Cay's without its reefs, and its shoal is under the new outline" {
-  (cay, sea) =
-    (Voyage(:tern_cay).works.seabed, first_seabed(plan_for(block(200, west: 95, north: 48))))
+  (cay, sea) = (
+    Voyage(:stock(:tern_cay)).works.seabed,
+    first_seabed(plan_for(block(200, west: 95, north: 48))),
+  )
   for cell in 0..cell_count {
     if cell % 128 < 95 { expect sea.rock[cell] == cay.rock[cell] }
     if cell % 128 < 45 { expect sea.heights[cell] == cay.heights[cell] }
@@ -60,7 +60,7 @@ test "the sea is Tern Cay's without its reefs, and its shoal is under the new ou
 
 // The outline runs from (700, 300) to (900, 400). Its land is bare rock, so that it can't slump.
 fn arrival(filled: Size, has_verge: Bool, strays: Size) -> (Ending?, Int) {
-  voyage = at_second(Voyage.on(drawn(block(200))), 60)
+  voyage = at_second(Voyage(drawn(block(200))), 60)
   expect voyage.seconds_left() == 60
   verge =
     block(22 * 12, west: 69, north: 29, width: 22).cells().filter(it => not block(200).has(it))
@@ -85,10 +85,10 @@ test arrival {
 
 test "a drawn job can be played to a finish, and no sand is lost" {
   set_time_limit(120s)
-  expect piloted_on(drawn(long_bar())).stars() >= 2
+  expect piloted(drawn(long_bar())).stars() >= 2
 }
 
 test "neither The Noose nor a drawn job has a next one" {
-  expect Assignment.stock(:starfish).next() == :noose
-  expect Assignment.stock(:noose).next() is none and drawn(long_bar()).next() is none
+  expect Job.stock(:starfish).next() == :stock(:noose)
+  expect Job.stock(:noose).next() is none and drawn(long_bar()).next() is none
 }
