@@ -19,15 +19,15 @@ import ./views/taps
 import ./views/title { Title }
 
 // The page only records stars that a voyage has earned, and under that voyage's job.
-claim before Logbook.record(_, stock, entry) {
+claim before Logbook.record(_, stock, score) {
   any Voyage.stars(voyage) returned stars {
-    entry.stars == stars and stars > 0 and voyage.job == :stock(stock)
+    score.stars == stars and stars > 0 and voyage.job == :stock(stock)
   }
 }
 
-claim before shelf.record(drawn, entry) {
+claim before shelf.record(drawn, score) {
   any Voyage.stars(voyage) returned stars {
-    entry.stars == stars and stars > 0 and voyage.job == :drawn(drawn)
+    score.stars == stars and stars > 0 and voyage.job == :drawn(drawn)
   }
 }
 
@@ -36,7 +36,7 @@ claim before shelf.delete(_) { dialog.confirm returned true }
 
 // This is the only way to change a kept outline. The yes has to be to the job as it's then stored.
 claim before KeptJob.revise(kept, design) {
-  design.drawing == kept.job.design.drawing or replace_question.ask(kept) returned :replace
+  design.drawing == kept.drawn.design.drawing or replace_question.ask(kept) returned :replace
 }
 
 view Page() {

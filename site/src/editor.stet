@@ -19,28 +19,28 @@ var last_saved: Saved? = none
 pub live area = @sketch.drawing.area()
 
 // This is none while the outline is outside the limits.
-pub live job =
+pub live drawn =
   design_of(name_from(@name), @sketch.drawing).map(design => DrawnJob { id: @id, design })
 
 pub fn open_blank() { show(page.uuid(), "", Drawing()) }
-pub fn open(job: DrawnJob) { show(job.id, job.design.name, job.design.drawing) }
+pub fn open(drawn: DrawnJob) { show(drawn.id, drawn.design.name, drawn.design.drawing) }
 
 pub fn open_shared(design: Design) {
-  open(shelf.find_design(design)?.job else DrawnJob { id: page.uuid(), design })
+  open(shelf.find_design(design)?.drawn else DrawnJob { id: page.uuid(), design })
 }
 
 // Another tab may have changed the job since it was started, so the shelf has the newer one, unless
 // the browser wouldn't store what was played.
-pub fn open_played(job: DrawnJob) {
-  is_unstored = @last_saved == Saved { job, is_stored: false }
-  open(if is_unstored { job } else { shelf.find(job.id)?.job else job })
+pub fn open_played(drawn: DrawnJob) {
+  is_unstored = @last_saved == Saved { drawn, is_stored: false }
+  open(if is_unstored { drawn } else { shelf.find(drawn.id)?.drawn else drawn })
 }
 
-fn show(job_id: Str, job_name: Str, drawing: Drawing) {
-  // A link can come while the question is open, and that is about the job that's leaving the board.
+fn show(new_id: Str, new_name: Str, drawing: Drawing) {
+  // A link can be opened in the middle of a question, whose job is then no longer on the board.
   replace_question.withdraw()
-  @id = job_id
-  @name = job_name
+  @id = new_id
+  @name = new_name
   @sketch = Sketch(drawing)
   game.show_board()
 }
@@ -52,16 +52,16 @@ pub fn save() {
 }
 
 pub fn play() {
-  if await save_board() is some(saved) { game.start(:drawn(saved.job)) }
+  if await save_board() is some(saved) { game.start(:drawn(saved.drawn)) }
 }
 
 // Returns none if the job isn't within the limits, or the player cancels.
 fn save_board() -> Saved? {
-  saved = try await saving.save(try @job)
+  saved = try await saving.save(try @drawn)
   @last_saved = saved
 
   // After Keep both, the board goes on with the new job.
-  @id = saved.job.id
+  @id = saved.drawn.id
   saved
 }
 

@@ -7,8 +7,9 @@ import ./paint/effects { Effects }
 import ./rules/advice { Advice, advice_for }
 import ./rules/grid { Point }
 import ./rules/job { Job }
-import ./rules/logbook { Entry, Logbook }
+import ./rules/logbook { Logbook }
 import ./rules/pilot { Pilot }
+import ./rules/score { Score }
 import ./rules/tide { tick_seconds, ticks_per_second }
 import ./rules/voyage { Voyage }
 import ./shelf
@@ -73,11 +74,11 @@ pub fn give_up() {
 task finish_job {
   run while @screen == :playing and @voyage.ending is not none
 
-  entry = Entry { stars: @voyage.stars(), fill_percent: @voyage.survey.fill_percent() }
-  if entry.stars > 0 {
+  score = Score { stars: @voyage.stars(), fill_percent: @voyage.survey.fill_percent() }
+  if score.stars > 0 {
     match @voyage.job {
-      :stock(stock) => @saved.change(it => it.record(stock, entry))
-      :drawn(drawn) => shelf.record(drawn, entry)
+      :stock(stock) => @saved.change(it => it.record(stock, score))
+      :drawn(drawn) => shelf.record(drawn, score)
     }
   }
 

@@ -1,19 +1,19 @@
 // The drawn jobs that this browser keeps. Each has a key of its own, so two tabs that save at the
-// same moment can't lose each other's. A change starts from what's stored, and not from `jobs`,
-// which may not have heard of another tab's save yet.
+// same moment can't lose each other's. A change starts from what's stored, and not from
+// `kept_jobs`, which may not have heard of another tab's save yet.
 import json
 import storage
 import widgets/toasts
 import ./rules/design { Design, DrawnJob }
 import ./rules/kept { KeptJob }
-import ./rules/logbook { Entry }
+import ./rules/score { Score }
 
 const prefix = "job/"
 
 // The newest is first.
-pub var jobs = read_all()
+pub var kept_jobs = read_all()
 
-live other_tabs = storage.watch(prefix, on.outside_change: @jobs = read_all())
+live other_tabs = storage.watch(prefix, on.outside_change: @kept_jobs = read_all())
 
 // A job that can't be read isn't listed, and is left as it is.
 fn read_all() -> List<KeptJob> {
@@ -23,15 +23,15 @@ fn read_all() -> List<KeptJob> {
 
 pub fn find(id: Str) -> KeptJob? {
   kept = try json.try_decode<KeptJob>(try Storage.get(:local, "{prefix}{id}"))
-  if kept.job.id == id { kept } else { none }
+  if kept.drawn.id == id { kept } else { none }
 }
 
 pub fn find_design(design: Design) -> KeptJob? {
-  read_all().first_where(kept => kept.job.design == design)
+  read_all().first_where(kept => kept.drawn.design == design)
 }
 
 // These two return whether the browser stored the job.
-pub fn add(job: DrawnJob) -> Bool { store(KeptJob(job, next_rank())) }
+pub fn add(drawn: DrawnJob) -> Bool { store(KeptJob(drawn, next_rank())) }
 
 // `kept` has to come straight from `find`, with no wait between.
 pub fn revise(take kept: KeptJob, design: Design) -> Bool {
@@ -40,16 +40,16 @@ pub fn revise(take kept: KeptJob, design: Design) -> Bool {
 }
 
 fn store(kept: KeptJob) -> Bool {
-  write(kept.job.id, kept, "This browser wouldn't store the job. You can still play it.")
+  write(kept.drawn.id, kept, "This browser wouldn't store the job. You can still play it.")
 }
 
 // The clock alone could be set back.
 fn next_rank() -> Int { max(Clock.now().ms(), (read_all().first()?.rank else 0) + 1) }
 
 // A job that has been deleted meanwhile stays deleted.
-pub fn record(played: DrawnJob, entry: Entry) {
+pub fn record(played: DrawnJob, score: Score) {
   var kept = find(played.id) else return
-  kept.record(played, entry)
+  kept.record(played, score)
   _ = write(played.id, kept, "This browser wouldn't store the result.")
 }
 
@@ -58,6 +58,6 @@ pub fn delete(id: Str) { _ = write(id, none, "This browser wouldn't delete the j
 fn write(id: Str, kept: read KeptJob?, if_refused: Str) -> Bool {
   is_stored = Storage.set(:local, "{prefix}{id}", kept.map(it => json.encode(it)))
   if not is_stored { toasts.show(if_refused, kind: :error, duration: 10s) }
-  @jobs = read_all()
+  @kept_jobs = read_all()
   is_stored
 }

@@ -2,7 +2,7 @@
 import json
 import test_tabs { BrowserTab, css, wait }
 import /site/src/rules/kept { KeptJob }
-import /site/src/rules/logbook { Entry }
+import /site/src/rules/score { Score }
 import ./readings { gauge }
 
 // Makes the first move, and waits while the pump fills the hopper.
@@ -58,6 +58,6 @@ pub fn answer(tab: BrowserTab, button: Str) { tab.click(css("dialog button", tex
 pub fn award_star(tab: BrowserTab, is_heard: Bool = true) {
   key = tab.stored_keys(:local).first_where(it => it.starts_with("job/")) else panic("no job")
   var kept = json.decode<KeptJob>(tab.stored(:local, key) else "")
-  kept.record(copy kept.job, Entry { stars: 1, fill_percent: 64 })
+  kept.record(copy kept.drawn, Score { stars: 1, fill_percent: 64 })
   tab.store(:local, key, json.encode(kept), is_heard: is_heard)
 }

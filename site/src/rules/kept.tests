@@ -1,11 +1,11 @@
 import ./design { named }
 import ./drawing { atoll, block, long_bar, stroked }
 
-const one_star = Entry { stars: 1, fill_percent: 64 }
+const one_star = Score { stars: 1, fill_percent: 64 }
 
 fn starred_bar() -> KeptJob {
   var kept = KeptJob(DrawnJob { id: "bar", design: named("Long Bar", long_bar()) }, 7)
-  kept.record(copy kept.job, one_star)
+  kept.record(copy kept.drawn, one_star)
   kept
 }
 
@@ -14,7 +14,7 @@ test "a new name keeps the result, and a new outline clears it for good" {
   renamed = named("Tern Cay", long_bar())
   cut = named("Tern Cay", stroked(long_bar(), :erase, [(800, 360)]))
   kept.revise(renamed)
-  expect kept.best == one_star and kept.job.design == renamed
+  expect kept.best == one_star and kept.drawn.design == renamed
   kept.revise(cut)
   expect kept.best is none
   kept.revise(renamed)
@@ -24,7 +24,7 @@ test "a new name keeps the result, and a new outline clears it for good" {
 fn stars_after(id: Str, name: Str, is_same_outline: Bool, stars: Int, fill_percent: Int) -> Int? {
   var kept = starred_bar()
   design = named(name, if is_same_outline { long_bar() } else { atoll() })
-  kept.record(DrawnJob { id, design }, Entry { stars, fill_percent })
+  kept.record(DrawnJob { id, design }, Score { stars, fill_percent })
   kept.best?.stars
 }
 
@@ -51,6 +51,6 @@ test "a job is kept in the layout that browsers hold" {
     + bits
     + `"}}},"rank":7,"best":{"stars":1,"fill_percent":64}}`
   design = named("North", block(160, west: 45, north: 10, width: 73))
-  kept = KeptJob { job: DrawnJob { id: "n", design }, rank: 7, best: one_star }
+  kept = KeptJob { drawn: DrawnJob { id: "n", design }, rank: 7, best: one_star }
   expect json.try_decode<KeptJob>(saved) == kept and json.encode(kept) == saved
 }

@@ -1,9 +1,9 @@
 // A job's best fill and stars, as the title shows them.
-import /site/src/rules/logbook { Entry }
+import /site/src/rules/score { Score }
 
-pub view Best(entry: Entry) {
+pub view Best(score: Score) {
   <span class="best">
-    "{entry.fill_percent}% "
-    <span class="stars">"{"★".repeat(entry.stars)}{"☆".repeat(3 - entry.stars)}"</span>
+    "{score.fill_percent}% "
+    <span class="stars">"{"★".repeat(score.stars)}{"☆".repeat(3 - score.stars)}"</span>
   </span>
 }

@@ -52,10 +52,10 @@ view Tools() {
 
 view Actions() {
   var uncopied_link: Text? = none
-  live is_unfit = editor.job is none
+  live is_unfit = editor.drawn is none
 
   fn copy_link() {
-    link = sharing.link_to(editor.job?.design else return)
+    link = sharing.link_to(editor.drawn?.design else return)
     if await Clipboard.write(link) {
       toasts.show("Link copied", kind: :success, duration: 2s)
     } else {

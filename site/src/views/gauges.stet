@@ -6,7 +6,7 @@ import /site/src/rules/survey { fine_fill, passing_fill, tidy_spill }
 import /site/src/rules/voyage { last_call_seconds }
 
 pub view Gauges() {
-  <div class="gauges"><Island/><Tide/><Hopper/><Keel/></div>
+  <div class="gauges"><IslandGauge/><TideGauge/><HopperGauge/><KeelGauge/></div>
 }
 
 view Bar(percent: Int, children: view()) {
@@ -15,7 +15,7 @@ view Bar(percent: Int, children: view()) {
   </div>
 }
 
-view Island() {
+view IslandGauge() {
   live filled = game.voyage.survey.fill_percent()
   live spilled = game.voyage.survey.spill_percent()
 
@@ -33,7 +33,7 @@ view Island() {
   </section>
 }
 
-view Tide() {
+view TideGauge() {
   live seconds = game.voyage.seconds_left()
   live level = game.voyage.water_level()
 
@@ -47,7 +47,7 @@ view Tide() {
   </section>
 }
 
-view Hopper() {
+view HopperGauge() {
   live dug = game.voyage.works.dug
   live aboard = game.voyage.works.aboard
   live laid = game.voyage.works.laid
@@ -59,7 +59,7 @@ view Hopper() {
   </section>
 }
 
-view Keel() {
+view KeelGauge() {
   live draft = game.voyage.draft()
   live clearance = game.voyage.sounding().clearance
 

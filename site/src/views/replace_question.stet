@@ -12,9 +12,9 @@ pub view ReplaceQuestion() {
     aria-describedby="stakes"
     on.close={replace_question.answer(:cancel)}
   >
-    <h2 id="question">"Replace {kept.job.design.name}?"</h2>
+    <h2 id="question">"Replace {kept.drawn.design.name}?"</h2>
     <p id="stakes">
-      "It's kept with a different outline, of {hectares(kept.job.design.drawing.area())}."
+      "It's kept with a different outline, of {hectares(kept.drawn.design.drawing.area())}."
       if kept.best is not none { " Replacing it would clear its best result." }
     </p>
     <footer>

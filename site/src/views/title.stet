@@ -34,7 +34,7 @@ view JobButton(stock: StockJob) {
   >
     <span class="number">{Int(stock) + 1}</span>
     <b>{stock.title}</b>
-    if game.logbook.best(stock) is some(best) { <Best entry={best}/> }
+    if game.logbook.best(stock) is some(best) { <Best score={best}/> }
     <small>{stock.brief}</small>
   </button>
 }
